@@ -1,0 +1,84 @@
+// One section of the graph: a range of clip ids, and the links that leave those clips.
+import ./credit { ClipId, Weight }
+
+// While a section is loaded, each clip that it mentions has a *slot*, which is its index in
+// `clips`.
+// - `clips`: the section's own clips and the ones that they link to, in ascending order.
+// - `first_own`: the slot of the section's first clip. The rest of its own come right after it.
+// - `link_ends`: for each of its own clips, where that clip's part of `targets` and `weights` ends.
+// - `targets`: the slot that each link leads to.
+pub data Graph {
+  clips: List<ClipId>,
+  first_own: Size,
+  link_ends: List<Size>,
+  targets: List<Size>,
+  weights: List<Weight>,
+}
+
+// Collects a section's clips and links, which have to come in ascending order of their clips.
+pub type Builder {
+  own: List<ClipId> = [],
+  link_ends: List<Size> = [],
+  targets: List<ClipId> = [],
+  weights: List<Weight> = [],
+}
+
+pub fn Builder.new() -> Builder { Builder {} }
+
+// The number of clips and links so far.
+pub fn Builder.size(self) -> Int { @own.size + @targets.size }
+
+pub fn Builder.add_clip(edit self, clip: ClipId) {
+  require if @own.last() is some(previous) { previous < clip }
+
+  @own.push(clip)
+  @link_ends.push(@targets.size)
+}
+
+// Adds a link from the latest clip.
+pub fn Builder.add_link(edit self, to: ClipId, weight: Weight) {
+  require not @link_ends.is_empty()
+
+  @targets.push(to)
+  @weights.push(weight)
+  @link_ends[@link_ends.size - 1] = @targets.size
+}
+
+// Every clip that's linked to, and whose id is within the section's range, must have been added.
+pub fn Builder.finish(take self) -> Graph {
+  require not @own.is_empty()
+
+  // Each mention of a clip is its id, and the link that leads to it if there is one.
+  var mentions = List<(ClipId, Size?)>()
+  for clip in @own { mentions.push((clip, none)) }
+  for link, clip in @targets { mentions.push((clip, link)) }
+  mentions.sort_by_int(mention => mention.0)
+
+  var clips = List<ClipId>(), targets = List<Size>.filled(@targets.size, 0)
+  for (clip, link) in mentions {
+    if clips.last() != clip { clips.push(clip) }
+    if link is some(index) { targets[index] = clips.size - 1 }
+  }
+
+  first_own = clips.partition_point(clip => clip < @own[0])
+  Graph { clips, first_own, link_ends: @link_ends, targets, weights: @weights }
+}
+
+test "a section's own clips lie between the others that it links to" {
+  var builder = Builder()
+  builder.add_clip(10)
+  builder.add_link(3, 1)
+  builder.add_link(12, 2)
+  builder.add_clip(12)
+  builder.add_clip(14)
+  builder.add_link(3, 5)
+  builder.add_link(99, 7)
+  expect builder.size() == 7
+  expect builder.finish() == Graph {
+    clips: [3, 10, 12, 14, 99],
+    first_own: 1,
+    link_ends: [2, 2, 4],
+    targets: [0, 2, 0, 4],
+    weights: [1, 2, 5, 7],
+  }
+}
