@@ -1,0 +1,142 @@
+// A section that's loaded in memory. It absorbs parcels, passes credit along its links, and packs
+// what hasn't settled into new parcels.
+import ./credit { ClipId, Credit, KeepPercent }
+import ./graph { Graph }
+
+// A visit sweeps the section until its waiting credit has shrunk by this factor. Fewer sweeps would
+// spend the time on loading and saving, and more would spend it on crumbs.
+const shrink_factor = 8
+
+// An amount of credit for each of some clips, in ascending order of the clips. It's two lists so
+// that it's saved as packed numbers.
+pub data Bundle { clips: List<ClipId> = [], credits: List<Credit> = [] }
+  where clips.size == credits.size
+
+// Credit for the clips of the section that's numbered `to`.
+pub data Parcel { to: Size, bundle: Bundle }
+
+// A parcel named a clip that the section has never heard of.
+pub data UnknownClip { clip: ClipId }
+
+// - `kept`: the score of each of the section's own clips.
+// - `loose`: the credit in each slot that hasn't settled. At the section's own clips it's waiting
+//   to be passed on, and at the others it's waiting to be sent.
+pub type Section { graph: Graph, pub readonly kept: List<Credit>, pub readonly loose: List<Credit> }
+  claim @loose.size == @graph.clips.size
+
+pub fn Section.new(take graph: Graph, take kept: List<Credit>) -> Section {
+  require kept.size == graph.link_ends.size
+  claim result.kept == old kept and result.loose.sum() == 0
+
+  Section { loose: List.filled(graph.clips.size, 0), graph, kept }
+}
+
+pub fn Section.absorb(edit self, bundle: Bundle) {
+  claim if succeeds { @loose.sum() == (old @loose).sum() + bundle.credits.sum() }
+  claim @kept == old @kept
+
+  var slot = 0
+  for index, clip in bundle.clips {
+    slot = find_from(@graph.clips, slot, clip) else fail UnknownClip { clip }
+    @loose[slot] += bundle.credits[index]
+  }
+}
+
+// Finds a clip at or after `start` in an ascending list. It's quickest if the clip is near `start`.
+fn find_from(clips: [ClipId], start: Size, clip: ClipId) -> Size? {
+  claim if result is some(slot) { clips.get(slot) == clip }
+
+  var low = start, stride = 4
+  while low + stride < clips.size and clips[low + stride] <= clip {
+    low += stride
+    stride *= 2
+  }
+
+  slot = low + clips[low..min(low + stride, clips.size)].partition_point(other => other < clip)
+  if clips.get(slot) == clip { slot } else { none }
+}
+
+// Has the section's clips keep and pass on their credit, until little of it is left waiting here.
+pub fn Section.spread(edit self, percent: KeepPercent) {
+  // No credit is created or lost, and no score goes down.
+  claim @kept.sum() + @loose.sum() == (old @kept).sum() + (old @loose).sum()
+  claim @kept.size == old @kept.size and every i in 0..@kept.size { @kept[i] >= (old @kept)[i] }
+
+  enough = @waiting() / shrink_factor
+  while @waiting() > enough {
+    for own in 0..@kept.size { @pass_on(own, percent) }
+  }
+}
+
+fn Section.waiting(self) -> Credit { @loose[@graph.first_own..][..@kept.size].sum() }
+
+// One clip keeps its part of the credit that waits at it, and shares the rest among its links. What
+// the divisions leave over goes on waiting. A clip with no links keeps everything.
+inline fn Section.pass_on(edit self, own: Size, percent: KeepPercent) {
+  slot = @graph.first_own + own
+  amount = @loose[slot]
+  if amount == 0 { return }
+
+  first = if own == 0 { 0 } else { @graph.link_ends[own - 1] }
+  end = @graph.link_ends[own]
+  keep = if first == end { amount } else { credit.kept_part(amount, percent) }
+  @kept[own] += keep
+
+  whole = @graph.weights[first..end].sum()
+  var remainder = amount - keep
+  @loose[slot] = 0
+  for link in first..end {
+    share = credit.share(amount - keep, @graph.weights[link], whole)
+    @loose[@graph.targets[link]] += share
+    remainder -= share
+  }
+
+  @loose[slot] += remainder
+}
+
+// The section's own clips, each with its score.
+pub fn Section.scores(self) -> Bundle {
+  claim result.credits == @kept
+
+  Bundle { clips: @graph.clips[@graph.first_own..][..@kept.size], credits: @kept }
+}
+
+// Packs the loose credit into one parcel for each section that's owed any, including this one.
+// `starts` has the first clip of each section, in ascending order.
+pub fn Section.pack(self, starts: [ClipId]) -> List<Parcel> {
+  require not starts.is_empty()
+  claim result.sum(parcel => parcel.bundle.credits.sum()) == @loose.sum()
+  claim every parcel in result { parcel.to < starts.size }
+
+  var parcels = List<Parcel>(), first = 0
+  for to in 0..starts.size {
+    invariant parcels.sum(parcel => parcel.bundle.credits.sum()) == @loose[..first].sum()
+    invariant to < starts.size or first == @loose.size
+
+    end = if starts.get(to + 1) is some(next) {
+      first + @graph.clips[first..].partition_point(clip => clip < next)
+    } else {
+      @loose.size
+    }
+
+    bundle = bundle_of(@graph.clips[first..end], @loose[first..end])
+    if not bundle.credits.is_empty() { parcels.push(Parcel { to, bundle }) }
+    first = end
+  }
+
+  parcels
+}
+
+// Leaves out the clips that have no credit.
+fn bundle_of(all_clips: [ClipId], all_credits: [Credit]) -> Bundle {
+  claim result.credits.sum() == all_credits.sum()
+
+  var clips = List<ClipId>(), credits = List<Credit>()
+  for index, amount in all_credits {
+    if amount == 0 { continue }
+    clips.push(all_clips[index])
+    credits.push(amount)
+  }
+
+  Bundle { clips, credits }
+}
