@@ -1,0 +1,218 @@
+// The books of a job: where all of its credit is, and which parcels are still pending.
+//
+// Each section has one file, which a step replaces whole. It has the section's scores, the parcels
+// that it sent, and a summary of both. The ledger is nothing but those summaries, so a job that's
+// recovered after a kill is in just the state that it would have had in memory.
+//
+// A step takes in every pending parcel for its section. So the step's number is the receipt: a
+// parcel has been delivered if its receiver has had a later step than the one that sent it.
+import bytes { Bytes }
+import ./blocks { Place }
+import ./credit { Credit }
+
+// Describes a parcel that's in the file of section `from`. The credit that's waiting at a section's
+// own clips is stored as a parcel from that section to itself.
+pub data Label { from: Size, to: Size, step: Size, credit: Credit, place: Place }
+
+// The index of a section's file. `step` wrote it, or is 0 if the import did.
+pub data Summary is Bytes {
+  section: Size,
+  step: Size,
+  kept: Credit,
+  scores: Place,
+  parcels: List<Label>,
+}
+
+pub spec fn Summary.total(self) -> Int { @kept + @parcels.sum(label => label.credit) }
+
+// `step` is the latest one that was committed.
+pub type Ledger {
+  pub readonly start: Credit,
+  pub readonly step: Size,
+  pub readonly summaries: List<Summary>,
+}
+  claim every section, summary in @summaries {
+    summary.fits(section, @summaries.size) and summary.step <= @step
+  }
+  // No credit is created or lost.
+  claim kept_in(@summaries) + pending_in(@summaries) == @start
+
+// Whether this can be the summary of the given section, in a job that has `count` of them.
+pub fn Summary.fits(self, section: Int, count: Int) -> Bool {
+  @section == section
+    and @parcels.all(label => label.from == section and label.step == @step and label.to < count)
+}
+
+pub fn is_pending(summaries: [Summary], label: Label) -> Bool {
+  summaries.get(label.to) is some(receiver) and receiver.step <= label.step
+}
+
+pub spec fn kept_in(summaries: [Summary]) -> Int { summaries.sum(summary => summary.kept) }
+
+pub spec fn pending_in(summaries: [Summary]) -> Int {
+  summaries.sum(summary => pending_from(summaries, summary))
+}
+
+spec fn pending_from(summaries: [Summary], sender: Summary) -> Int {
+  sender.parcels.sum(label => if is_pending(summaries, label) { label.credit } else { 0 })
+}
+
+// The credit that's waiting for a section, at its clips or in parcels.
+pub spec fn waiting_for(summaries: [Summary], section: Int) -> Int {
+  summaries.sum(sender => pending_to(summaries, sender.parcels, section))
+}
+
+spec fn pending_to(summaries: [Summary], parcels: [Label], section: Int) -> Int {
+  parcels.sum(label => {
+    if is_pending(summaries, label) and label.to == section { label.credit } else { 0 }
+  })
+}
+
+// Returns none unless the summaries account for exactly the starting amount.
+pub fn Ledger.recover(start: Credit, take summaries: List<Summary>) -> Ledger? {
+  claim if result is some(ledger) { ledger.start == start and ledger.summaries == old summaries }
+  claim (result is not none) == is_sound(start, old summaries)
+
+  var found: i128 = 0, step: Size = 0
+  for section, summary in summaries {
+    if not summary.fits(section, summaries.size) { return none }
+    step = max(step, summary.step)
+    found += summary.kept
+    for label in summary.parcels {
+      if is_pending(summaries, label) { found += label.credit }
+    }
+  }
+
+  if found != start { return none }
+  Ledger { start, step, summaries }
+}
+
+pub spec fn is_sound(start: Int, summaries: [Summary]) -> Bool {
+  kept_in(summaries) + pending_in(summaries) == start
+    and every section, summary in summaries { summary.fits(section, summaries.size) }
+}
+
+pub fn Ledger.kept(self) -> Credit {
+  claim result == kept_in(@summaries)
+
+  @summaries.sum(summary => summary.kept)
+}
+
+// All the credit that's waiting or parceled.
+pub fn Ledger.unsettled(self) -> Credit {
+  claim result == pending_in(@summaries)
+
+  @start - @kept()
+}
+
+// Returns the section with the most credit waiting for it, or the first of them if there's a tie.
+pub fn Ledger.richest(self) -> Size {
+  require not @summaries.is_empty()
+  claim result < @summaries.size
+  claim every other in 0..@summaries.size {
+    waiting_for(@summaries, other) <= waiting_for(@summaries, result)
+  }
+
+  var waiting = List<Credit>.filled(@summaries.size, 0)
+  for from, sender in @summaries {
+    invariant every to in 0..waiting.size {
+      waiting[to] == @summaries[..from].sum(earlier => pending_to(@summaries, earlier.parcels, to))
+    }
+
+    spec before = waiting
+    for index, label in sender.parcels {
+      invariant waiting.size == before.size
+      invariant every to in 0..waiting.size {
+        waiting[to] == before[to] + pending_to(@summaries, sender.parcels[..index], to)
+      }
+
+      if is_pending(@summaries, label) { waiting[label.to] += label.credit }
+    }
+  }
+
+  waiting.find_max_by(amount => amount) else panic("there's a section")
+}
+
+// The parcels that a step on this section has to take in. Besides those that are addressed to it,
+// they're the ones that it sent and that are still pending, since the step replaces the file that
+// holds them. It sends their credit again, along with whatever is new.
+pub fn Ledger.intake(self, section: Size) -> List<Label> {
+  claim result.sum(label => label.credit) == intake_of(@summaries, section)
+
+  @summaries.flat_map(sender => sender.parcels.filter(label => is_due(@summaries, label, section)))
+}
+
+pub fn is_due(summaries: [Summary], label: Label, section: Int) -> Bool {
+  is_pending(summaries, label) and (label.to == section or label.from == section)
+}
+
+pub spec fn intake_of(summaries: [Summary], section: Int) -> Int {
+  summaries.sum(sender => due_from(summaries, sender, section))
+}
+
+spec fn due_from(summaries: [Summary], sender: Summary, section: Int) -> Int {
+  sender.parcels.sum(label => if is_due(summaries, label, section) { label.credit } else { 0 })
+}
+
+// Whether this can be the next step: it gives out exactly the credit that it took in.
+pub spec fn Ledger.is_next(self, summary: Summary) -> Bool {
+  summary.section < @summaries.size
+    and summary.fits(summary.section, @summaries.size)
+    and summary.step == @step + 1
+    and summary.total() == @summaries[summary.section].kept + intake_of(@summaries, summary.section)
+}
+
+// Records a step, as replacing the section's file does on the disk.
+pub fn Ledger.commit(edit self, take summary: Summary) {
+  proved require @is_next(summary)
+  spec section = (old summary).section
+  claim @summaries == (old @summaries).with_item_at(section, old summary)
+  claim @start == old @start and @step == old @step + 1
+
+  // Each parcel is absorbed once. Those that the step took in stop being pending, no other does,
+  // and one that has been delivered never becomes pending again.
+  claim every from, sender in old @summaries {
+    from == section or every label in sender.parcels {
+      is_pending(@summaries, label)
+        == (is_pending(old @summaries, label) and not is_due(old @summaries, label, section))
+    }
+  }
+
+  claim every label in (old summary).parcels { is_pending(@summaries, label) }
+
+  proof pending_after_step(@summaries, summary)
+  @step = summary.step
+  @summaries[summary.section] = summary
+}
+
+// A step ends the parcels that it took in, and adds those that it sent.
+proof fn pending_after_step(before: [Summary], summary: Summary) {
+  require summary.section < before.size, summary.fits(summary.section, before.size)
+  require every section, other in before {
+    other.fits(section, before.size) and other.step < summary.step
+  }
+
+  claim pending_in(before.with_item_at(summary.section, summary))
+    == pending_in(before)
+      - intake_of(before, summary.section)
+      + summary.parcels.sum(label => label.credit)
+
+  section = summary.section
+  after = before.with_item_at(section, summary)
+  prove every from, sender in before {
+    if from != section {
+      pending_from(after, sender)
+        == pending_from(before, sender) - due_from(before, sender, section)
+    }
+  }
+
+  prove pending_from(before, before[section]) == due_from(before, before[section], section)
+  prove pending_from(after, summary) == summary.parcels.sum(label => label.credit)
+  sum_differs_at(
+    before,
+    section,
+    sender => pending_from(after, sender),
+    sender => pending_from(before, sender) - due_from(before, sender, section),
+  )
+  sum_with(before, section, summary, sender => pending_from(after, sender))
+}
