@@ -1,0 +1,88 @@
+// Sorts more rows than fit in memory. Each full batch is sorted and written to a file as one run,
+// and the runs are merged at the end. The file has no name, so a kill doesn't leave it behind.
+import bytes { Bytes }
+import file_changes
+import io
+import ./blocks { Place }
+
+// A merge holds one block of each run in memory.
+const rows_per_block = 1024
+
+pub data Row<T> { key: Int, value: T }
+pub Row<T: Bytes<For>> is Bytes
+
+// `unread` has the places of the run's other blocks, and `rows` the rest of its current block.
+// Both are in reverse order.
+type Run<T> { unread: List<Place>, rows: List<Row<T>> = [] }
+
+pub type Sorter<T> {
+  folder: Path,
+  batch_size: Size,
+  batch: List<Row<T>> = [],
+  file: io.File? = none,
+  writer: blocks.Writer,
+  runs: List<Run<T>> = [],
+}
+
+// The file is made in `folder`, and only if there are more than `batch_size` rows.
+pub fn new<T>(folder: Path, batch_size: Size) -> Sorter<T> {
+  require batch_size > 0
+
+  Sorter { folder, batch_size, writer: blocks.Writer() }
+}
+
+pub fn Sorter.add<T: Bytes<bytes.Anywhere> + Plain>(edit self, key: Int, take value: T) {
+  if @batch.size == @batch_size { @spill() }
+  @batch.push(Row { key, value })
+}
+
+fn Sorter.spill<T: Bytes<bytes.Anywhere> + Plain>(edit self) {
+  if @file is none { @file = file_changes.create_unnamed(@folder) }
+  file = @file else panic("the file was just made")
+
+  @batch.sort_by_int(row => row.key)
+  var unread = List<Place>()
+  for rows in @batch.chunks(rows_per_block) { unread.push(@writer.add(rows.reversed())) }
+  file.add(@writer.take_output())
+  @runs.push(Run { unread: unread.reversed() })
+  @batch.clear()
+}
+
+// Visits the rows in ascending order of their keys. Rows that tie come in the order they were
+// added.
+pub fn Sorter.drain<T: Bytes<bytes.Anywhere> + Plain, E>(take self, visit: fn(Row<T>) fails E) {
+  if @file is none {
+    @batch.sort_by_int(row => row.key)
+    for row in @batch { visit(row) }
+    return
+  }
+
+  @spill()
+  @batch = []
+  file = @file else panic("the rows were spilled")
+
+  // The next key of each run that has one, and that run's index.
+  var heads = Heap<(Int, Int)>()
+  for index, edit run in @runs {
+    if run.next_key(file) is some(key) { heads.push((key, index), (a, b) => a < b) }
+  }
+
+  while heads.peek() is some((_, index)) {
+    edit run = @runs[index]
+    visit(run.rows.pop() else panic("a run with a next key has a row"))
+    if run.next_key(file) is some(key) {
+      heads.replace_first((key, index), (a, b) => a < b)
+    } else {
+      heads.pop((a, b) => a < b)
+    }
+  }
+}
+
+// Reads the run's next block if the current one is used up.
+fn Run.next_key<T: Bytes<bytes.Anywhere> + Plain>(edit self, file: io.File) -> Int? {
+  if @rows.is_empty() {
+    @rows = blocks.read_block<List<Row<T>>>(file, try @unread.pop())
+  }
+
+  @rows.last()?.key
+}

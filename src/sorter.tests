@@ -1,0 +1,32 @@
+import system { FakeDisk }
+
+with Fs, Disk, FileInfo, FileControl = FakeDisk.new()
+
+type BatchSize = Size where 1 <= it <= 6
+
+// Each row's value is its position, which shows the order of ties.
+fn check_sorts(keys: [Int], batch_size: Size) {
+  var sorter = new<Int>(".", batch_size), expected = List<Row<Int>>(), found = List<Row<Int>>()
+  for value, key in keys {
+    sorter.add(key, value)
+    expected.push(Row { key, value })
+  }
+
+  sorter.drain(row => found.push(row))
+  expect found == expected.sorted_by(row => (row.key, row.value))
+  expect io.list_names(".").is_empty()
+}
+
+test "it agrees with a sort in memory" (keys: List<Int>, batch_size: BatchSize) {
+  check_sorts(keys, batch_size)
+}
+
+test "runs can have several blocks, and many ties" {
+  keys = List.filled_by(rows_per_block * 5, i => i * 7919 % 101 - 50)
+  check_sorts(keys, each(rows_per_block, rows_per_block * 2 + 1, keys.size))
+}
+
+test "a full disk is reported" {
+  Fs.free_bytes = 0
+  expect check_sorts([3, 2, 1], 1) fails io.Error { reason: :full, .. }
+}
