@@ -1,4 +1,5 @@
 // One section of the graph: a range of clip ids, and the links that leave those clips.
+import bytes { Bytes }
 import ./credit { ClipId, Weight }
 
 // While a section is loaded, each clip that it mentions has a *slot*, which is its index in
@@ -7,13 +8,15 @@ import ./credit { ClipId, Weight }
 // - `first_own`: the slot of the section's first clip. The rest of its own come right after it.
 // - `link_ends`: for each of its own clips, where that clip's part of `targets` and `weights` ends.
 // - `targets`: the slot that each link leads to.
-pub data Graph {
+pub data Graph is Bytes {
   clips: List<ClipId>,
   first_own: Size,
   link_ends: List<Size>,
   targets: List<Size>,
   weights: List<Weight>,
 }
+
+pub fn Graph.own_clips(self) -> [ClipId] { @clips[@first_own..][..@link_ends.size] }
 
 // Collects a section's clips and links, which have to come in ascending order of their clips.
 pub type Builder {

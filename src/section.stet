@@ -1,5 +1,6 @@
 // A section that's loaded in memory. It absorbs parcels, passes credit along its links, and packs
 // what hasn't settled into new parcels.
+import bytes { Bytes }
 import ./credit { ClipId, Credit, KeepPercent }
 import ./graph { Graph }
 
@@ -9,7 +10,7 @@ const shrink_factor = 8
 
 // An amount of credit for each of some clips, in ascending order of the clips. It's two lists so
 // that it's saved as packed numbers.
-pub data Bundle { clips: List<ClipId> = [], credits: List<Credit> = [] }
+pub data Bundle is Bytes { clips: List<ClipId> = [], credits: List<Credit> = [] }
   where clips.size == credits.size
 
 // Credit for the clips of the section that's numbered `to`.
@@ -98,7 +99,7 @@ inline fn Section.pass_on(edit self, own: Size, percent: KeepPercent) {
 pub fn Section.scores(self) -> Bundle {
   claim result.credits == @kept
 
-  Bundle { clips: @graph.clips[@graph.first_own..][..@kept.size], credits: @kept }
+  Bundle { clips: @graph.own_clips(), credits: @kept }
 }
 
 // Packs the loose credit into one parcel for each section that's owed any, including this one.

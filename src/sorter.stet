@@ -25,7 +25,7 @@ pub type Sorter<T> {
 }
 
 // The file is made in `folder`, and only if there are more than `batch_size` rows.
-pub fn new<T>(folder: Path, batch_size: Size) -> Sorter<T> {
+pub fn new<T>(folder: Path, batch_size: Size = 1 << 20) -> Sorter<T> {
   require batch_size > 0
 
   Sorter { folder, batch_size, writer: blocks.Writer() }
@@ -48,12 +48,12 @@ fn Sorter.spill<T: Bytes<bytes.Anywhere> + Plain>(edit self) {
   @batch.clear()
 }
 
-// Visits the rows in ascending order of their keys. Rows that tie come in the order they were
+// Takes out the rows in ascending order of their keys. Rows that tie come in the order they were
 // added.
-pub fn Sorter.drain<T: Bytes<bytes.Anywhere> + Plain, E>(take self, visit: fn(Row<T>) fails E) {
+pub fn Sorter.drain<T: Bytes<bytes.Anywhere> + Plain, E>(edit self, visit: fn(Row<T>) fails E) {
   if @file is none {
     @batch.sort_by_int(row => row.key)
-    for row in @batch { visit(row) }
+    for row in replace(edit @batch, []) { visit(row) }
     return
   }
 

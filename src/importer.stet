@@ -1,0 +1,118 @@
+// Makes a new job from a list of links, which can be in any order and larger than memory.
+import error
+import file_changes
+import io
+import ./blocks { Place }
+import ./credit { ClipId, Credit, KeepPercent, Weight }
+import ./edges { Link }
+import ./graph
+import ./section { Bundle, Parcel }
+import ./sorter { Sorter }
+import ./store { Plan }
+
+// `section_size` is the number of clips and links at which a section is full.
+pub data Settings { credit_per_clip: Credit, keep_percent: KeepPercent, section_size: Int }
+
+pub fn create_job(folder: Path, take input: io.Reader, settings: Settings) {
+  file_changes.claim_folder(folder, "scores-job", "This folder holds a ranking job.")
+  _lock = store.lock_job(folder)
+  if io.exists(store.graph_path(folder)) { fail error.other("the folder already has a job") }
+
+  // An import that was interrupted may have left some sections.
+  io.remove_tree(store.sections_path(folder))
+  io.make_folders(store.sections_path(folder))
+
+  var links = read_links(folder, input)
+  io.save_with(store.graph_path(folder), add => {
+    var cutter = Cutter { folder, settings }
+    each_clip(edit links, (clip, next) => {
+      if cutter.builder.size() >= settings.section_size { add(cutter.cut()) }
+      cutter.add(clip, next)
+    })
+
+    add(cutter.finish())
+  })
+}
+
+// Each row's key is a clip. It has one of that clip's links, or none if it only says that the clip
+// exists, as it must for one that's only ever linked to.
+fn read_links(folder: Path, take input: io.Reader) -> Sorter<Link?> {
+  var links = sorter.new<Link?>(folder), line_number = 0
+  input.each_line(text => {
+    line_number += 1
+    parsed = edges.parse(text) catch e { fail error.other("line {line_number}: {e.message}") }
+    line = parsed else return
+    links.add(line.clip, line.link)
+    if line.link is some(link) { links.add(link.to, none) }
+  })
+
+  links
+}
+
+// Visits the clips in ascending order, each with its total weight for each clip that it links to.
+fn each_clip<E>(edit links: Sorter<Link?>, visit: fn(ClipId, Map<ClipId, Weight>) fails E) {
+  var current: ClipId? = none, next = Map<ClipId, Weight>(), whole = 0
+  links.drain(row => {
+    if current is some(clip) and clip != row.key {
+      visit(clip, next)
+      (next, whole) = (Map(), 0)
+    }
+
+    current = row.key
+    link = row.value else return
+    whole = whole.checked_add(link.weight)
+      else fail error.other("the TIMES of clip {row.key} add up to more than {Int.max_value()}")
+    next[link.to] = (next.get(link.to) else 0) + link.weight
+  })
+
+  visit(current else fail error.other("the input has no clips"), next)
+}
+
+// Cuts the clips into sections. Its methods return the next bytes of the graph's file.
+type Cutter {
+  folder: Path,
+  settings: Settings,
+  builder: graph.Builder = graph.Builder(),
+  writer: blocks.Writer = blocks.Writer(),
+  start: Credit = 0,
+  clip_count: Size = 0,
+  link_count: Size = 0,
+  starts: List<ClipId> = [],
+  graphs: List<Place> = [],
+}
+
+fn Cutter.add(edit self, clip: ClipId, next: Map<ClipId, Weight>) {
+  @start = @start.checked_add(@settings.credit_per_clip)
+    else fail error.other("the credit adds up to more than {Int.max_value()}, so lower --credit")
+  @clip_count += 1
+  @link_count += next.size
+  @builder.add_clip(clip)
+  for to, weight in next { @builder.add_link(to, weight) }
+}
+
+// Ends a section, and saves its first file, in which all of its clips' credit is waiting.
+fn Cutter.cut(edit self) -> List<u8> {
+  links = replace(edit @builder, graph.Builder()).finish()
+  clips = links.own_clips()
+  section = @starts.size
+  scores = Bundle { clips, credits: List.filled(clips.size, 0) }
+  bundle = Bundle { clips, credits: List.filled(clips.size, @settings.credit_per_clip) }
+  (contents, _) = store.encode_section(section, 0, scores, [Parcel { to: section, bundle }])
+  io.save(store.section_path(@folder, section), contents)
+
+  @starts.push(clips[0])
+  @graphs.push(@writer.add(links))
+  @writer.take_output()
+}
+
+fn Cutter.finish(edit self) -> List<u8> {
+  last_section = @cut()
+  last_section + @writer.finish(Plan {
+    start: @start,
+    keep_percent: @settings.keep_percent,
+    clip_count: @clip_count,
+    link_count: @link_count,
+    starts: @starts,
+    graphs: @graphs,
+  })
+}

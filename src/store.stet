@@ -1,0 +1,88 @@
+// The files in a job's folder:
+//
+//     graph        each section's links, and the plan. The job exists once this does.
+//     sections/N   section N's scores, the parcels that it sent, and its summary.
+//
+// A step is committed by replacing one section's file, so a crash can't leave half of one.
+import bytes { Bytes }
+import error
+import io
+import ./blocks { Damaged, Place }
+import ./credit { ClipId, Credit, KeepPercent }
+import ./ledger { Label, Ledger, Summary }
+import ./section { Bundle, Parcel }
+
+// The index of the graph's file. For each section, `starts` has its first clip, and `graphs` has
+// the place of its links.
+pub data Plan is Bytes {
+  start: Credit,
+  keep_percent: KeepPercent,
+  clip_count: Size,
+  link_count: Size,
+  starts: List<ClipId>,
+  graphs: List<Place>,
+} where not starts.is_empty() and starts.size == graphs.size
+
+pub fn graph_path(folder: Path) -> Path { "{folder}/graph" }
+
+pub fn sections_path(folder: Path) -> Path { "{folder}/sections/" }
+
+pub fn section_path(folder: Path, section: Size) -> Path { "{folder}/sections/{section}" }
+
+// Only one command at a time may change a job. The kernel releases the lock if it's killed.
+pub fn lock_job(folder: Path) -> io.Lock {
+  io.lock("{folder}/", 0s) catch io.Error { reason: :busy, .. } {
+    fail error.other("the job is busy with another command")
+  }
+}
+
+pub fn read_plan(folder: Path) -> Plan {
+  file = io.open(graph_path(folder)) catch io.Error { reason: :missing, .. } {
+    fail error.other("there's no job in {folder}")
+  }
+
+  blocks.read_index<Plan>(file)
+}
+
+// Reads each section's summary. That's all there is to recovering from a kill.
+pub fn read_ledger(folder: Path, plan: Plan) -> Ledger {
+  claim if succeeds {
+    result.start == plan.start and result.summaries.size == plan.starts.size
+  }
+
+  var summaries = List<Summary>()
+  for section in 0..plan.starts.size {
+    summaries.push(blocks.read_index<Summary>(open_section(folder, section)))
+  }
+
+  Ledger.recover(plan.start, summaries)
+    else fail Damaged { problem: "the sections' credit doesn't add up to the starting amount" }
+}
+
+fn open_section(folder: Path, section: Size) -> io.File {
+  io.open(section_path(folder, section)) catch io.Error { reason: :missing, path, .. } {
+    fail Damaged { problem: "{path} is missing" }
+  }
+}
+
+// Returns the contents of a section's file, and the summary that's in them.
+pub fn encode_section(
+  section: Size,
+  step: Size,
+  scores: Bundle,
+  parcels: [Parcel],
+) -> (List<u8>, Summary) {
+  claim result.1.section == section and result.1.step == step
+  claim result.1.total()
+    == scores.credits.sum() + parcels.sum(parcel => parcel.bundle.credits.sum())
+
+  var writer = blocks.Writer(), labels = List<Label>()
+  for Parcel { to, bundle } in parcels {
+    place = writer.add(bundle)
+    labels.push(Label { from: section, to, step, credit: bundle.credits.sum(), place })
+  }
+
+  place = writer.add(scores)
+  summary = Summary { section, step, kept: scores.credits.sum(), scores: place, parcels: labels }
+  (writer.finish(summary), summary)
+}
