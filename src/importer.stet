@@ -98,7 +98,7 @@ fn Cutter.cut(edit self) -> List<u8> {
   scores = Bundle { clips, credits: List.filled(clips.size, 0) }
   bundle = Bundle { clips, credits: List.filled(clips.size, @settings.credit_per_clip) }
   (contents, _) = store.encode_section(section, 0, scores, [Parcel { to: section, bundle }])
-  io.save(store.section_path(@folder, section), contents)
+  store.save_section(@folder, section, contents)
 
   @starts.push(clips[0])
   @graphs.push(@writer.add(links))

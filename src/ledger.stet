@@ -105,6 +105,30 @@ pub fn Ledger.unsettled(self) -> Credit {
   @start - @kept()
 }
 
+// Splits the unsettled credit into what's waiting at clips and what's on its way to another
+// section.
+pub data Tally { waiting: Credit, parceled: Credit, pending_parcels: Size, delivered_parcels: Size }
+
+pub fn Ledger.tally(self) -> Tally {
+  claim kept_in(@summaries) + result.waiting + result.parceled == @start
+
+  var tally = Tally { waiting: 0, parceled: 0, pending_parcels: 0, delivered_parcels: 0 }
+  for sender in @summaries {
+    for label in sender.parcels {
+      if not is_pending(@summaries, label) {
+        tally.delivered_parcels += 1
+      } else if label.to == label.from {
+        tally.waiting += label.credit
+      } else {
+        tally.parceled += label.credit
+        tally.pending_parcels += 1
+      }
+    }
+  }
+
+  tally
+}
+
 // Returns the section with the most credit waiting for it, or the first of them if there's a tie.
 pub fn Ledger.richest(self) -> Size {
   require not @summaries.is_empty()

@@ -22,6 +22,8 @@ fn recovered(summaries: [Summary]) -> Ledger {
 test "recovery sorts delivered parcels from pending ones" {
   ledger = recovered(after_two_steps())
   expect ledger.step == 2 and ledger.kept() == 35 and ledger.unsettled() == 265
+  expect ledger.tally()
+    == Tally { waiting: 105, parceled: 160, pending_parcels: 3, delivered_parcels: 1 }
   expect ledger.intake(2).map(label => label.credit) == [50, 40, 100]
 }
 

@@ -5,6 +5,9 @@ import io
 import ./blocks { Damaged }
 import ./credit { Credit, KeepPercent }
 import ./importer
+import ./ledger { Ledger }
+import ./runner
+import ./store { Plan }
 
 // Ranks clips by passing credit along the links between them. The work is kept in the folder JOB,
 // and can be killed and resumed at any time.
@@ -12,11 +15,18 @@ data Options { command: Command }
 
 type Command =
   | init(job: cli.File, links: cli.FileOrDash, Init)  // make a job from a file of links
+  | run(job: cli.File, Run)                           // start the job, or resume it
+  | status(job: cli.File)                             // say where the credit is
 
 data Init {
   keep: KeepPercent = 15,              // the part of its credit that a clip keeps
   credit: Positive = 1_000_000_000,    // the credit that each clip starts with
   section_size: Positive = 1_000_000,  // the clips and links to load at a time
+}
+
+data Run {
+  until: Credit = 0,  // stop when at most this much is unsettled
+  steps: Size?,       // stop after this many steps
 }
 
 type Positive = Int where it >= 1
@@ -35,7 +45,31 @@ fn perform(command: Command) {
         section_size: init.section_size,
       },
     )
+    :run(job, run) => {
+      _ = runner.run(job.path(), runner.Goal { until: run.until, steps: run.steps })
+    }
+    :status(job) => {
+      plan = store.read_plan(job.path())
+      io.write_stdout(status_text(plan, store.read_ledger(job.path(), plan)))
+    }
   }
+}
+
+fn status_text(plan: Plan, books: Ledger) -> Text {
+  tally = books.tally()
+  """
+    clips {plan.clip_count}
+    links {plan.link_count}
+    sections {plan.starts.size}
+    steps {books.step}
+    start {books.start}
+    kept {books.kept()}
+    waiting {tally.waiting}
+    parceled {tally.parceled}
+    pending-parcels {tally.pending_parcels}
+    delivered-parcels {tally.delivered_parcels}
+
+    """
 }
 
 fn main() -> u8 {

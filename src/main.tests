@@ -46,3 +46,34 @@ test "init overwrites neither a job nor someone's files" with scenarios {
     expect read_file("mine/sections/0") == "my notes"
   })
 }
+
+// Worked by hand: clips 1 and 2 keep 15 and 25, and a remainder of 1 waits at clip 1. Then clips 3
+// and 4 absorb 138 and 21, keep 36 and 19, and send 253 to clip 1 and 51 to clip 5.
+test "status follows the credit from step to step" with scenarios {
+  with_tool(() => {
+    expect run_command("init job links --section-size 4 --credit 100") == CommandResult {}
+    expect run_command("run job --steps 2") == CommandResult {}
+    expect run_command("status job").stdout == """
+      clips 6
+      links 6
+      sections 3
+      steps 2
+      start 600
+      kept 95
+      waiting 201
+      parceled 304
+      pending-parcels 2
+      delivered-parcels 1
+
+      """
+
+    expect run_command("run job") == CommandResult {}
+    expect run_command("status job").stdout.contains("kept 600\nwaiting 0\nparceled 0\n")
+  })
+}
+
+test "a folder with no job is refused" with scenarios {
+  with_tool(() => {
+    expect run_command("{each("run", "status")} job") == refusal("there's no job in job")
+  })
+}

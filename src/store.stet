@@ -6,9 +6,11 @@
 // A step is committed by replacing one section's file, so a crash can't leave half of one.
 import bytes { Bytes }
 import error
+import file_changes
 import io
 import ./blocks { Damaged, Place }
 import ./credit { ClipId, Credit, KeepPercent }
+import ./graph { Graph }
 import ./ledger { Label, Ledger, Summary }
 import ./section { Bundle, Parcel }
 
@@ -27,13 +29,20 @@ pub fn graph_path(folder: Path) -> Path { "{folder}/graph" }
 
 pub fn sections_path(folder: Path) -> Path { "{folder}/sections/" }
 
-pub fn section_path(folder: Path, section: Size) -> Path { "{folder}/sections/{section}" }
+fn section_path(folder: Path, section: Size) -> Path { "{folder}/sections/{section}" }
 
 // Only one command at a time may change a job. The kernel releases the lock if it's killed.
 pub fn lock_job(folder: Path) -> io.Lock {
   io.lock("{folder}/", 0s) catch io.Error { reason: :busy, .. } {
     fail error.other("the job is busy with another command")
   }
+}
+
+// A run that was killed may have renamed a section's file without syncing the folder. That step has
+// to be durable before another builds on it, or a power cut could keep just the later one.
+pub fn prepare_to_resume(folder: Path) {
+  io.sync(sections_path(folder))
+  _ = file_changes.remove_temps(sections_path(folder))
 }
 
 pub fn read_plan(folder: Path) -> Plan {
@@ -57,6 +66,34 @@ pub fn read_ledger(folder: Path, plan: Plan) -> Ledger {
 
   Ledger.recover(plan.start, summaries)
     else fail Damaged { problem: "the sections' credit doesn't add up to the starting amount" }
+}
+
+pub fn read_graph(folder: Path, plan: Plan, section: Size) -> Graph {
+  blocks.read_block<Graph>(io.open(graph_path(folder)), plan.graphs[section])
+}
+
+pub fn read_scores(folder: Path, summary: Summary) -> Bundle {
+  claim if succeeds { result.credits.sum() == summary.kept }
+
+  read_bundle(folder, summary.section, summary.scores, summary.kept)
+}
+
+pub fn read_parcel(folder: Path, label: Label) -> Bundle {
+  claim if succeeds { result.credits.sum() == label.credit }
+
+  read_bundle(folder, label.from, label.place, label.credit)
+}
+
+fn read_bundle(folder: Path, section: Size, place: Place, expected: Credit) -> Bundle {
+  claim if succeeds { result.credits.sum() == expected }
+
+  file = open_section(folder, section)
+  bundle = blocks.read_block<Bundle>(file, place)
+  if bundle.credits.sum(amount => i128(amount)) != expected {
+    fail blocks.damaged(file, "doesn't hold the credit that its summary lists")
+  }
+
+  bundle
 }
 
 fn open_section(folder: Path, section: Size) -> io.File {
@@ -85,4 +122,9 @@ pub fn encode_section(
   place = writer.add(scores)
   summary = Summary { section, step, kept: scores.credits.sum(), scores: place, parcels: labels }
   (writer.finish(summary), summary)
+}
+
+// Replaces the file atomically and durably.
+pub fn save_section(folder: Path, section: Size, contents: [u8]) {
+  io.save(section_path(folder, section), contents)
 }

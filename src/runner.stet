@@ -1,0 +1,59 @@
+// Works through a job a step at a time. A step loads one section, and commits it again.
+import ./blocks { Damaged }
+import ./credit { Credit }
+import ./ledger { Ledger }
+import ./section { Section, UnknownClip }
+import ./store { Plan }
+
+// The run ends once at most `until` is unsettled, or after `steps` steps.
+pub data Goal { until: Credit, steps: Size? }
+
+pub fn run(folder: Path, goal: Goal) -> Ledger {
+  plan = store.read_plan(folder)
+  _lock = store.lock_job(folder)
+  store.prepare_to_resume(folder)
+
+  var books = store.read_ledger(folder, plan), steps = 0
+  while books.unsettled() > goal.until and steps != goal.steps {
+    step(folder, plan, edit books, books.richest())
+    steps += 1
+  }
+
+  books
+}
+
+fn step(folder: Path, plan: Plan, edit books: Ledger, index: Size) {
+  require books.summaries.size == plan.starts.size, index < plan.starts.size
+
+  var loaded = load(folder, plan, books, index)
+  loaded.spread(plan.keep_percent)
+  (contents, summary) =
+    store.encode_section(index, books.step + 1, loaded.scores(), loaded.pack(plan.starts))
+  store.save_section(folder, index, contents)
+  books.commit(summary)
+}
+
+// Reads a section, and absorbs its parcels one at a time, since together they may not fit in
+// memory.
+fn load(folder: Path, plan: Plan, books: Ledger, index: Size) -> Section {
+  require index < books.summaries.size
+  claim if succeeds {
+    result.kept.sum() == books.summaries[index].kept
+      and result.loose.sum() == ledger.intake_of(books.summaries, index)
+  }
+
+  scores = store.read_scores(folder, books.summaries[index])
+  links = store.read_graph(folder, plan, index)
+  if scores.clips != links.own_clips() {
+    fail Damaged { problem: "section {index} has the wrong clips" }
+  }
+
+  var loaded = Section(links, scores.credits)
+  for label in books.intake(index) {
+    loaded.absorb(store.read_parcel(folder, label)) catch UnknownClip(e) {
+      fail Damaged { problem: "section {index} has a parcel for an unknown clip, {e.clip}" }
+    }
+  }
+
+  loaded
+}
