@@ -113,7 +113,10 @@ pub fn Ledger.tally(self) -> Tally {
   claim kept_in(@summaries) + result.waiting + result.parceled == @start
 
   var tally = Tally { waiting: 0, parceled: 0, pending_parcels: 0, delivered_parcels: 0 }
-  for sender in @summaries {
+  for from, sender in @summaries {
+    invariant tally.waiting + tally.parceled
+      == @summaries[..from].sum(earlier => pending_from(@summaries, earlier))
+
     for label in sender.parcels {
       if not is_pending(@summaries, label) {
         tally.delivered_parcels += 1

@@ -25,6 +25,18 @@ pub fn run(folder: Path, goal: Goal) -> Ledger {
 fn step(folder: Path, plan: Plan, edit books: Ledger, index: Size) {
   require books.summaries.size == plan.starts.size, index < plan.starts.size
 
+  // No section has more credit waiting than this one.
+  proved require every other in 0..plan.starts.size {
+    ledger.waiting_for(books.summaries, other) <= ledger.waiting_for(books.summaries, index)
+  }
+
+  claim books.start == old books.start and books.summaries.size == old books.summaries.size
+
+  // A step changes the disk with one save, and in no other way.
+  claim never uses files except [files.read, store.save_section]
+  claim store.save_section.calls.size <= 1
+  claim if succeeds { store.save_section(section: index) returned _ }
+
   var loaded = load(folder, plan, books, index)
   loaded.spread(plan.keep_percent)
   (contents, summary) =

@@ -110,6 +110,10 @@ pub fn encode_section(
   parcels: [Parcel],
 ) -> (List<u8>, Summary) {
   claim result.1.section == section and result.1.step == step
+  claim every count: Size {
+    if parcels.all(parcel => parcel.to < count) { result.1.fits(section, count) }
+  }
+
   claim result.1.total()
     == scores.credits.sum() + parcels.sum(parcel => parcel.bundle.credits.sum())
 
