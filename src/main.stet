@@ -8,6 +8,7 @@ import ./importer
 import ./ledger { Ledger }
 import ./runner
 import ./store { Plan }
+import ./ranking
 
 // Ranks clips by passing credit along the links between them. The work is kept in the folder JOB,
 // and can be killed and resumed at any time.
@@ -15,8 +16,9 @@ data Options { command: Command }
 
 type Command =
   | init(job: cli.File, links: cli.FileOrDash, Init)  // make a job from a file of links
-  | run(job: cli.File, Run)                           // start the job, or resume it
-  | status(job: cli.File)                             // say where the credit is
+  | run(job: cli.File, Run)  // start or resume the job, and save JOB/ranking.tsv
+  | rank(job: cli.File, Rank)  // print the ranking so far
+  | status(job: cli.File)  // say where the credit is
 
 data Init {
   keep: KeepPercent = 15,              // the part of its credit that a clip keeps
@@ -27,6 +29,10 @@ data Init {
 data Run {
   until: Credit = 0,  // stop when at most this much is unsettled
   steps: Size?,       // stop after this many steps
+}
+
+data Rank {
+  top: Size?,  // print only this many clips
 }
 
 type Positive = Int where it >= 1
@@ -45,8 +51,11 @@ fn perform(command: Command) {
         section_size: init.section_size,
       },
     )
-    :run(job, run) => {
-      _ = runner.run(job.path(), runner.Goal { until: run.until, steps: run.steps })
+    :run(job, run) => runner.run(job.path(), runner.Goal { until: run.until, steps: run.steps })
+    :rank(job, rank) => {
+      books = store.read_ledger(job.path(), store.read_plan(job.path()))
+      var ranked = ranking.gather(job.path(), books)
+      io.with_stdout(add => ranked.write(rank.top, add))
     }
     :status(job) => {
       plan = store.read_plan(job.path())

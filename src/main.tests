@@ -74,6 +74,39 @@ test "status follows the credit from step to step" with scenarios {
 
 test "a folder with no job is refused" with scenarios {
   with_tool(() => {
-    expect run_command("{each("run", "status")} job") == refusal("there's no job in job")
+    expect run_command("{each("run", "rank", "status")} job") == refusal("there's no job in job")
+  })
+}
+
+// Clip 1 keeps 50 and passes 50 to clip 2, which keeps its 150. The section of 3 and 4 comes next.
+test "an order becomes certain once its gap exceeds the unsettled credit" with scenarios {
+  with_tool(() => {
+    options = "--section-size 3 --credit 100 --keep 50"
+    expect run_command("init job - {options}", input: "1 2\n3\n4\n") == CommandResult {}
+    expect run_command("run job --until 200") == CommandResult {}
+    expect read_file("job/ranking.tsv") == """
+      # step 1
+      # start 400
+      # unsettled 200
+      # rank\tclip\tscore\tabove-next
+      1\t2\t150\tuncertain
+      2\t1\t50\tuncertain
+      3\t3\t0\tuncertain
+      4\t4\t0\t-
+
+      """
+
+    expect run_command("run job") == CommandResult {}
+    heading = "# step 2\n# start 400\n# unsettled 0\n# rank\tclip\tscore\tabove-next\n"
+    lines: [Str] = [
+      "1\t2\t150\tcertain\n",
+      "2\t3\t100\tuncertain\n",
+      "3\t4\t100\tcertain\n",
+      "4\t1\t50\t-\n",
+    ]
+    expect read_file("job/ranking.tsv") == heading + lines.join("")
+    for top in 0..=5 {
+      expect run_command("rank job --top {top}").stdout == heading + lines.first_items(top).join("")
+    }
   })
 }

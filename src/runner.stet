@@ -1,14 +1,17 @@
 // Works through a job a step at a time. A step loads one section, and commits it again.
+import io
 import ./blocks { Damaged }
 import ./credit { Credit }
 import ./ledger { Ledger }
 import ./section { Section, UnknownClip }
 import ./store { Plan }
+import ./ranking
 
 // The run ends once at most `until` is unsettled, or after `steps` steps.
 pub data Goal { until: Credit, steps: Size? }
 
-pub fn run(folder: Path, goal: Goal) -> Ledger {
+// Ends by saving the ranking.
+pub fn run(folder: Path, goal: Goal) {
   plan = store.read_plan(folder)
   _lock = store.lock_job(folder)
   store.prepare_to_resume(folder)
@@ -19,7 +22,8 @@ pub fn run(folder: Path, goal: Goal) -> Ledger {
     steps += 1
   }
 
-  books
+  var ranked = ranking.gather(folder, books)
+  io.save_with(store.ranking_path(folder), add => ranked.write(none, add))
 }
 
 fn step(folder: Path, plan: Plan, edit books: Ledger, index: Size) {

@@ -2,6 +2,7 @@
 //
 //     graph        each section's links, and the plan. The job exists once this does.
 //     sections/N   section N's scores, the parcels that it sent, and its summary.
+//     ranking.tsv  the ranking from the end of the latest run. Nothing reads it.
 //
 // A step is committed by replacing one section's file, so a crash can't leave half of one.
 import bytes { Bytes }
@@ -29,6 +30,8 @@ pub fn graph_path(folder: Path) -> Path { "{folder}/graph" }
 
 pub fn sections_path(folder: Path) -> Path { "{folder}/sections/" }
 
+pub fn ranking_path(folder: Path) -> Path { "{folder}/ranking.tsv" }
+
 fn section_path(folder: Path, section: Size) -> Path { "{folder}/sections/{section}" }
 
 // Only one command at a time may change a job. The kernel releases the lock if it's killed.
@@ -42,6 +45,7 @@ pub fn lock_job(folder: Path) -> io.Lock {
 // to be durable before another builds on it, or a power cut could keep just the later one.
 pub fn prepare_to_resume(folder: Path) {
   io.sync(sections_path(folder))
+  _ = file_changes.remove_temps(folder)
   _ = file_changes.remove_temps(sections_path(folder))
 }
 

@@ -1,0 +1,78 @@
+// Orders the clips by the credit that they've kept, and says which of those orders are certain.
+import io
+import ./credit { ClipId, Credit }
+import ./ledger { Ledger }
+import ./sorter { Sorter }
+import ./store
+
+// Each row's key is its clip's score, negated so that the highest comes first.
+pub type Ranking { step: Size, start: Credit, unsettled: Credit, rows: Sorter<ClipId> }
+
+data Entry { rank: Size, clip: ClipId, score: Credit }
+
+// Reads all the scores. After this, the ranking doesn't need the sections' files.
+pub fn gather(folder: Path, books: Ledger) -> Ranking {
+  claim if succeeds { result.unsettled == ledger.pending_in(books.summaries) }
+
+  var rows = sorter.new<ClipId>(folder)
+  for summary in books.summaries {
+    scores = store.read_scores(folder, summary)
+    for index, clip in scores.clips { rows.add(-scores.credits[index], clip) }
+  }
+
+  Ranking { step: books.step, start: books.start, unsettled: books.unsettled(), rows }
+}
+
+// Writes the first `top` clips, or all of them.
+pub fn Ranking.write(edit self, top: Int?, add: fn([u8]) fails io.Error) {
+  unsettled = @unsettled
+  add("# step {@step}\n# start {@start}\n# unsettled {unsettled}\n")
+  add("# rank\tclip\tscore\tabove-next\n")
+
+  // A clip's line has to wait for the next clip's score.
+  var previous: Entry? = none, rank = 0
+  @rows.drain(row => {
+    score = -row.key
+    if previous.take() is some(entry) { add(line(entry, score, unsettled)) }
+    if rank == top { return }
+    rank += 1
+    previous = Entry { rank, clip: row.value, score }
+  })
+
+  if previous is some(last) { add(line(last, none, unsettled)) }
+}
+
+fn line(entry: Entry, next_score: Credit?, unsettled: Credit) -> Text {
+  "{entry.rank}\t{entry.clip}\t{entry.score}\t{order_label(entry.score, next_score, unsettled)}\n"
+}
+
+pub fn order_label(score: Credit, next_score: Credit?, unsettled: Credit) -> Str {
+  claim (result == "certain") == (next_score is some(next) and score - next > unsettled)
+
+  next = next_score else return "-"
+  if score - next > unsettled { "certain" } else { "uncertain" }
+}
+
+test order_label {
+  10, 4, 5    => "certain"
+  10, 5, 5    => "uncertain"
+  10, 9, 0    => "certain"
+  10, 10, 0   => "uncertain"
+  10, none, 0 => "-"
+}
+
+// However the unsettled credit ends up, a clip never catches one that's certainly above it.
+pub proof fn certain_order_lasts(
+  now: [Credit],
+  later: [Credit],
+  unsettled: Credit,
+  a: Size,
+  b: Size,
+) {
+  require later.size == now.size, a < now.size, b < now.size
+  require every i in 0..now.size { later[i] >= now[i] }
+  require later.sum() <= now.sum() + unsettled
+  claim if order_label(now[a], now[b], unsettled) == "certain" { later[a] > later[b] }
+
+  sum_le(range_list(0, now.size), i => now.with_item_at(b, later[b])[i], i => later[i])
+}
