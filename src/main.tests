@@ -1,5 +1,6 @@
 // These tests run the real main on a simulated machine.
 import server/scenarios { CommandResult, read_file, run_command, write_file }
+import ./model { Model, Watch }
 
 // Clip 5 is only ever linked to, and clip 6 has no links at all.
 const links = "# clip next times\n3 1\n1 2 3\n2 3\n1 4\n4 5\n4 1\n6\n"
@@ -107,6 +108,35 @@ test "an order becomes certain once its gap exceeds the unsettled credit" with s
     expect read_file("job/ranking.tsv") == heading + lines.join("")
     for top in 0..=5 {
       expect run_command("rank job --top {top}").stdout == heading + lines.first_items(top).join("")
+    }
+  })
+}
+
+// With few clips there are many cycles, self-links, repeated links and ties.
+type FewClips = Int where 0 <= it <= 7
+type Small = Int where 1 <= it <= 9
+type Watches = List<(FewClips, FewClips, Small)> where 1 <= it.size <= 20
+type SomeCredit = Int where 1 <= it <= 100_000
+
+test "a job that's stopped and resumed agrees with a plain model" (
+  lines: Watches,
+  keep: KeepPercent,
+  credit: SomeCredit,
+  section_size: Small,
+  runs: [Small; 3],
+) with scenarios {
+  watches =
+    lines.map(((clip, next, times)) => Watch { clip: clip * 1000, next: next * 1000, times })
+  input = watches.map(watch => "{watch.clip} {watch.next} {watch.times}").join("\n")
+  with_tool(() => {
+    var model = Model(watches, keep, credit, section_size)
+    options = "--keep {keep} --credit {credit} --section-size {section_size}"
+    expect run_command("init job - {options}", input: input) == CommandResult {}
+    for steps in runs {
+      expect run_command("run job --steps {steps}") == CommandResult {}
+      for _ in 0..steps { model.step() }
+      expect run_command("status job").stdout.contains(model.balance())
+      expect read_file("job/ranking.tsv") == model.ranking()
     }
   })
 }

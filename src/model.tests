@@ -1,0 +1,110 @@
+// A slow, plain job that holds everything in memory. It calls none of the program's code.
+
+pub data Watch { clip: Int, next: Int, times: Int }
+
+// `parcels` has the credit on its way from a section to a clip. A parcel is removed when it's
+// absorbed.
+pub type Model {
+  watches: List<Watch>,
+  keep: Int,
+  start: Int,
+  sections: List<List<Int>> = [],
+  kept: Map<Int, Int> = Map(),
+  waiting: Map<Int, Int> = Map(),
+  parcels: Map<(Int, Int), Int> = Map(),
+  steps: Int = 0,
+}
+
+pub fn Model.new(watches: [Watch], keep: Int, credit: Int, section_size: Int) -> Model {
+  clips =
+    Set.of(watches.map(watch => watch.clip) + watches.map(watch => watch.next)).keys().sorted()
+  var model = Model { watches: copy watches, keep, start: credit * clips.size }, size = section_size
+  for clip in clips {
+    if size >= section_size {
+      model.sections.push([])
+      size = 0
+    }
+
+    model.sections[model.sections.size - 1].push(clip)
+    size += 1 + model.links(clip).size
+    model.kept[clip] = 0
+    model.waiting[clip] = credit
+  }
+
+  model
+}
+
+fn Model.links(self, clip: Int) -> Map<Int, Int> {
+  var links = Map<Int, Int>()
+  for watch in @watches {
+    if watch.clip == clip { links.get_or_insert(watch.next, 0) += watch.times }
+  }
+
+  links
+}
+
+fn Model.waiting_at(self, clips: [Int]) -> Int { clips.sum(clip => @waiting[clip]) }
+
+fn Model.parceled_to(self, clips: [Int]) -> Int {
+  @parcels.entry_list().sum(entry => if clips.has(entry.key.1) { entry.value } else { 0 })
+}
+
+fn Model.unsettled(self) -> Int { @waiting.values().sum() + @parcels.values().sum() }
+
+// Does nothing if the job is done.
+pub fn Model.step(edit self) {
+  if @unsettled() == 0 { return }
+  @steps += 1
+  amounts = @sections.map(clips => @waiting_at(clips) + @parceled_to(clips))
+  section = amounts.find_where(amount => amount == amounts.max()) else panic("there's a section")
+  clips = copy @sections[section]
+
+  for entry in @parcels.entry_list() {
+    if clips.has(entry.key.1) { @waiting[entry.key.1] += entry.value }
+  }
+
+  @parcels.retain((key, _) => not clips.has(key.1))
+  while @waiting_at(clips) * 8 > amounts[section] {
+    for clip in clips { @pass_on(section, clip) }
+  }
+}
+
+fn Model.pass_on(edit self, section: Int, clip: Int) {
+  links = @links(clip)
+  amount = @waiting[clip]
+  keep = if links.is_empty() { amount } else { (amount * @keep + 99) / 100 }
+  @kept[clip] += keep
+  @waiting[clip] -= keep
+  for next, times in links {
+    share = (amount - keep) * times / links.values().sum()
+    @waiting[clip] -= share
+    if @sections[section].has(next) {
+      @waiting[next] += share
+    } else {
+      @parcels.get_or_insert((section, next), 0) += share
+    }
+  }
+}
+
+// The lines of `status` that say where the credit is.
+pub fn Model.balance(self) -> Text {
+  "steps {@steps}\nstart {@start}\nkept {@kept.values().sum()}\n"
+    + "waiting {@waiting.values().sum()}\nparceled {@parcels.values().sum()}\n"
+}
+
+pub fn Model.ranking(self) -> Text {
+  var text = "# step {@steps}\n# start {@start}\n# unsettled {@unsettled()}\n"
+  text.add("# rank\tclip\tscore\tabove-next\n")
+  clips = @kept.keys().sorted_by(clip => (-@kept[clip], clip))
+  for index, clip in clips {
+    label = match clips.get(index + 1) {
+      some(next) if @kept[clip] > @kept[next] + @unsettled() => "certain"
+      some(_) => "uncertain"
+      none => "-"
+    }
+
+    text.add("{index + 1}\t{clip}\t{@kept[clip]}\t{label}\n")
+  }
+
+  text
+}
