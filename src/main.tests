@@ -1,5 +1,5 @@
 // These tests run the real main on a simulated machine.
-import server/scenarios { CommandResult, read_file, run_command, write_file }
+import server/scenarios { CommandResult, check_all_or_nothing, read_file, run_command, write_file }
 import ./model { Model, Watch }
 
 // Clip 5 is only ever linked to, and clip 6 has no links at all.
@@ -139,4 +139,60 @@ test "a job that's stopped and resumed agrees with a plain model" (
       expect read_file("job/ranking.tsv") == model.ranking()
     }
   })
+}
+
+// A job of three sections that takes several steps, with parcels going both ways.
+const small_options = "--section-size 4 --credit 20 --keep 50"
+
+fn with_job(scene: fn()) {
+  with_tool(() => {
+    expect run_command("init job links {small_options}") == CommandResult {}
+    scene()
+  })
+}
+
+// The model of that job at each of its steps, from the start to the end.
+fn history() -> List<Model> {
+  lines = [(3, 1, 1), (1, 2, 3), (2, 3, 1), (1, 4, 1), (4, 5, 1), (4, 1, 1)]
+  watches = lines.map(((clip, next, times)) => Watch { clip, next, times })
+  var model = Model(watches, 50, 20, 4, lone_clips: [6]), states: List<Model> = [model]
+  while model.unsettled() > 0 {
+    model.step()
+    states.push(model)
+  }
+
+  states
+}
+
+// Expects the job to be just as it would be after some whole number of steps, and returns that.
+fn steps_committed() -> Int {
+  status = run_command("status job").stdout
+  steps = history().find_where(model => status.contains(model.balance()))
+  expect steps is not none
+  steps else panic("it was just expected")
+}
+
+fn expect_to_finish() {
+  expect run_command("run job") == CommandResult {}
+  expect read_file("job/ranking.tsv") == history().last()?.ranking()
+}
+
+test "whatever fails during a run, the job goes on to the same ranking" with scenarios {
+  with_job(() => {
+    outcome = simulate(() => run_command("run job"))
+    steps = steps_committed()
+    if outcome.exit_code == 0 { expect steps == history().size - 1 }
+    expect_to_finish()
+  })
+}
+
+test "a step is all or nothing, even if its recovery is interrupted too" with scenarios {
+  with_job(() => {
+    expect run_command("run job --steps 1") == CommandResult {}
+    check_all_or_nothing("run job --until {history()[2].unsettled()}", reads: ["status job"])
+  })
+}
+
+test "an import is all or nothing" with scenarios {
+  with_tool(() => check_all_or_nothing("init job links {small_options}", reads: ["status job"]))
 }

@@ -15,9 +15,16 @@ pub type Model {
   steps: Int = 0,
 }
 
-pub fn Model.new(watches: [Watch], keep: Int, credit: Int, section_size: Int) -> Model {
-  clips =
-    Set.of(watches.map(watch => watch.clip) + watches.map(watch => watch.next)).keys().sorted()
+pub fn Model.new(
+  watches: [Watch],
+  keep: Int,
+  credit: Int,
+  section_size: Int,
+  lone_clips: [Int] = [],
+) -> Model {
+  clips = Set.of(watches.map(watch => watch.clip) + watches.map(watch => watch.next) + lone_clips)
+    .keys()
+    .sorted()
   var model = Model { watches: copy watches, keep, start: credit * clips.size }, size = section_size
   for clip in clips {
     if size >= section_size {
@@ -49,7 +56,7 @@ fn Model.parceled_to(self, clips: [Int]) -> Int {
   @parcels.entry_list().sum(entry => if clips.has(entry.key.1) { entry.value } else { 0 })
 }
 
-fn Model.unsettled(self) -> Int { @waiting.values().sum() + @parcels.values().sum() }
+pub fn Model.unsettled(self) -> Int { @waiting.values().sum() + @parcels.values().sum() }
 
 // Does nothing if the job is done.
 pub fn Model.step(edit self) {
