@@ -53,15 +53,18 @@ fn perform(command: Command) {
     )
     :run(job, run) => runner.run(job.path(), runner.Goal { until: run.until, steps: run.steps })
     :rank(job, rank) => {
-      books = store.read_ledger(job.path(), store.read_plan(job.path()))
-      var ranked = ranking.gather(job.path(), books)
+      var ranked = inspect(job.path(), (_, books) => ranking.gather(job.path(), books))
       io.with_stdout(add => ranked.write(rank.top, add))
     }
-    :status(job) => {
-      plan = store.read_plan(job.path())
-      io.write_stdout(status_text(plan, store.read_ledger(job.path(), plan)))
-    }
+    :status(job) => io.write_stdout(inspect(job.path(), status_text))
   }
+}
+
+// Looks at a job that may be running. Print afterward, so that a slow reader can't hold it up.
+fn inspect<T: Owned, E>(folder: Path, look: fn(Plan, Ledger) -> T fails E) -> T {
+  plan = store.read_plan(folder)
+  _lock = store.hold_still(folder)
+  look(plan, store.read_ledger(folder, plan))
 }
 
 fn status_text(plan: Plan, books: Ledger) -> Text {

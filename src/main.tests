@@ -1,5 +1,8 @@
 // These tests run the real main on a simulated machine.
-import server/scenarios { CommandResult, check_all_or_nothing, read_file, run_command, write_file }
+import tasks
+import server/scenarios {
+  CommandResult, check_all_or_nothing, check_concurrent, read_file, run_command, write_file,
+}
 import ./model { Model, Watch }
 
 // Clip 5 is only ever linked to, and clip 6 has no links at all.
@@ -195,4 +198,39 @@ test "a step is all or nothing, even if its recovery is interrupted too" with sc
 
 test "an import is all or nothing" with scenarios {
   with_tool(() => check_all_or_nothing("init job links {small_options}", reads: ["status job"]))
+}
+
+// Commands that may run at the same time on a job.
+table Concurrent | arguments: Str {
+  step           | "run job --steps 1"
+  rank           | "rank job"
+  status         | "status job"
+}
+
+test "two commands at once act as if one ran after the other" with scenarios {
+  (first, second) = (each(Concurrent.all), each(Concurrent.all))
+  with_job(() => check_concurrent(first.arguments, second.arguments, busy: ["the job is busy"]))
+}
+
+test "two imports at once make one job" with scenarios {
+  with_tool(
+    () => check_concurrent(
+      "init job links {small_options}",
+      "init job links",
+      reads: ["status job"],
+      busy: ["the job is busy"],
+    )
+  )
+}
+
+test "readers see whole steps while two runs race" with scenarios {
+  with_job(() => {
+    commands: [Str] = ["run job", "run job", "rank job", "status job"]
+    results = simulate(only: [], () => tasks.map(commands, command => run_command(command)))
+    busy = refusal("the job is busy with another command")
+    expect results[..2].all(result => result == CommandResult {} or result == busy)
+    expect history().any(model => results[2].stdout == model.ranking())
+    expect history().any(model => results[3].stdout.contains(model.balance()))
+    expect read_file("job/ranking.tsv") == history().last()?.ranking()
+  })
 }

@@ -41,12 +41,18 @@ pub fn lock_job(folder: Path) -> io.Lock {
   }
 }
 
+// While this is held, a running job's next commit waits, so the sections' files agree with each
+// other.
+pub fn hold_still(folder: Path) -> io.Lock { io.lock(sections_path(folder), shared: true) }
+
 // A run that was killed may have renamed a section's file without syncing the folder. That step has
-// to be durable before another builds on it, or a power cut could keep just the later one.
+// to be durable before another builds on it, or a power cut could keep just the later one. The
+// same goes for an import that was killed as it ended.
 pub fn prepare_to_resume(folder: Path) {
-  io.sync(sections_path(folder))
-  _ = file_changes.remove_temps(folder)
-  _ = file_changes.remove_temps(sections_path(folder))
+  for each_folder in [folder, sections_path(folder)] {
+    io.sync(each_folder)
+    _ = file_changes.remove_temps(each_folder)
+  }
 }
 
 pub fn read_plan(folder: Path) -> Plan {
@@ -132,7 +138,8 @@ pub fn encode_section(
   (writer.finish(summary), summary)
 }
 
-// Replaces the file atomically and durably.
+// Replaces the file atomically and durably, once no reader is holding the job still.
 pub fn save_section(folder: Path, section: Size, contents: [u8]) {
+  _lock = io.lock(sections_path(folder))
   io.save(section_path(folder, section), contents)
 }
