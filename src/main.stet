@@ -51,7 +51,10 @@ fn perform(command: Command) {
         section_size: init.section_size,
       },
     )
-    :run(job, run) => runner.run(job.path(), runner.Goal { until: run.until, steps: run.steps })
+    :run(job, run) => {
+      received = runner.run(job.path(), runner.Goal { until: run.until, steps: run.steps })
+      if received is some(signal) { Signals.exit_with_signal(signal) }
+    }
     :rank(job, rank) => {
       var ranked = inspect(job.path(), (_, books) => ranking.gather(job.path(), books))
       io.with_stdout(add => ranked.write(rank.top, add))

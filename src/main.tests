@@ -1,7 +1,9 @@
 // These tests run the real main on a simulated machine.
 import tasks
+import unix
 import server/scenarios {
-  CommandResult, check_all_or_nothing, check_concurrent, read_file, run_command, write_file,
+  CommandResult, check_all_or_nothing, check_concurrent, read_file, run_command, set_disk_fault,
+  start_command, wait, write_file,
 }
 import ./model { Model, Watch }
 
@@ -232,5 +234,21 @@ test "readers see whole steps while two runs race" with scenarios {
     expect history().any(model => results[2].stdout == model.ranking())
     expect history().any(model => results[3].stdout.contains(model.balance()))
     expect read_file("job/ranking.tsv") == history().last()?.ranking()
+  })
+}
+
+test "a signal ends the run after its step, with a ranking" with scenarios {
+  (signal, exit_code) = each((unix.SignalKind.int, 130), (unix.SignalKind.term, 143))
+  with_job(() => {
+    set_disk_fault(:slow(100ms))
+    process = start_command("run job")
+    wait(500ms)
+    process.signal(signal)
+    expect process.wait_for_exit(1m) == exit_code
+
+    steps = steps_committed()
+    expect 0 < steps < history().size - 1
+    expect read_file("job/ranking.tsv") == history()[steps].ranking()
+    expect_to_finish()
   })
 }

@@ -1,5 +1,7 @@
 // Works through a job a step at a time. A step loads one section, and commits it again.
 import io
+import sockets
+import unix
 import ./blocks { Damaged }
 import ./credit { Credit }
 import ./ledger { Ledger }
@@ -10,20 +12,27 @@ import ./ranking
 // The run ends once at most `until` is unsettled, or after `steps` steps.
 pub data Goal { until: Credit, steps: Size? }
 
-// Ends by saving the ranking.
-pub fn run(folder: Path, goal: Goal) {
+// Ends by saving the ranking. A signal that asks it to stop ends the run early, and is returned.
+pub fn run(folder: Path, goal: Goal) -> unix.SignalKind? {
   plan = store.read_plan(folder)
   _lock = store.lock_job(folder)
   store.prepare_to_resume(folder)
 
   var books = store.read_ledger(folder, plan), steps = 0
-  while books.unsettled() > goal.until and steps != goal.steps {
-    step(folder, plan, edit books, books.richest())
-    steps += 1
-  }
+  received = sockets.receive_signals([:int, :term], signals => {
+    while books.unsettled() > goal.until and steps != goal.steps {
+      step(folder, plan, edit books, books.richest())
+      steps += 1
+      if signals.next(wait: 0s) is some(signal) { return signal }
+    }
 
+    none
+  })
+
+  // Signals have their usual effect again, so a second Ctrl-C doesn't have to wait for the ranking.
   var ranked = ranking.gather(folder, books)
   io.save_with(store.ranking_path(folder), add => ranked.write(none, add))
+  received
 }
 
 fn step(folder: Path, plan: Plan, edit books: Ledger, index: Size) {
