@@ -11,5 +11,5 @@
 3. An order is labeled certain only if the gap exceeds all the unsettled credit, so no later step reverses it.
 4. A kill, a power cut or a full disk costs at most the step in progress. The job goes on to the same ranking as if nothing had happened.
 5. Each step works on the section with the most credit waiting.
-6. A damaged job is refused, and never ranked.
+6. Damage to a job's files is reported when they're read, and never turns into a wrong ranking.
 7. The graph doesn't have to fit in memory, whether it's being imported, run or ranked.

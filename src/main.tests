@@ -2,8 +2,8 @@
 import tasks
 import unix
 import server/scenarios {
-  CommandResult, check_all_or_nothing, check_concurrent, read_file, run_command, set_disk_fault,
-  start_command, wait, write_file,
+  CommandResult, check_all_or_nothing, check_concurrent, read_file, read_file_bytes, remove_file,
+  run_command, set_disk_fault, start_command, wait, write_file,
 }
 import ./model { Model, Watch }
 
@@ -21,8 +21,8 @@ fn refusal(message: Str, exit_code: Int = 1) -> CommandResult {
 test "init cuts the graph into sections" with scenarios {
   with_tool(() => {
     expect run_command("init job links --section-size 4") == CommandResult {}
-    expect scenarios.read_file_bytes("job/sections/2") is not none
-    expect scenarios.read_file_bytes("job/sections/3") is none
+    expect read_file_bytes("job/sections/2") is not none
+    expect read_file_bytes("job/sections/3") is none
   })
 }
 
@@ -249,6 +249,42 @@ test "a signal ends the run after its step, with a ranking" with scenarios {
     steps = steps_committed()
     expect 0 < steps < history().size - 1
     expect read_file("job/ranking.tsv") == history()[steps].ranking()
+    expect_to_finish()
+  })
+}
+
+fn contents_of(path: Str) -> List<u8> { read_file_bytes(path) else panic("the file exists") }
+
+test "a run that meets a changed byte stops, and saves no ranking" with scenarios {
+  path = each("job/graph", "job/sections/0", "job/sections/1", "job/sections/2")
+  eighth = each(0..8)
+  with_job(() => {
+    var contents = contents_of(path)
+    contents[contents.size * eighth / 8] ^= 1
+    write_file(path, contents)
+    result = run_command("run job")
+    expect result.exit_code == 3
+    expect result.stderr.starts_with("scores: the job is damaged: \"{path}\" has a wrong")
+    expect read_file("job/ranking.tsv") is none
+  })
+}
+
+test "a section's file that's stale, misplaced or missing is refused" with scenarios {
+  command = each("run job", "rank job", "status job")
+  with_job(() => {
+    stale = contents_of("job/sections/0")
+    expect run_command("run job --steps 2") == CommandResult {}
+    current = contents_of("job/sections/0")
+    unbalanced = "the job is damaged: the sections' credit doesn't add up to the starting amount"
+
+    write_file("job/sections/0", stale)
+    expect run_command(command) == refusal(unbalanced, 3)
+    write_file("job/sections/0", contents_of("job/sections/1"))
+    expect run_command(command) == refusal(unbalanced, 3)
+    remove_file("job/sections/0")
+    expect run_command(command) == refusal("the job is damaged: \"job/sections/0\" is missing", 3)
+
+    write_file("job/sections/0", current)
     expect_to_finish()
   })
 }
