@@ -1,6 +1,19 @@
 #!/bin/sh
-# Tests the output and exit codes of the built program, $PROGRAM. It runs in an empty folder.
+# Runs the built program, $PROGRAM, on README.md's example. It starts in an empty folder.
 set -eu
 
-printf '1 2 3\n1 3\n2 1\n3 1\n4 2\n' | "$PROGRAM" init job -
-test -f job/graph
+printf '1 2 3\n1 3\n2 1\n3 1\n4 2\n' > links.txt
+"$PROGRAM" init job links.txt --credit 1000 --section-size 4
+"$PROGRAM" run job --until 200
+tr ' ' '\t' > expected <<END
+1 1 1801 certain
+2 2 1426 certain
+3 3 516 certain
+4 4 150 -
+END
+grep -qx '# unsettled 107' job/ranking.tsv
+grep -v '^#' job/ranking.tsv | diff expected -
+
+"$PROGRAM" run job
+"$PROGRAM" status job | grep -qx 'kept 4000'
+"$PROGRAM" rank job | diff job/ranking.tsv -

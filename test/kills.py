@@ -1,0 +1,94 @@
+#!/usr/bin/env python3
+"""Kills the built program at random times, and checks that the job ends as an unharmed one does."""
+import os
+import random
+import signal
+import subprocess
+import time
+from pathlib import Path
+
+PROGRAM = os.environ["PROGRAM"]
+CLIPS = 5000
+CREDIT = 10**9
+
+
+def scores(*args, text=None):
+    return subprocess.run(
+        [PROGRAM, *args], input=text, text=True, stdout=subprocess.PIPE, check=True
+    ).stdout
+
+
+def status(job):
+    """Returns the job's status, having checked that its credit adds up."""
+    found = {name: int(n) for name, n in map(str.split, scores("status", job).splitlines())}
+    assert found["kept"] + found["waiting"] + found["parceled"] == CLIPS * CREDIT, found
+    return found
+
+
+def rows(ranking):
+    fields = [line.split("\t") for line in ranking.splitlines() if not line.startswith("#")]
+    return [(int(clip), int(score), label) for _, clip, score, label in fields]
+
+
+def ideal_scores(links):
+    """The same rule in floating point, with no sections and no rounding."""
+    kept, waiting = [0.0] * CLIPS, [float(CREDIT)] * CLIPS
+    for _ in range(100):
+        passed = [0.0] * CLIPS
+        for clip, amount in enumerate(waiting):
+            kept[clip] += amount * 0.15 if links[clip] else amount
+            whole = sum(times for _, times in links[clip])
+            for to, times in links[clip]:
+                passed[to] += amount * 0.85 * times / whole
+        waiting = passed
+    return kept
+
+
+rng = random.Random(1)
+links = [
+    [(int(rng.random() ** 2 * CLIPS), rng.randint(1, 50)) for _ in range(rng.randrange(12))]
+    for _ in range(CLIPS)
+]
+lines = [f"{clip}" for clip in range(CLIPS)]
+lines += [f"{clip} {to} {times}" for clip in range(CLIPS) for to, times in links[clip]]
+rng.shuffle(lines)
+for job in ["unharmed", "killed"]:
+    scores("init", job, "-", "--section-size", "4000", text="\n".join(lines))
+
+began = time.monotonic()
+scores("run", "unharmed")
+duration = time.monotonic() - began
+expected = Path("unharmed/ranking.tsv").read_text()
+final = {clip: score for clip, score, _ in rows(expected)}
+assert sum(final.values()) == CLIPS * CREDIT
+for clip, ideal in enumerate(ideal_scores(links)):
+    assert abs(final[clip] - ideal) < ideal * 1e-5, (clip, final[clip], ideal)
+
+steps = kills = 0
+while kills < 60:
+    process = subprocess.Popen([PROGRAM, "run", "killed"])
+    try:
+        time.sleep(rng.random() * duration / 30)
+        if kills % 3 == 0:
+            status("killed")  # This looks at the job while it runs.
+    finally:
+        process.kill()
+    if process.wait() == 0:
+        break
+    assert process.returncode == -signal.SIGKILL
+    kills += 1
+
+    found = status("killed")
+    assert found["steps"] >= steps
+    steps = found["steps"]
+    so_far = rows(scores("rank", "killed"))
+    assert sum(score for _, score, _ in so_far) == found["kept"]
+    for (clip, _, label), (below, _, _) in zip(so_far, so_far[1:]):
+        assert label != "certain" or final[clip] > final[below]
+
+assert kills > 0
+scores("run", "killed")
+assert Path("killed/ranking.tsv").read_text() == expected
+for folder in ["", "/sections"]:
+    assert sorted(os.listdir("killed" + folder)) == sorted(os.listdir("unharmed" + folder))
+print(f"{kills} kills")
