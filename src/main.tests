@@ -288,3 +288,15 @@ test "a section's file that's stale, misplaced or missing is refused" with scena
     expect_to_finish()
   })
 }
+
+test "the largest clip id, TIMES and starting amount all work" with scenarios {
+  most = Int.max_value()
+  with_tool(() => {
+    // Seven divides the largest Int, so these clips start with exactly that between them.
+    input = "{most} 0 {most - 1}\n{most} 1\n0 {most}\n2\n3\n4\n5\n"
+    options = "--credit {most / 7} --keep 90 --section-size 2"
+    expect run_command("init job - {options}", input: input) == CommandResult {}
+    expect run_command("run job") == CommandResult {}
+    expect run_command("status job").stdout.contains("start {most}\nkept {most}\n")
+  })
+}

@@ -1,0 +1,39 @@
+#!/usr/bin/env python3
+"""Imports, runs and ranks a graph that's far larger than the memory that the program takes."""
+import os
+import resource
+import subprocess
+
+PROGRAM = os.environ["PROGRAM"]
+CLIPS = 2_500_000  # More than the sorter holds at once, so the ranking is merged from the disk too.
+STRIDES = [3, 101, 7919, 104_729, 611_953, 999_983, 1_299_709, 2_038_073]
+
+# The 20 million links would take 320 MB at the 16 bytes that each has in a loaded section.
+MAX_MEGABYTES = 200
+
+with subprocess.Popen([PROGRAM, "init", "job", "-"], stdin=subprocess.PIPE, text=True) as process:
+    for stride in STRIDES:
+        for first in range(0, CLIPS, 10_000):
+            clips = range(first, first + 10_000)
+            process.stdin.write("".join([f"{clip} {clip * stride % 2_000_003}\n" for clip in clips]))
+assert process.returncode == 0
+
+subprocess.run([PROGRAM, "run", "job", "--steps", "40"], check=True)
+
+with open("job/ranking.tsv") as ranking:
+    step, start, unsettled = (int(next(ranking).split()[-1]) for _ in range(3))
+    next(ranking)
+    seen, kept, previous = bytearray(CLIPS), 0, None
+    for rank, line in enumerate(ranking, 1):
+        number, clip, score = map(int, line.split()[:3])
+        assert number == rank and (previous is None or previous < (-score, clip))
+        previous = (-score, clip)
+        seen[clip] += 1
+        kept += score
+
+assert step == 40 and seen.count(1) == CLIPS
+assert kept > 0 and kept + unsettled == start == CLIPS * 10**9
+
+megabytes = resource.getrusage(resource.RUSAGE_CHILDREN).ru_maxrss // 1024
+print(f"peak memory: {megabytes} MB")
+assert megabytes < MAX_MEGABYTES
