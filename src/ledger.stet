@@ -165,6 +165,12 @@ pub fn Ledger.richest(self) -> Size {
 // holds them. It sends their credit again, along with whatever is new.
 pub fn Ledger.intake(self, section: Size) -> List<Label> {
   claim result.sum(label => label.credit) == intake_of(@summaries, section)
+  claim every label in result { is_due(@summaries, label, section) }
+  claim every sender in @summaries {
+    every label in sender.parcels {
+      if is_due(@summaries, label, section) { result.has(label) }
+    }
+  }
 
   @summaries.flat_map(sender => sender.parcels.filter(label => is_due(@summaries, label, section)))
 }

@@ -14,6 +14,11 @@ pub data Goal { until: Credit, steps: Size? }
 
 // Ends by saving the ranking. A signal that asks it to stop ends the run early, and is returned.
 pub fn run(folder: Path, goal: Goal) -> unix.SignalKind? {
+  // No step is taken until the job is locked, and the last run's steps are durable.
+  claim before step(_, _, _, _) {
+    store.lock_job returned _ and store.prepare_to_resume returned _
+  }
+
   plan = store.read_plan(folder)
   _lock = store.lock_job(folder)
   store.prepare_to_resume(folder)
