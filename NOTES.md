@@ -3,6 +3,7 @@
 ## Open questions
 - **What does a clip do if nothing is watched after it?** The spec doesn't say. Here it keeps all the credit that reaches it, which favors dead ends. PageRank would share that credit among all clips.
 - **Who gets a division's remainder?** The spec only says that it counts. Here it goes on waiting at the clip that divided, so no link is favored by its place in the list.
+- **Is `certain` about this job, or about exact arithmetic?** Here it's about this job's final scores. Rounding can part two clips by a few units where exact fractions would tie them, and once nothing is unsettled even that gap is labeled certain. Another `--section-size` can round differently.
 - **When is the job done?** Here it's when no credit is unsettled, unless the user asks to stop sooner.
 
 ## Rules that must always hold
@@ -13,3 +14,17 @@
 5. Each step works on the section with the most credit waiting.
 6. Damage to a job's files is reported when they're read, and never turns into a wrong ranking.
 7. The graph doesn't have to fit in memory, whether it's being imported, run or ranked.
+
+## Other rules
+- A clip's kept part rounds up, and each link's share, which is in proportion to its TIMES, rounds down. A clip may link to itself.
+- The starting amount, and one clip's TIMES, can each add up to at most 2^63 - 1. An import with more, with a bad line or with no clips is refused.
+- A section is a range of clip ids. A clip's links are never split, so the last clip can take a section past `--section-size`, and one clip's links have to fit in memory.
+- The credit that's waiting for a section includes the pending parcels to it. If sections tie, the one with the lowest clips goes first.
+- A step sweeps its section's clips in ascending order, until at most an eighth of the credit that was waiting is still waiting there.
+- Clips with equal scores are listed by ascending id, and their order is never certain. With `--top`, the last line is still compared with the clip after it.
+- ranking.tsv is as of the step that it names. A killed run leaves the earlier one.
+- An interrupted `init` starts over. `init` never replaces a job.
+- A second `run` or `init` on a busy job fails at once. `rank` and `status` make a run's next commit wait while they read.
+- `init`, and a ranking of over 2^20 clips, sort through an unnamed file in the job's folder, so they need room and permission to write there.
+- After SIGINT or SIGTERM, a run finishes its step, saves the ranking, and ends by that signal.
+- In `status`, `delivered-parcels` counts only those that are still in their senders' files.
