@@ -148,7 +148,6 @@ pub fn Ledger.richest(self) -> Size {
 
     spec before = waiting
     for index, label in sender.parcels {
-      invariant waiting.size == before.size
       invariant every to in 0..waiting.size {
         waiting[to] == before[to] + pending_to(@summaries, sender.parcels[..index], to)
       }
@@ -241,11 +240,4 @@ proof fn pending_after_step(before: [Summary], summary: Summary) {
 
   prove pending_from(before, before[section]) == due_from(before, before[section], section)
   prove pending_from(after, summary) == summary.parcels.sum(label => label.credit)
-  sum_differs_at(
-    before,
-    section,
-    sender => pending_from(after, sender),
-    sender => pending_from(before, sender) - due_from(before, sender, section),
-  )
-  sum_with(before, section, summary, sender => pending_from(after, sender))
 }

@@ -73,6 +73,4 @@ pub proof fn certain_order_lasts(
   require every i in 0..now.size { later[i] >= now[i] }
   require later.sum() <= now.sum() + unsettled
   claim if order_label(now[a], now[b], unsettled) == "certain" { later[a] > later[b] }
-
-  sum_le(range_list(0, now.size), i => now.with_item_at(b, later[b])[i], i => later[i])
 }

@@ -112,7 +112,6 @@ pub fn Section.pack(self, starts: [ClipId]) -> List<Parcel> {
   var parcels = List<Parcel>(), first = 0
   for to in 0..starts.size {
     invariant parcels.sum(parcel => parcel.bundle.credits.sum()) == @loose[..first].sum()
-    invariant to < starts.size or first == @loose.size
 
     end = if starts.get(to + 1) is some(next) {
       first + @graph.clips[first..].partition_point(clip => clip < next)
