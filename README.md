@@ -40,7 +40,8 @@ A step loads the section with the most credit waiting, absorbs its parcels, and 
 With 10 million clips and 100 million links, `init` took 38 s and 120 MB of memory, a step 50 ms and 80 MB, and the job's folder 2 GB. A tenth of that graph settles completely in 26 s. Besides one section, a run holds about 60 bytes for each pair of sections that a parcel joins, so raise `--section-size` if there would be more than a few thousand sections.
 
 ## What's proved
-- A step gives out exactly the credit that it took in, division remainders included. So kept, waiting and parceled credit add up to the starting amount both before and after the step's one save.
+- A step gives out exactly the credit that it took in, division remainders included. So in the job's ledger, kept, waiting and parceled credit always add up to the starting amount.
+- A step changes the disk by one save, and in no other way.
 - A step takes in all of its section's pending parcels, and the commit ends just those. A delivered parcel never becomes pending again.
 - No section has more credit waiting than the one that's chosen.
 - Passing credit along never lowers a score.
@@ -51,5 +52,5 @@ Every block that's read has to match its checksum, and each parcel the amount th
 
 ## What's only tested
 - That the import, each clip's share, the ranking's order and its text are right, and that a job ends. These are compared with a plain model, and the final scores with a floating-point one.
-- That a save is atomic and reads back. Kills, power cuts and disk faults are simulated at each file operation, and the built program is killed at random times.
+- That a save is atomic, and that the files read back as the ledger that was saved. Kills, power cuts and disk faults are simulated at each file operation, and the built program is killed at random times.
 - Commands that run at once, signals, damaged files, and memory on 20 million links.
