@@ -63,6 +63,9 @@ pub fn Section.spread(edit self, percent: KeepPercent) {
   claim @kept.sum() + @loose.sum() == (old @kept).sum() + (old @loose).sum()
   claim @kept.size == old @kept.size and every i in 0..@kept.size { @kept[i] >= (old @kept)[i] }
 
+  // The credit does move.
+  claim @waiting() * shrink_factor <= (old self).waiting()
+
   enough = @waiting() / shrink_factor
   while @waiting() > enough {
     for own in 0..@kept.size { @pass_on(own, percent) }
