@@ -300,3 +300,11 @@ test "the largest clip id, TIMES and starting amount all work" with scenarios {
     expect run_command("status job").stdout.contains("start {most}\nkept {most}\n")
   })
 }
+
+test "a run refuses another job's section, even if the credit adds up" with scenarios {
+  with_job(() => {
+    expect run_command("init other - {small_options}", input: "8\n9\n") == CommandResult {}
+    write_file("job/sections/0", contents_of("other/sections/0"))
+    expect run_command("run job") == refusal("the job is damaged: section 0 has the wrong clips", 3)
+  })
+}
