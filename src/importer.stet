@@ -97,11 +97,13 @@ fn Cutter.cut(edit self) -> List<u8> {
   section = @starts.size
   scores = Bundle { clips, credits: List.filled(clips.size, 0) }
   bundle = Bundle { clips, credits: List.filled(clips.size, @settings.credit_per_clip) }
-  (contents, _) = store.encode_section(section, 0, scores, [Parcel { to: section, bundle }])
+  place = @writer.add(links)
+  waiting = Parcel { to: section, bundle }
+  (contents, _) = store.encode_section(section, place.checksum, 0, scores, [waiting])
   store.save_section(@folder, section, contents)
 
   @starts.push(clips[0])
-  @graphs.push(@writer.add(links))
+  @graphs.push(place)
   @writer.take_output()
 }
 

@@ -14,9 +14,11 @@ import ./credit { Credit }
 // own clips is stored as a parcel from that section to itself.
 pub data Label { from: Size, to: Size, step: Size, credit: Credit, place: Place }
 
-// The index of a section's file. `step` wrote it, or is 0 if the import did.
+// The index of a section's file. `step` wrote it, or is 0 if the import did. `graph_checksum` ties
+// the file to the section's links, so that another job's file isn't taken for it.
 pub data Summary is Bytes {
   section: Size,
+  graph_checksum: u32,
   step: Size,
   kept: Credit,
   scores: Place,

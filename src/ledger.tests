@@ -3,7 +3,7 @@ const nowhere = Place { at: 0, size: 0, checksum: 0 }
 // `sent` has the receiver and the credit of each parcel.
 fn summary(section: Size, step: Size, kept: Credit, sent: [(Size, Credit)]) -> Summary {
   parcels = sent.map(((to, credit)) => Label { from: section, to, step, credit, place: nowhere })
-  Summary { section, step, kept, scores: nowhere, parcels }
+  Summary { section, graph_checksum: 0, step, kept, scores: nowhere, parcels }
 }
 
 // Section 0 ran first, and then section 1 absorbed its parcel of 30. Section 2 hasn't run yet.

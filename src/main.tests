@@ -269,6 +269,8 @@ test "a run that meets a changed byte stops, and saves no ranking" with scenario
   })
 }
 
+const misplaced = `the job is damaged: "job/sections/0" belongs to another section or job`
+
 test "a section's file that's stale, misplaced or missing is refused" with scenarios {
   command = each("run job", "rank job", "status job")
   with_job(() => {
@@ -280,7 +282,7 @@ test "a section's file that's stale, misplaced or missing is refused" with scena
     write_file("job/sections/0", stale)
     expect run_command(command) == refusal(unbalanced, 3)
     write_file("job/sections/0", contents_of("job/sections/1"))
-    expect run_command(command) == refusal(unbalanced, 3)
+    expect run_command(command) == refusal(misplaced, 3)
     remove_file("job/sections/0")
     expect run_command(command) == refusal("the job is damaged: \"job/sections/0\" is missing", 3)
 
@@ -301,10 +303,10 @@ test "the largest clip id, TIMES and starting amount all work" with scenarios {
   })
 }
 
-test "a run refuses another job's section, even if the credit adds up" with scenarios {
+test "another job's section is refused, even if the credit adds up" with scenarios {
   with_job(() => {
     expect run_command("init other - {small_options}", input: "8\n9\n") == CommandResult {}
     write_file("job/sections/0", contents_of("other/sections/0"))
-    expect run_command("run job") == refusal("the job is damaged: section 0 has the wrong clips", 3)
+    expect run_command(each("run job", "rank job", "status job")) == refusal(misplaced, 3)
   })
 }

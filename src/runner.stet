@@ -57,8 +57,13 @@ fn step(folder: Path, plan: Plan, edit books: Ledger, index: Size) {
 
   var loaded = load(folder, plan, books, index)
   loaded.spread(plan.keep_percent)
-  (contents, summary) =
-    store.encode_section(index, books.step + 1, loaded.scores(), loaded.pack(plan.starts))
+  (contents, summary) = store.encode_section(
+    index,
+    plan.graphs[index].checksum,
+    books.step + 1,
+    loaded.scores(),
+    loaded.pack(plan.starts),
+  )
   store.save_section(folder, index, contents)
   books.commit(summary)
 }
@@ -73,12 +78,7 @@ fn load(folder: Path, plan: Plan, books: Ledger, index: Size) -> Section {
   }
 
   scores = store.read_scores(folder, books.summaries[index])
-  links = store.read_graph(folder, plan, index)
-  if scores.clips != links.own_clips() {
-    fail Damaged { problem: "section {index} has the wrong clips" }
-  }
-
-  var loaded = Section(links, scores.credits)
+  var loaded = Section(store.read_graph(folder, plan, index), scores.credits)
   for label in books.intake(index) {
     loaded.absorb(store.read_parcel(folder, label)) catch UnknownClip(e) {
       fail Damaged { problem: "section {index} has a parcel for an unknown clip, {e.clip}" }

@@ -71,7 +71,13 @@ pub fn read_ledger(folder: Path, plan: Plan) -> Ledger {
 
   var summaries = List<Summary>()
   for section in 0..plan.starts.size {
-    summaries.push(blocks.read_index<Summary>(open_section(folder, section)))
+    file = open_section(folder, section)
+    summary = blocks.read_index<Summary>(file)
+    if summary.graph_checksum != plan.graphs[section].checksum {
+      fail blocks.damaged(file, "belongs to another section or job")
+    }
+
+    summaries.push(summary)
   }
 
   Ledger.recover(plan.start, summaries)
@@ -115,6 +121,7 @@ fn open_section(folder: Path, section: Size) -> io.File {
 // Returns the contents of a section's file, and the summary that's in them.
 pub fn encode_section(
   section: Size,
+  graph_checksum: u32,
   step: Size,
   scores: Bundle,
   parcels: [Parcel],
@@ -134,7 +141,15 @@ pub fn encode_section(
   }
 
   place = writer.add(scores)
-  summary = Summary { section, step, kept: scores.credits.sum(), scores: place, parcels: labels }
+  summary = Summary {
+    section,
+    graph_checksum,
+    step,
+    kept: scores.credits.sum(),
+    scores: place,
+    parcels: labels,
+  }
+
   (writer.finish(summary), summary)
 }
 
