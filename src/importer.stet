@@ -1,4 +1,5 @@
 // Makes a new job from a list of links, which can be in any order and larger than memory.
+import clock { random_id }
 import error
 import file_changes
 import io
@@ -24,7 +25,7 @@ pub fn create_job(folder: Path, take input: io.Reader, settings: Settings) {
 
   var links = read_links(folder, input)
   io.save_with(store.graph_path(folder), add => {
-    var cutter = Cutter { folder, settings }
+    var cutter = Cutter { folder, settings, job_id: random_id(Int.max_value()) }
     each_clip(edit links, (clip, next) => {
       if cutter.builder.size() >= settings.section_size { add(cutter.cut()) }
       cutter.add(clip, next)
@@ -72,6 +73,7 @@ fn each_clip<E>(edit links: Sorter<Link?>, visit: fn(ClipId, Map<ClipId, Weight>
 type Cutter {
   folder: Path,
   settings: Settings,
+  job_id: Int,
   builder: graph.Builder = graph.Builder(),
   writer: blocks.Writer = blocks.Writer(),
   start: Credit = 0,
@@ -99,7 +101,7 @@ fn Cutter.cut(edit self) -> List<u8> {
   bundle = Bundle { clips, credits: List.filled(clips.size, @settings.credit_per_clip) }
   place = @writer.add(links)
   waiting = Parcel { to: section, bundle }
-  (contents, _) = store.encode_section(section, place.checksum, 0, scores, [waiting])
+  (contents, _) = store.encode_section(@job_id, section, place.checksum, 0, scores, [waiting])
   store.save_section(@folder, section, contents)
 
   @starts.push(clips[0])
@@ -116,5 +118,6 @@ fn Cutter.finish(edit self) -> List<u8> {
     link_count: @link_count,
     starts: @starts,
     graphs: @graphs,
+    job_id: @job_id,
   })
 }

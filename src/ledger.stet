@@ -15,7 +15,8 @@ import ./credit { Credit }
 pub data Label { from: Size, to: Size, step: Size, credit: Credit, place: Place }
 
 // The index of a section's file. `step` wrote it, or is 0 if the import did. `graph_checksum` ties
-// the file to the section's links, so that another job's file isn't taken for it.
+// the file to the section's links, and `job_id` to the import that began it, so that another job's
+// file isn't taken for it.
 pub data Summary is Bytes {
   section: Size,
   graph_checksum: u32,
@@ -23,6 +24,7 @@ pub data Summary is Bytes {
   kept: Credit,
   scores: Place,
   parcels: List<Label>,
+  job_id: Int? = none,
 }
 
 pub spec fn Summary.total(self) -> Int { @kept + @parcels.sum(label => label.credit) }

@@ -310,3 +310,27 @@ test "another job's section is refused, even if the credit adds up" with scenari
     expect run_command(each("run job", "rank job", "status job")) == refusal(misplaced, 3)
   })
 }
+
+test "another job's file is refused, even if the jobs have the same links" with scenarios {
+  path = each("sections/0", "graph")
+  command = each("run job", "rank job", "status job")
+  with_tool(() => {
+    input = "1 2 3\n1 3\n2 1\n3 1\n4 2\n"
+    expect run_command("init job - --credit 1000 --keep 15", input: input) == CommandResult {}
+    expect run_command("init other - --credit 1000 --keep 90", input: input) == CommandResult {}
+    expect run_command("run other") == CommandResult {}
+    write_file("job/{path}", contents_of("other/{path}"))
+    expect run_command(command) == refusal(misplaced, 3)
+  })
+}
+
+// The job of `with_job` after two steps, as the first release saved it.
+const first_layout = embed "golden/first-layout/"
+
+test "a job that the first release began can be finished" with scenarios {
+  with_tool(() => {
+    for (name, contents) in first_layout { write_file("job/{name}", contents) }
+    expect steps_committed() == 2
+    expect_to_finish()
+  })
+}

@@ -58,6 +58,7 @@ fn step(folder: Path, plan: Plan, edit books: Ledger, index: Size) {
   var loaded = load(folder, plan, books, index)
   loaded.spread(plan.keep_percent)
   (contents, summary) = store.encode_section(
+    plan.job_id,
     index,
     plan.graphs[index].checksum,
     books.step + 1,

@@ -16,7 +16,7 @@ import ./ledger { Label, Ledger, Summary }
 import ./section { Bundle, Parcel }
 
 // The index of the graph's file. For each section, `starts` has its first clip, and `graphs` has
-// the place of its links.
+// the place of its links. `job_id` is random, and is none if the job is from before there were ids.
 pub data Plan is Bytes {
   start: Credit,
   keep_percent: KeepPercent,
@@ -24,6 +24,7 @@ pub data Plan is Bytes {
   link_count: Size,
   starts: List<ClipId>,
   graphs: List<Place>,
+  job_id: Int? = none,
 } where not starts.is_empty() and starts.size == graphs.size
 
 pub fn graph_path(folder: Path) -> Path { "{folder}/graph" }
@@ -69,11 +70,15 @@ pub fn read_ledger(folder: Path, plan: Plan) -> Ledger {
     result.start == plan.start and result.summaries.size == plan.starts.size
   }
 
+  claim if succeeds {
+    every summary in result.summaries { summary.job_id == plan.job_id }
+  }
+
   var summaries = List<Summary>()
   for section in 0..plan.starts.size {
     file = open_section(folder, section)
     summary = blocks.read_index<Summary>(file)
-    if summary.graph_checksum != plan.graphs[section].checksum {
+    if summary.job_id != plan.job_id or summary.graph_checksum != plan.graphs[section].checksum {
       fail blocks.damaged(file, "belongs to another section or job")
     }
 
@@ -120,6 +125,7 @@ fn open_section(folder: Path, section: Size) -> io.File {
 
 // Returns the contents of a section's file, and the summary that's in them.
 pub fn encode_section(
+  job_id: Int?,
   section: Size,
   graph_checksum: u32,
   step: Size,
@@ -148,6 +154,7 @@ pub fn encode_section(
     kept: scores.credits.sum(),
     scores: place,
     parcels: labels,
+    job_id,
   }
 
   (writer.finish(summary), summary)
