@@ -101,7 +101,15 @@ fn Cutter.cut(edit self) -> List<u8> {
   bundle = Bundle { clips, credits: List.filled(clips.size, @settings.credit_per_clip) }
   place = @writer.add(links)
   waiting = Parcel { to: section, bundle }
-  (contents, _) = store.encode_section(@job_id, section, place.checksum, 0, scores, [waiting])
+  stamp = store.Stamp {
+    job_id: @job_id,
+    section,
+    graph_checksum: place.checksum,
+    step: 0,
+    step_sum: 0,
+  }
+
+  (contents, _) = store.encode_section(stamp, scores, [waiting])
   store.save_section(@folder, section, contents)
 
   @starts.push(clips[0])

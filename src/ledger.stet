@@ -17,6 +17,9 @@ pub data Label { from: Size, to: Size, step: Size, credit: Credit, place: Place 
 // The index of a section's file. `step` wrote it, or is 0 if the import did. `graph_checksum` ties
 // the file to the section's links, and `job_id` to the import that began it, so that another job's
 // file isn't taken for it.
+//
+// `step_sum` adds up every section's step, as of this file's commit. An old copy of any other
+// section's file has a lower step, so the newest file gives it away, even if the credit adds up.
 pub data Summary is Bytes {
   section: Size,
   graph_checksum: u32,
@@ -25,6 +28,7 @@ pub data Summary is Bytes {
   scores: Place,
   parcels: List<Label>,
   job_id: Int? = none,
+  step_sum: Int = 0,
 }
 
 pub spec fn Summary.total(self) -> Int { @kept + @parcels.sum(label => label.credit) }
@@ -40,6 +44,7 @@ pub type Ledger {
   }
   // No credit is created or lost.
   claim kept_in(@summaries) + pending_in(@summaries) == @start
+  claim is_up_to_date(@summaries)
 
 // Whether this can be the summary of the given section, in a job that has `count` of them.
 pub fn Summary.fits(self, section: Int, count: Int) -> Bool {
@@ -49,6 +54,12 @@ pub fn Summary.fits(self, section: Int, count: Int) -> Bool {
 
 pub fn is_pending(summaries: [Summary], label: Label) -> Bool {
   summaries.get(label.to) is some(receiver) and receiver.step <= label.step
+}
+
+pub spec fn steps_in(summaries: [Summary]) -> Int { summaries.sum(summary => summary.step) }
+
+pub spec fn is_up_to_date(summaries: [Summary]) -> Bool {
+  every summary in summaries { summary.step_sum <= steps_in(summaries) }
 }
 
 pub spec fn kept_in(summaries: [Summary]) -> Int { summaries.sum(summary => summary.kept) }
@@ -72,14 +83,19 @@ spec fn pending_to(summaries: [Summary], parcels: [Label], section: Int) -> Int 
   })
 }
 
-// Returns none unless the summaries account for exactly the starting amount.
-pub fn Ledger.recover(start: Credit, take summaries: List<Summary>) -> Ledger? {
-  claim if result is some(ledger) { ledger.start == start and ledger.summaries == old summaries }
-  claim (result is not none) == is_sound(start, old summaries)
+pub table Flaw | message: LogLine {
+  unbalanced   | "the sections' credit doesn't add up to the starting amount"
+  stale        | "a section's file has been replaced by an older one"
+}
+
+// Fails unless the summaries are all from one moment, and account for exactly the starting amount.
+pub fn Ledger.recover(start: Credit, take summaries: List<Summary>) -> Ledger {
+  claim if succeeds { result.start == start and result.summaries == old summaries }
+  claim succeeds == is_sound(start, old summaries)
 
   var found: i128 = 0, step: Size = 0
   for section, summary in summaries {
-    if not summary.fits(section, summaries.size) { return none }
+    if not summary.fits(section, summaries.size) { fail Flaw.unbalanced }
     step = max(step, summary.step)
     found += summary.kept
     for label in summary.parcels {
@@ -87,13 +103,27 @@ pub fn Ledger.recover(start: Credit, take summaries: List<Summary>) -> Ledger? {
     }
   }
 
-  if found != start { return none }
+  if found != start { fail Flaw.unbalanced }
+  step_sum = summaries.sum(summary => i128(summary.step))
+  if summaries.any(summary => summary.step_sum > step_sum) { fail Flaw.stale }
   Ledger { start, step, summaries }
 }
 
 pub spec fn is_sound(start: Int, summaries: [Summary]) -> Bool {
   kept_in(summaries) + pending_in(summaries) == start
+    and is_up_to_date(summaries)
     and every section, summary in summaries { summary.fits(section, summaries.size) }
+}
+
+// `saved` is what the disk held after the step on section `newest`. If that file is still there,
+// and any of the others has been swapped for an older one, the job is refused.
+pub proof fn older_file_is_refused(start: Int, saved: [Summary], found: [Summary], newest: Size) {
+  require found.size == saved.size, newest < saved.size
+  require saved[newest].step_sum == steps_in(saved), found[newest] == saved[newest]
+  require every i in 0..saved.size { found[i].step <= saved[i].step }
+  claim if is_sound(start, found) {
+    every i in 0..saved.size { found[i].step == saved[i].step }
+  }
 }
 
 pub fn Ledger.kept(self) -> Credit {
@@ -190,11 +220,17 @@ spec fn due_from(summaries: [Summary], sender: Summary, section: Int) -> Int {
   sender.parcels.sum(label => if is_due(summaries, label, section) { label.credit } else { 0 })
 }
 
+// The `step_sum` of the next step, if that's on this section.
+pub fn Ledger.next_step_sum(self, section: Size) -> Int {
+  @summaries.sum(summary => summary.step) - @summaries[section].step + @step + 1
+}
+
 // Whether this can be the next step: it gives out exactly the credit that it took in.
 pub spec fn Ledger.is_next(self, summary: Summary) -> Bool {
   summary.section < @summaries.size
     and summary.fits(summary.section, @summaries.size)
     and summary.step == @step + 1
+    and summary.step_sum == steps_in(@summaries) - @summaries[summary.section].step + summary.step
     and summary.total() == @summaries[summary.section].kept + intake_of(@summaries, summary.section)
 }
 
@@ -204,6 +240,7 @@ pub fn Ledger.commit(edit self, take summary: Summary) {
   spec section = (old summary).section
   claim @summaries == (old @summaries).with_item_at(section, old summary)
   claim @start == old @start and @step == old @step + 1
+  claim @summaries[section].step_sum == steps_in(@summaries)
 
   // Each parcel is absorbed once. Those that the step took in stop being pending, no other does,
   // and one that has been delivered never becomes pending again.

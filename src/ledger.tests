@@ -15,9 +15,7 @@ fn after_two_steps() -> List<Summary> {
   ]
 }
 
-fn recovered(summaries: [Summary]) -> Ledger {
-  Ledger.recover(300, copy summaries) else panic("the summaries are sound")
-}
+fn recovered(summaries: [Summary]) -> Ledger { Ledger.recover(300, copy summaries) }
 
 test "recovery sorts delivered parcels from pending ones" {
   ledger = recovered(after_two_steps())
@@ -33,7 +31,7 @@ test "a step takes back its section's pending parcels, and not the delivered one
 
 test "a commit delivers what the step took in" {
   var ledger = recovered(after_two_steps())
-  ledger.commit(summary(2, 3, 90, [(1, 100)]))
+  ledger.commit(Summary { ..summary(2, 3, 90, [(1, 100)]), step_sum: 1 + 2 + 3 })
   expect ledger.intake(2).map(label => label.from) == [2]
   expect ledger.unsettled() == 175
   expect recovered(ledger.summaries) == ledger
@@ -53,5 +51,5 @@ test "summaries that don't add up, or are out of place, are refused" {
     summary(1, 1, 15, [(0, 5), (1, 30), (2, 50)]),
     summary(0, 1, Int.max_value(), [(0, Int.max_value())]),
   )
-  expect Ledger.recover(300, summaries) is none
+  expect Ledger.recover(300, summaries) fails :unbalanced
 }

@@ -334,3 +334,49 @@ test "a job that the first release began can be finished" with scenarios {
     expect_to_finish()
   })
 }
+
+// Runs a job of `count` sections to its end. Returns its sections' files at each step.
+fn files_at_each_step(count: Size) -> List<List<List<u8>>> {
+  var steps = List<List<List<u8>>>()
+  loop {
+    files = List.filled_by(count, section => contents_of("job/sections/{section}"))
+    if steps.last() == files { return steps }
+    steps.push(files)
+    expect run_command("run job --steps 1") == CommandResult {}
+  }
+}
+
+fn restore(files: [List<u8>]) {
+  for section, contents in files { write_file("job/sections/{section}", contents) }
+}
+
+// Clip 3's first file has 8 waiting, and after five steps it has kept just 8. Going on from that
+// file once ranked clip 2 certainly above clip 3, though the two are alike.
+test "an old copy of a section is refused, even if the credit adds up" with scenarios {
+  command = each("run job", "rank job", "status job")
+  with_tool(() => {
+    options = "--credit 8 --keep 50 --section-size 1"
+    expect run_command("init job - {options}", input: "3 2\n2 3\n") == CommandResult {}
+    steps = files_at_each_step(2)
+    restore([steps[5][0], steps[0][1]])
+    expect run_command(command)
+      == refusal("the job is damaged: a section's file has been replaced by an older one", 3)
+  })
+}
+
+test "files from different steps are refused, unless the job once had just those" with scenarios {
+  with_tool(() => {
+    options = "--credit 4 --keep 50 --section-size 1"
+    expect run_command("init job - {options}", input: "3 2\n2 3\n2 2\n2 1\n") == CommandResult {}
+    steps = files_at_each_step(3)
+    for first in steps {
+      for second in steps {
+        for third in steps {
+          files: List<List<u8>> = [first[0], second[1], third[2]]
+          restore(files)
+          expect run_command("rank job").exit_code == if steps.has(files) { 0 } else { 3 }
+        }
+      }
+    }
+  })
+}

@@ -57,14 +57,15 @@ fn step(folder: Path, plan: Plan, edit books: Ledger, index: Size) {
 
   var loaded = load(folder, plan, books, index)
   loaded.spread(plan.keep_percent)
-  (contents, summary) = store.encode_section(
-    plan.job_id,
-    index,
-    plan.graphs[index].checksum,
-    books.step + 1,
-    loaded.scores(),
-    loaded.pack(plan.starts),
-  )
+  stamp = store.Stamp {
+    job_id: plan.job_id,
+    section: index,
+    graph_checksum: plan.graphs[index].checksum,
+    step: books.step + 1,
+    step_sum: books.next_step_sum(index),
+  }
+
+  (contents, summary) = store.encode_section(stamp, loaded.scores(), loaded.pack(plan.starts))
   store.save_section(folder, index, contents)
   books.commit(summary)
 }

@@ -85,8 +85,7 @@ pub fn read_ledger(folder: Path, plan: Plan) -> Ledger {
     summaries.push(summary)
   }
 
-  Ledger.recover(plan.start, summaries)
-    else fail Damaged { problem: "the sections' credit doesn't add up to the starting amount" }
+  Ledger.recover(plan.start, summaries) catch flaw { fail Damaged { problem: flaw.message } }
 }
 
 pub fn read_graph(folder: Path, plan: Plan, section: Size) -> Graph {
@@ -123,23 +122,22 @@ fn open_section(folder: Path, section: Size) -> io.File {
   }
 }
 
+// Says whose file a section's is, and which step wrote it. A Summary has the same fields.
+pub data Stamp { job_id: Int?, section: Size, graph_checksum: u32, step: Size, step_sum: Int }
+
 // Returns the contents of a section's file, and the summary that's in them.
-pub fn encode_section(
-  job_id: Int?,
-  section: Size,
-  graph_checksum: u32,
-  step: Size,
-  scores: Bundle,
-  parcels: [Parcel],
-) -> (List<u8>, Summary) {
-  claim result.1.section == section and result.1.step == step
+pub fn encode_section(stamp: Stamp, scores: Bundle, parcels: [Parcel]) -> (List<u8>, Summary) {
+  claim result.1.section == stamp.section and result.1.step == stamp.step
+  claim result.1.step_sum == stamp.step_sum
+  claim result.1.job_id == stamp.job_id and result.1.graph_checksum == stamp.graph_checksum
   claim every count: Size {
-    if parcels.all(parcel => parcel.to < count) { result.1.fits(section, count) }
+    if parcels.all(parcel => parcel.to < count) { result.1.fits(stamp.section, count) }
   }
 
   claim result.1.total()
     == scores.credits.sum() + parcels.sum(parcel => parcel.bundle.credits.sum())
 
+  Stamp { job_id, section, graph_checksum, step, step_sum } = stamp
   var writer = blocks.Writer(), labels = List<Label>()
   for Parcel { to, bundle } in parcels {
     place = writer.add(bundle)
@@ -155,6 +153,7 @@ pub fn encode_section(
     scores: place,
     parcels: labels,
     job_id,
+    step_sum,
   }
 
   (writer.finish(summary), summary)
