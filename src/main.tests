@@ -380,3 +380,11 @@ test "files from different steps are refused, unless the job once had just those
     }
   })
 }
+
+test "a job that has lost its sections' folder is damaged" with scenarios {
+  with_job(() => {
+    write_file("bare/graph", contents_of("job/graph"))
+    expect run_command("{each("run", "rank", "status")} bare")
+      == refusal("the job is damaged: \"bare/sections/\" is missing", 3)
+  })
+}

@@ -61,6 +61,8 @@ pub fn read_plan(folder: Path) -> Plan {
     fail error.other("there's no job in {folder}")
   }
 
+  // The import makes this folder before the graph's file.
+  if not io.exists(sections_path(folder)) { fail missing(sections_path(folder)) }
   blocks.read_index<Plan>(file)
 }
 
@@ -117,10 +119,12 @@ fn read_bundle(folder: Path, section: Size, place: Place, expected: Credit) -> B
 }
 
 fn open_section(folder: Path, section: Size) -> io.File {
-  io.open(section_path(folder, section)) catch io.Error { reason: :missing, path, .. } {
-    fail Damaged { problem: "{path} is missing" }
+  io.open(section_path(folder, section)) catch io.Error { reason: :missing, .. } {
+    fail missing(section_path(folder, section))
   }
 }
+
+fn missing(path: Path) -> Damaged { Damaged { problem: "{path} is missing" } }
 
 // Says whose file a section's is, and which step wrote it. A Summary has the same fields.
 pub data Stamp { job_id: Int?, section: Size, graph_checksum: u32, step: Size, step_sum: Int }
