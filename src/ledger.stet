@@ -166,13 +166,19 @@ pub fn Ledger.tally(self) -> Tally {
   tally
 }
 
-// Returns the section with the most credit waiting for it, or the first of them if there's a tie.
+// No section has more credit waiting for it than this one, and no earlier one has as much.
+pub spec fn is_richest(summaries: [Summary], section: Int) -> Bool {
+  most = waiting_for(summaries, section)
+  (every other in 0..summaries.size { waiting_for(summaries, other) <= most })
+    and (every earlier in 0..section { waiting_for(summaries, earlier) < most })
+}
+
 pub fn Ledger.richest(self) -> Size {
   require not @summaries.is_empty()
-  claim result < @summaries.size
-  claim every other in 0..@summaries.size {
-    waiting_for(@summaries, other) <= waiting_for(@summaries, result)
-  }
+  claim result < @summaries.size and is_richest(@summaries, result)
+
+  // While any credit is unsettled, no step is spent on a section that has none.
+  claim if pending_in(@summaries) > 0 { waiting_for(@summaries, result) > 0 }
 
   var waiting = List<Credit>.filled(@summaries.size, 0)
   for from, sender in @summaries {
@@ -190,7 +196,21 @@ pub fn Ledger.richest(self) -> Size {
     }
   }
 
+  proof pending_is_awaited(@summaries)
   waiting.find_max_by(amount => amount) else panic("there's a section")
+}
+
+// All pending credit is waiting for some section.
+proof fn pending_is_awaited(summaries: [Summary]) {
+  claim if every section in 0..summaries.size { waiting_for(summaries, section) <= 0 } {
+    pending_in(summaries) == 0
+  }
+
+  prove every sender in summaries {
+    every label in sender.parcels {
+      if is_pending(summaries, label) { label.credit <= waiting_for(summaries, label.to) }
+    }
+  }
 }
 
 // The parcels that a step on this section has to take in. Besides those that are addressed to it,

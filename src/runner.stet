@@ -42,11 +42,7 @@ pub fn run(folder: Path, goal: Goal) -> unix.SignalKind? {
 
 fn step(folder: Path, plan: Plan, edit books: Ledger, index: Size) {
   require books.summaries.size == plan.starts.size, index < plan.starts.size
-
-  // No section has more credit waiting than this one.
-  proved require every other in 0..plan.starts.size {
-    ledger.waiting_for(books.summaries, other) <= ledger.waiting_for(books.summaries, index)
-  }
+  proved require ledger.is_richest(books.summaries, index)
 
   claim books.start == old books.start and books.summaries.size == old books.summaries.size
 
