@@ -1,5 +1,7 @@
 // A section that's loaded in memory. It absorbs parcels, passes credit along its links, and packs
 // what hasn't settled into new parcels.
+part proofs/section
+
 import bytes { Bytes }
 import ./credit { ClipId, Credit, KeepPercent }
 import ./graph { Graph }
@@ -13,8 +15,23 @@ const shrink_factor = 8
 pub data Bundle is Bytes { clips: List<ClipId> = [], credits: List<Credit> = [] }
   where clips.size == credits.size
 
+pub spec fn Bundle.credit_for(self, clip: Int) -> Int { credit_of(@clips, @credits, clip) }
+
+// Adds up the credits that are beside this clip.
+pub spec fn credit_of(clips: [ClipId], credits: [Credit], clip: Int) -> Int {
+  range_list(0, min(clips.size, credits.size))
+    .sum(i => if clips[i] == clip { credits[i] } else { 0 })
+}
+
 // Credit for the clips of the section that's numbered `to`.
 pub data Parcel { to: Size, bundle: Bundle }
+
+// A section owns the clips from its start up to the next one's.
+pub spec fn owns(starts: [ClipId], section: Int, clip: Int) -> Bool {
+  0 <= section < starts.size
+    and (section == 0 or starts[section] <= clip)
+    and (section == starts.size - 1 or clip < starts[section + 1])
+}
 
 // A parcel named a clip that the section has never heard of.
 pub data UnknownClip { clip: ClipId }
@@ -22,22 +39,49 @@ pub data UnknownClip { clip: ClipId }
 // - `kept`: the score of each of the section's own clips.
 // - `loose`: the credit in each slot that hasn't settled. At the section's own clips it's waiting
 //   to be passed on, and at the others it's waiting to be sent.
-pub type Section { graph: Graph, pub readonly kept: List<Credit>, pub readonly loose: List<Credit> }
-  claim @loose.size == @graph.clips.size
+pub type Section {
+  pub readonly graph: Graph,
+  pub readonly kept: List<Credit>,
+  pub readonly loose: List<Credit>,
+}
+  claim @loose.size == @graph.clips.size and @kept.size == @graph.link_ends.size
+  claim @graph.clips.is_sorted()
+
+pub spec fn Section.loose_for(self, clip: Int) -> Int { credit_of(@graph.clips, @loose, clip) }
 
 pub fn Section.new(take graph: Graph, take kept: List<Credit>) -> Section {
-  require kept.size == graph.link_ends.size
-  claim result.kept == old kept and result.loose.sum() == 0
+  require kept.size == graph.link_ends.size, graph.clips.is_sorted()
+  claim result.graph == old graph and result.kept == old kept and result.loose.sum() == 0
+  claim every clip: ClipId { result.loose_for(clip) == 0 }
 
   Section { loose: List.filled(graph.clips.size, 0), graph, kept }
 }
 
 pub fn Section.absorb(edit self, bundle: Bundle) {
   claim if succeeds { @loose.sum() == (old @loose).sum() + bundle.credits.sum() }
-  claim @kept == old @kept
+  claim @kept == old @kept and @graph == old @graph
+
+  // Only a bundle that's out of order, or names an unknown clip, is refused.
+  claim if bundle.clips.is_sorted() and bundle.clips.all(clip => @graph.clips.has(clip)) {
+    succeeds
+  }
+
+  // Each clip gets just the credit that the bundle has for it.
+  claim if succeeds {
+    every clip: ClipId {
+      @loose_for(clip) == (old self).loose_for(clip) + bundle.credit_for(clip)
+    }
+  }
 
   var slot = 0
   for index, clip in bundle.clips {
+    invariant if index == 0 { slot == 0 } else { @graph.clips.get(slot) == bundle.clips[index - 1] }
+    invariant every other: ClipId {
+      @loose_for(other)
+        == (old self).loose_for(other)
+          + credit_of(bundle.clips[..index], bundle.credits[..index], other)
+    }
+
     slot = find_from(@graph.clips, slot, clip) else fail UnknownClip { clip }
     @loose[slot] += bundle.credits[index]
   }
@@ -46,9 +90,16 @@ pub fn Section.absorb(edit self, bundle: Bundle) {
 // Finds a clip at or after `start` in an ascending list. It's quickest if the clip is near `start`.
 fn find_from(clips: [ClipId], start: Size, clip: ClipId) -> Size? {
   claim if result is some(slot) { clips.get(slot) == clip }
+  claim if clips.is_sorted()
+      and clips.has(clip)
+      and (start == 0 or (start < clips.size and clips[start] <= clip)) {
+    result is not none
+  }
 
   var low = start, stride = 4
   while low + stride < clips.size and clips[low + stride] <= clip {
+    invariant low == start or (low < clips.size and clips[low] <= clip)
+
     low += stride
     stride *= 2
   }
@@ -110,11 +161,32 @@ pub fn Section.scores(self) -> Bundle {
 pub fn Section.pack(self, starts: [ClipId]) -> List<Parcel> {
   require not starts.is_empty()
   claim result.sum(parcel => parcel.bundle.credits.sum()) == @loose.sum()
-  claim every parcel in result { parcel.to < starts.size }
+  claim every parcel in result { parcel.to < starts.size and parcel.bundle.clips.is_sorted() }
+
+  // Each clip's credit is packed under its own id, and addressed to the section that owns it.
+  claim every clip: ClipId {
+    result.sum(parcel => parcel.bundle.credit_for(clip)) == @loose_for(clip)
+  }
+
+  claim every parcel in result {
+    every clip in parcel.bundle.clips { owns(starts, parcel.to, clip) }
+  }
 
   var parcels = List<Parcel>(), first = 0
   for to in 0..starts.size {
     invariant parcels.sum(parcel => parcel.bundle.credits.sum()) == @loose[..first].sum()
+    invariant every clip: ClipId {
+      parcels.sum(parcel => parcel.bundle.credit_for(clip))
+        == credit_of(@graph.clips[..first], @loose[..first], clip)
+    }
+
+    invariant every parcel in parcels {
+      every clip in parcel.bundle.clips { owns(starts, parcel.to, clip) }
+    }
+
+    invariant if 0 < to < starts.size {
+      every slot in first..@graph.clips.size { starts[to] <= @graph.clips[slot] }
+    }
 
     end = if starts.get(to + 1) is some(next) {
       first + @graph.clips[first..].partition_point(clip => clip < next)
@@ -122,6 +194,7 @@ pub fn Section.pack(self, starts: [ClipId]) -> List<Parcel> {
       @loose.size
     }
 
+    proof credit_splits(@graph.clips[..end], @loose[..end], first)
     bundle = bundle_of(@graph.clips[first..end], @loose[first..end])
     if not bundle.credits.is_empty() { parcels.push(Parcel { to, bundle }) }
     first = end
@@ -132,13 +205,31 @@ pub fn Section.pack(self, starts: [ClipId]) -> List<Parcel> {
 
 // Leaves out the clips that have no credit.
 fn bundle_of(all_clips: [ClipId], all_credits: [Credit]) -> Bundle {
+  require all_clips.size == all_credits.size
   claim result.credits.sum() == all_credits.sum()
+  claim every clip: ClipId {
+    result.credit_for(clip) == credit_of(all_clips, all_credits, clip)
+  }
+
+  claim every clip in result.clips { all_clips.has(clip) }
+  claim if all_clips.is_sorted() { result.clips.is_sorted() }
 
   var clips = List<ClipId>(), credits = List<Credit>()
   for index, amount in all_credits {
+    invariant if all_clips.is_sorted() {
+      clips.is_sorted()
+        and (clips.is_empty() or (index > 0 and clips[clips.size - 1] <= all_clips[index - 1]))
+    }
+
+    invariant every clip: ClipId {
+      credit_of(clips, credits, clip) == credit_of(all_clips[..index], all_credits[..index], clip)
+    }
+
+    proof credit_of_last(all_clips[..index + 1], all_credits[..index + 1])
     if amount == 0 { continue }
     clips.push(all_clips[index])
     credits.push(amount)
+    proof credit_of_last(clips, credits)
   }
 
   Bundle { clips, credits }
