@@ -4,6 +4,7 @@ part proofs/section
 
 import bytes { Bytes }
 import ./credit { ClipId, Credit, KeepPercent }
+import ./flow { Holdings }
 import ./graph { Graph }
 
 // A visit sweeps the section until its waiting credit has shrunk by this factor. Fewer sweeps would
@@ -48,6 +49,21 @@ pub type Section {
   claim @graph.clips.is_sorted()
 
 pub spec fn Section.loose_for(self, clip: Int) -> Int { credit_of(@graph.clips, @loose, clip) }
+
+pub spec fn Section.holdings(self) -> Holdings { Holdings { kept: @kept, loose: @loose } }
+
+// A clip that no link leads to has gained nothing, and another section's clip has lost nothing.
+pub spec fn Section.follows_links(self, earlier: Section) -> Bool {
+  every slot in 0..@loose.size {
+    gain = @held_at(slot) - earlier.held_at(slot)
+    is_own = 0 <= slot - @graph.first_own < @kept.size
+    (gain <= 0 or @graph.targets.has(slot)) and (gain >= 0 or is_own)
+  }
+}
+
+spec fn Section.held_at(self, slot: Int) -> Int {
+  (@loose.get(slot) else 0) + (@kept.get(slot - @graph.first_own) else 0)
+}
 
 pub fn Section.new(take graph: Graph, take kept: List<Credit>) -> Section {
   require kept.size == graph.link_ends.size, graph.clips.is_sorted()
@@ -114,12 +130,30 @@ pub fn Section.spread(edit self, percent: KeepPercent) {
   claim @kept.sum() + @loose.sum() == (old @kept).sum() + (old @loose).sum()
   claim @kept.size == old @kept.size and every i in 0..@kept.size { @kept[i] >= (old @kept)[i] }
 
+  // Every clip ends up with just what the rule gives it.
+  claim @graph == old @graph and flow.flows_to(@graph, percent, (old self).holdings(), @holdings())
+
+  claim @follows_links(old self)
+
   // The credit does move.
   claim @waiting() * shrink_factor <= (old self).waiting()
 
   enough = @waiting() / shrink_factor
+  spec var sweeps = flow.Sweeps { count: 0 }
   while @waiting() > enough {
-    for own in 0..@kept.size { @pass_on(own, percent) }
+    invariant sweeps.count >= 0
+      and @holdings() == flow.after_sweeps(@graph, percent, (old self).holdings(), sweeps.count)
+    invariant @follows_links(old self)
+
+    spec before = @holdings()
+    for own in 0..@kept.size {
+      invariant @holdings() == flow.after_turns(@graph, percent, before, own)
+      invariant @follows_links(old self)
+
+      @pass_on(own, percent)
+    }
+
+    spec sweeps = flow.Sweeps { count: sweeps.count + 1 }
   }
 }
 
@@ -128,6 +162,10 @@ fn Section.waiting(self) -> Credit { @loose[@graph.first_own..][..@kept.size].su
 // One clip keeps its part of the credit that waits at it, and shares the rest among its links. What
 // the divisions leave over goes on waiting. A clip with no links keeps everything.
 inline fn Section.pass_on(edit self, own: Size, percent: KeepPercent) {
+  claim @holdings() == flow.after_turn(@graph, percent, (old self).holdings(), own)
+  claim @kept.sum() + @loose.sum() == (old @kept).sum() + (old @loose).sum()
+  claim @follows_links(old self)
+
   slot = @graph.first_own + own
   amount = @loose[slot]
   if amount == 0 { return }
@@ -138,10 +176,21 @@ inline fn Section.pass_on(edit self, own: Size, percent: KeepPercent) {
   @kept[own] += keep
 
   whole = @graph.weights[first..end].sum()
+  spec turn = flow.turn_of(@graph, percent, own, amount)
+  prove turn == flow.Turn { keep, passed: amount - keep, first, end, whole }
+
   var remainder = amount - keep
   @loose[slot] = 0
   for link in first..end {
+    invariant @loose.sum() + remainder + keep == (old @loose).sum()
+    invariant remainder == amount - keep - turn.shared(@graph, link)
+    invariant every other in 0..@loose.size {
+      had = if other == slot { 0 } else { (old @loose)[other] }
+      @loose[other] == had + turn.shared_with(@graph, link, other)
+    }
+
     share = credit.share(amount - keep, @graph.weights[link], whole)
+    prove share == turn.share(@graph, link)
     @loose[@graph.targets[link]] += share
     remainder -= share
   }
