@@ -2,6 +2,7 @@
 import io
 import ./credit { ClipId, Credit }
 import ./ledger { Ledger }
+import ./section { Bundle }
 import ./sorter { Sorter }
 import ./store
 
@@ -73,4 +74,40 @@ pub proof fn certain_order_lasts(
   require every i in 0..now.size { later[i] >= now[i] }
   require later.sum() <= now.sum() + unsettled
   claim if order_label(now[a], now[b], unsettled) == "certain" { later[a] > later[b] }
+}
+
+// The same for a whole job, at any two of its steps. Its premises are what `store.read_scores` and
+// `runner.step` claim. The clips are the `a`th of section `upper` and the `b`th of section `lower`.
+pub proof fn certain_order_outlasts_steps(
+  now: Ledger,
+  later: Ledger,
+  scores_now: [Bundle],
+  scores_later: [Bundle],
+  upper: Size,
+  a: Size,
+  lower: Size,
+  b: Size,
+) {
+  require later.start == now.start,
+    are_scores_of(now, scores_now),
+    are_scores_of(later, scores_later)
+  require scores_later.size == scores_now.size
+  require every i in 0..scores_now.size { scores_later[i].has_grown_from(scores_now[i]) }
+  require upper < scores_now.size, a < scores_now[upper].credits.size
+  require lower < scores_now.size, b < scores_now[lower].credits.size
+  claim if order_label(scores_now[upper].credits[a], scores_now[lower].credits[b], now.unsettled())
+      == "certain" {
+    scores_later[upper].credits[a] > scores_later[lower].credits[b]
+  }
+
+  prove every i in 0..scores_now.size { later.summaries[i].kept >= now.summaries[i].kept }
+  prove later.summaries[lower].kept - now.summaries[lower].kept
+    <= ledger.kept_in(later.summaries) - ledger.kept_in(now.summaries)
+  prove scores_later[lower].credits[b] - scores_now[lower].credits[b]
+    <= later.summaries[lower].kept - now.summaries[lower].kept
+}
+
+pub spec fn are_scores_of(books: Ledger, scores: [Bundle]) -> Bool {
+  scores.size == books.summaries.size
+    and every i in 0..scores.size { scores[i].credits.sum() == books.summaries[i].kept }
 }

@@ -51,6 +51,25 @@ fn step(folder: Path, plan: Plan, edit books: Ledger, index: Size) {
   claim store.save_section.calls.size <= 1
   claim if succeeds { store.save_section(section: index) returned _ }
 
+  // What's saved is what was encoded, and that's what the ledger records.
+  claim store.encode_section.calls.size <= 1
+  claim before store.save_section(_, section, contents) {
+    section == index and any store.encode_section returned encoded { contents == encoded.0 }
+  }
+
+  claim if succeeds {
+    any store.encode_section returned encoded {
+      books.summaries == (old books.summaries).with_item_at(index, encoded.1)
+    }
+  }
+
+  // No clip's saved score ever falls.
+  claim before store.encode_section(_, scores, _) {
+    any store.read_scores(_, summary) returned saved {
+      summary == (old books.summaries)[index] and scores.has_grown_from(saved)
+    }
+  }
+
   var loaded = load(folder, plan, books, index)
   loaded.spread(plan.keep_percent)
   stamp = store.Stamp {
@@ -75,8 +94,21 @@ fn load(folder: Path, plan: Plan, books: Ledger, index: Size) -> Section {
       and result.loose.sum() == ledger.intake_of(books.summaries, index)
   }
 
+  claim if succeeds {
+    any store.read_scores(_, summary) returned saved {
+      summary == books.summaries[index]
+        and result.kept == saved.credits
+        and result.graph.own_clips() == saved.clips
+    }
+  }
+
   scores = store.read_scores(folder, books.summaries[index])
-  var loaded = Section(store.read_graph(folder, plan, index), scores.credits)
+  links = store.read_graph(folder, plan, index)
+  if scores.clips != links.own_clips() {
+    fail Damaged { problem: "section {index} has scores for the wrong clips" }
+  }
+
+  var loaded = Section(links, scores.credits)
   for label in books.intake(index) {
     loaded.absorb(store.read_parcel(folder, label)) catch UnknownClip(e) {
       fail Damaged { problem: "section {index} has a parcel for an unknown clip, {e.clip}" }

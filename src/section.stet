@@ -18,6 +18,11 @@ pub data Bundle is Bytes { clips: List<ClipId> = [], credits: List<Credit> = [] 
 
 pub spec fn Bundle.credit_for(self, clip: Int) -> Int { credit_of(@clips, @credits, clip) }
 
+// The same clips, and none of them with less than it had.
+pub spec fn Bundle.has_grown_from(self, earlier: Bundle) -> Bool {
+  @clips == earlier.clips and every i in 0..@credits.size { @credits[i] >= earlier.credits[i] }
+}
+
 // Adds up the credits that are beside this clip.
 pub spec fn credit_of(clips: [ClipId], credits: [Credit], clip: Int) -> Int {
   range_list(0, min(clips.size, credits.size))
@@ -200,7 +205,7 @@ inline fn Section.pass_on(edit self, own: Size, percent: KeepPercent) {
 
 // The section's own clips, each with its score.
 pub fn Section.scores(self) -> Bundle {
-  claim result.credits == @kept
+  claim result.credits == @kept and result.clips == @graph.own_clips()
 
   Bundle { clips: @graph.own_clips(), credits: @kept }
 }

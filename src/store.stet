@@ -138,6 +138,7 @@ pub fn encode_section(stamp: Stamp, scores: Bundle, parcels: [Parcel]) -> (List<
     if parcels.all(parcel => parcel.to < count) { result.1.fits(stamp.section, count) }
   }
 
+  claim result.1.kept == scores.credits.sum()
   claim result.1.total()
     == scores.credits.sum() + parcels.sum(parcel => parcel.bundle.credits.sum())
 

@@ -1,0 +1,50 @@
+// These forge a section's file with the right checksums, to reach the checks that lie behind those.
+import system { FakeDisk }
+import ./credit { ClipId }
+import ./importer
+import ./section { Bundle, Parcel }
+
+with Fs, Disk, FileInfo, FileControl = FakeDisk.new()
+
+// Makes a job whose one section has the clips 1 and 2, with 20 credit between them. Then rewrites
+// that section's file, and takes a step.
+fn step_from(scores: Bundle, waiting: Bundle) {
+  io.save("links", "1 2\n")
+  settings = importer.Settings { credit_per_clip: 10, keep_percent: 50, section_size: 9 }
+  importer.create_job("job", io.reader("links"), settings)
+  plan = store.read_plan("job")
+  stamp = store.Stamp {
+    job_id: plan.job_id,
+    section: 0,
+    graph_checksum: plan.graphs[0].checksum,
+    step: 0,
+    step_sum: 0,
+  }
+
+  (contents, _) = store.encode_section(stamp, scores, [Parcel { to: 0, bundle: waiting }])
+  store.save_section("job", 0, contents)
+
+  var books = store.read_ledger("job", plan)
+  step("job", plan, edit books, 0)
+}
+
+fn ten_each(clips: [ClipId]) -> Bundle { Bundle { clips, credits: [10, 10] } }
+
+fn no_scores(clips: [ClipId]) -> Bundle { Bundle { clips, credits: List.filled(clips.size, 0) } }
+
+test "a step accepts a file that's rewritten as it was" {
+  expect step_from(no_scores([1, 2]), ten_each([1, 2])) succeeds
+}
+
+test "a step refuses scores for other clips than its section's" {
+  scores = each(no_scores([2, 1]), no_scores([1, 3]), no_scores([1]))
+  expect step_from(scores, ten_each([1, 2])) fails Damaged {
+    problem: "section 0 has scores for the wrong clips",
+  }
+}
+
+test "a step refuses a parcel for a clip that its section doesn't know" {
+  expect step_from(no_scores([1, 2]), ten_each([1, 3])) fails Damaged {
+    problem: "section 0 has a parcel for an unknown clip, 3",
+  }
+}
