@@ -3,7 +3,8 @@ import io
 import sockets
 import unix
 import ./blocks { Damaged }
-import ./credit { Credit }
+import ./credit { ClipId, Credit }
+import ./flow
 import ./ledger { Ledger }
 import ./section { Section, UnknownClip }
 import ./store { Plan }
@@ -70,6 +71,19 @@ fn step(folder: Path, plan: Plan, edit books: Ledger, index: Size) {
     }
   }
 
+  // Each clip's credit is saved just as the rule moved it, and goes to the section that owns it.
+  claim before store.encode_section(_, scores, parcels) {
+    any load(_, _, _, section) returned loaded {
+      section == index
+        and any Section.pack(spread, _) returned _ {
+          spread.graph == loaded.graph
+            and flow.flows_to(loaded.graph, plan.keep_percent, loaded.holdings(), spread.holdings())
+            and scores.credits == spread.kept
+            and spread.is_packed_in(parcels, plan.starts)
+        }
+    }
+  }
+
   var loaded = load(folder, plan, books, index)
   loaded.spread(plan.keep_percent)
   stamp = store.Stamp {
@@ -102,6 +116,19 @@ fn load(folder: Path, plan: Plan, books: Ledger, index: Size) -> Section {
     }
   }
 
+  claim before store.read_graph(_, from, section) { from == plan and section == index }
+  claim if succeeds {
+    any store.read_graph returned links { result.graph == links }
+  }
+
+  // Each parcel that's due is read once, and each clip gets just what those parcels have for it.
+  claim before store.read_parcel(_, label) {
+    books.intake(index).get(store.read_parcel.calls.size) == label
+  }
+
+  claim if succeeds { store.read_parcel.calls.size == books.intake(index).size }
+  claim if succeeds { has_absorbed_all_read(result) }
+
   scores = store.read_scores(folder, books.summaries[index])
   links = store.read_graph(folder, plan, index)
   if scores.clips != links.own_clips() {
@@ -109,11 +136,20 @@ fn load(folder: Path, plan: Plan, books: Ledger, index: Size) -> Section {
   }
 
   var loaded = Section(links, scores.credits)
-  for label in books.intake(index) {
+  for done, label in books.intake(index) {
+    invariant store.read_parcel.calls.size == done and has_absorbed_all_read(loaded)
+
     loaded.absorb(store.read_parcel(folder, label)) catch UnknownClip(e) {
       fail Damaged { problem: "section {index} has a parcel for an unknown clip, {e.clip}" }
     }
   }
 
   loaded
+}
+
+spec fn has_absorbed_all_read(loaded: Section) -> Bool {
+  every clip: ClipId {
+    loaded.loose_for(clip)
+      == store.read_parcel.calls.sum(call => call.result?.credit_for(clip) else 0)
+  }
 }

@@ -216,15 +216,7 @@ pub fn Section.pack(self, starts: [ClipId]) -> List<Parcel> {
   require not starts.is_empty()
   claim result.sum(parcel => parcel.bundle.credits.sum()) == @loose.sum()
   claim every parcel in result { parcel.to < starts.size and parcel.bundle.clips.is_sorted() }
-
-  // Each clip's credit is packed under its own id, and addressed to the section that owns it.
-  claim every clip: ClipId {
-    result.sum(parcel => parcel.bundle.credit_for(clip)) == @loose_for(clip)
-  }
-
-  claim every parcel in result {
-    every clip in parcel.bundle.clips { owns(starts, parcel.to, clip) }
-  }
+  claim @is_packed_in(result, starts)
 
   var parcels = List<Parcel>(), first = 0
   for to in 0..starts.size {
@@ -255,6 +247,16 @@ pub fn Section.pack(self, starts: [ClipId]) -> List<Parcel> {
   }
 
   parcels
+}
+
+// Each clip's loose credit is packed under its own id, and addressed to the section that owns it.
+pub spec fn Section.is_packed_in(self, parcels: [Parcel], starts: [ClipId]) -> Bool {
+  (every clip: ClipId {
+    parcels.sum(parcel => parcel.bundle.credit_for(clip)) == @loose_for(clip)
+  })
+    and every parcel in parcels {
+      every clip in parcel.bundle.clips { owns(starts, parcel.to, clip) }
+    }
 }
 
 // Leaves out the clips that have no credit.

@@ -142,6 +142,11 @@ pub fn encode_section(stamp: Stamp, scores: Bundle, parcels: [Parcel]) -> (List<
   claim result.1.total()
     == scores.credits.sum() + parcels.sum(parcel => parcel.bundle.credits.sum())
 
+  // Each parcel's label has its receiver and its credit.
+  claim result.1.parcels.size == parcels.size and every i, label in result.1.parcels {
+    label.to == parcels[i].to and label.credit == parcels[i].bundle.credits.sum()
+  }
+
   Stamp { job_id, section, graph_checksum, step, step_sum } = stamp
   var writer = blocks.Writer(), labels = List<Label>()
   for Parcel { to, bundle } in parcels {
