@@ -8,7 +8,7 @@ import ./credit { ClipId, Credit, KeepPercent, Weight }
 import ./edges { Link }
 import ./graph
 import ./section { Bundle, Parcel }
-import ./sorter { Sorter }
+import ./sorter { Sorted }
 import ./store { Plan }
 
 // `section_size` is the number of clips and links at which a section is full.
@@ -37,7 +37,7 @@ pub fn create_job(folder: Path, take input: io.Reader, settings: Settings) {
 
 // Each row's key is a clip. It has one of that clip's links, or none if it only says that the clip
 // exists, as it must for one that's only ever linked to.
-fn read_links(folder: Path, take input: io.Reader) -> Sorter<Link?> {
+fn read_links(folder: Path, take input: io.Reader) -> Sorted<Link?> {
   var links = sorter.new<Link?>(folder), line_number = 0
   input.each_line(text => {
     line_number += 1
@@ -47,24 +47,24 @@ fn read_links(folder: Path, take input: io.Reader) -> Sorter<Link?> {
     if line.link is some(link) { links.add(link.to, none) }
   })
 
-  links
+  links.finish()
 }
 
 // Visits the clips in ascending order, each with its total weight for each clip that it links to.
-fn each_clip<E>(edit links: Sorter<Link?>, visit: fn(ClipId, Map<ClipId, Weight>) fails E) {
+fn each_clip<E>(edit links: Sorted<Link?>, visit: fn(ClipId, Map<ClipId, Weight>) fails E) {
   var current: ClipId? = none, next = Map<ClipId, Weight>(), whole = 0
-  links.drain(row => {
+  while links.next() is some(row) {
     if current is some(clip) and clip != row.key {
       visit(clip, next)
       (next, whole) = (Map(), 0)
     }
 
     current = row.key
-    link = row.value else return
+    link = row.value else continue
     whole = whole.checked_add(link.weight)
       else fail error.other("the TIMES of clip {row.key} add up to more than {Int.max_value()}")
     next[link.to] = (next.get(link.to) else 0) + link.weight
-  })
+  }
 
   visit(current else fail error.other("the input has no clips"), next)
 }

@@ -3,11 +3,11 @@ import io
 import ./credit { ClipId, Credit }
 import ./ledger { Ledger }
 import ./section { Bundle }
-import ./sorter { Sorter }
+import ./sorter { Sorted }
 import ./store
 
 // Each row's key is its clip's score, negated so that the highest comes first.
-pub type Ranking { step: Size, start: Credit, unsettled: Credit, rows: Sorter<ClipId> }
+pub type Ranking { step: Size, start: Credit, unsettled: Credit, rows: Sorted<ClipId> }
 
 data Entry { rank: Size, clip: ClipId, score: Credit }
 
@@ -21,7 +21,12 @@ pub fn gather(folder: Path, books: Ledger) -> Ranking {
     for index, clip in scores.clips { rows.add(-scores.credits[index], clip) }
   }
 
-  Ranking { step: books.step, start: books.start, unsettled: books.unsettled(), rows }
+  Ranking {
+    step: books.step,
+    start: books.start,
+    unsettled: books.unsettled(),
+    rows: rows.finish(),
+  }
 }
 
 // Writes the first `top` clips, or all of them.
@@ -30,17 +35,13 @@ pub fn Ranking.write(edit self, top: Int?, add: fn([u8]) fails io.Error) {
   add("# step {@step}\n# start {@start}\n# unsettled {unsettled}\n")
   add("# rank\tclip\tscore\tabove-next\n")
 
-  // A clip's line has to wait for the next clip's score.
-  var previous: Entry? = none, rank = 0
-  @rows.drain(row => {
-    score = -row.key
-    if previous.take() is some(entry) { add(line(entry, score, unsettled)) }
-    if rank == top { return }
+  var upcoming = @rows.next(), rank = 0
+  while upcoming is some(row) and rank != top {
     rank += 1
-    previous = Entry { rank, clip: row.value, score }
-  })
-
-  if previous is some(last) { add(line(last, none, unsettled)) }
+    entry = Entry { rank, clip: row.value, score: -row.key }
+    upcoming = @rows.next()
+    add(line(entry, upcoming.map(next => -next.key), unsettled))
+  }
 }
 
 fn line(entry: Entry, next_score: Credit?, unsettled: Credit) -> Text {

@@ -48,40 +48,46 @@ fn Sorter.spill<T: Bytes<bytes.Anywhere> + Plain>(edit self) {
   @batch.clear()
 }
 
-// Takes out the rows in ascending order of their keys. Rows that tie come in the order they were
-// added.
-pub fn Sorter.drain<T: Bytes<bytes.Anywhere> + Plain, E>(edit self, visit: fn(Row<T>) fails E) {
+// Gives out a sorter's rows. `heads` has the next key of each run that has one, and that run's
+// index. If nothing was spilled, there's no file, and one run has all its rows in memory.
+pub type Sorted<T> { file: io.File?, runs: List<Run<T>>, heads: Heap<(Int, Int)> }
+
+pub fn Sorter.finish<T: Bytes<bytes.Anywhere> + Plain>(take self) -> Sorted<T> {
   if @file is none {
     @batch.sort_by_int(row => row.key)
-    for row in replace(edit @batch, []) { visit(row) }
-    return
+    @batch.reverse()
+    @runs.push(Run { unread: [], rows: replace(edit @batch, []) })
+  } else {
+    @spill()
   }
 
-  @spill()
-  @batch = []
-  file = @file else panic("the rows were spilled")
-
-  // The next key of each run that has one, and that run's index.
   var heads = Heap<(Int, Int)>()
   for index, edit run in @runs {
-    if run.next_key(file) is some(key) { heads.push((key, index), (a, b) => a < b) }
+    if run.next_key(@file) is some(key) { heads.push((key, index), (a, b) => a < b) }
   }
 
-  while heads.peek() is some((_, index)) {
-    edit run = @runs[index]
-    visit(run.rows.pop() else panic("a run with a next key has a row"))
-    if run.next_key(file) is some(key) {
-      heads.replace_first((key, index), (a, b) => a < b)
-    } else {
-      heads.pop((a, b) => a < b)
-    }
+  Sorted { file: @file, runs: @runs, heads }
+}
+
+// Takes out the row with the lowest key. Rows that tie come in the order they were added.
+pub fn Sorted.next<T: Bytes<bytes.Anywhere> + Plain>(edit self) -> Row<T>? {
+  (_, index) = try @heads.peek()
+  edit run = @runs[index]
+  row = run.rows.pop() else panic("a run with a next key has a row")
+  if run.next_key(@file) is some(key) {
+    @heads.replace_first((key, index), (a, b) => a < b)
+  } else {
+    @heads.pop((a, b) => a < b)
   }
+
+  row
 }
 
 // Reads the run's next block if the current one is used up.
-fn Run.next_key<T: Bytes<bytes.Anywhere> + Plain>(edit self, file: io.File) -> Int? {
+fn Run.next_key<T: Bytes<bytes.Anywhere> + Plain>(edit self, file: io.File?) -> Int? {
   if @rows.is_empty() {
-    @rows = blocks.read_block<List<Row<T>>>(file, try @unread.pop())
+    place = try @unread.pop()
+    @rows = blocks.read_block<List<Row<T>>>(file else panic("the run was spilled"), place)
   }
 
   @rows.last()?.key

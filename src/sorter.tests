@@ -12,7 +12,8 @@ fn check_sorts(keys: [Int], batch_size: Size) {
     expected.push(Row { key, value })
   }
 
-  sorter.drain(row => found.push(row))
+  var sorted = sorter.finish()
+  while sorted.next() is some(row) { found.push(row) }
   expect found == expected.sorted_by(row => (row.key, row.value))
   expect io.list_names(".").is_empty()
 }
