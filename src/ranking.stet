@@ -15,6 +15,22 @@ data Entry { rank: Size, clip: ClipId, score: Credit }
 pub fn gather(folder: Path, books: Ledger) -> Ranking {
   claim if succeeds { result.unsettled == ledger.pending_in(books.summaries) }
 
+  // The rows are the scores that this ledger lists.
+  claim before store.read_scores(_, summary) {
+    books.summaries.get(store.read_scores.calls.size) == summary
+  }
+
+  claim if succeeds { store.read_scores.calls.size == books.summaries.size }
+  claim before sorter.Sorter<ClipId>.add(_, key, clip) {
+    last store.read_scores returned scores
+      and any i in 0..scores.clips.size { scores.clips[i] == clip and scores.credits[i] == -key }
+  }
+
+  claim if succeeds {
+    sorter.Sorter<ClipId>.add.calls.size
+      == store.read_scores.calls.sum(call => call.result?.clips.size else 0)
+  }
+
   var rows = sorter.new<ClipId>(folder)
   for summary in books.summaries {
     scores = store.read_scores(folder, summary)
@@ -31,12 +47,34 @@ pub fn gather(folder: Path, books: Ledger) -> Ranking {
 
 // Writes the first `top` clips, or all of them.
 pub fn Ranking.write(edit self, top: Int?, add: fn([u8]) fails io.Error) {
+  // Each row gets one line, in order. It's labeled by the very next row's score, even if `top`
+  // leaves that one out, and by all the unsettled credit.
+  claim before line(entry, next_score, unsettled) {
+    rows = Sorted<ClipId>.next.calls
+    done = line.calls.size
+    unsettled == old @unsettled
+      and rows.size == done + 2
+      and rows[done].result is some(some(row))
+      and entry.rank == done + 1
+      and entry.clip == row.value
+      and entry.score == -row.key
+      and rows[done + 1].result is some(next)
+      and next_score == next.map(below => -below.key)
+  }
+
+  claim if succeeds {
+    line.calls.size == top or last Sorted<ClipId>.next returned none
+  }
+
   unsettled = @unsettled
   add("# step {@step}\n# start {@start}\n# unsettled {unsettled}\n")
   add("# rank\tclip\tscore\tabove-next\n")
 
   var upcoming = @rows.next(), rank = 0
   while upcoming is some(row) and rank != top {
+    invariant line.calls.size == rank and Sorted<ClipId>.next.calls.size == rank + 1
+    invariant Sorted<ClipId>.next.calls[rank].result == some(upcoming)
+
     rank += 1
     entry = Entry { rank, clip: row.value, score: -row.key }
     upcoming = @rows.next()
@@ -45,6 +83,10 @@ pub fn Ranking.write(edit self, top: Int?, add: fn([u8]) fails io.Error) {
 }
 
 fn line(entry: Entry, next_score: Credit?, unsettled: Credit) -> Text {
+  claim result.starts_with("{entry.rank}\t{entry.clip}\t{entry.score}\t")
+  claim result.ends_with("\tcertain\n")
+    == (next_score is some(next) and entry.score - next > unsettled)
+
   "{entry.rank}\t{entry.clip}\t{entry.score}\t{order_label(entry.score, next_score, unsettled)}\n"
 }
 
