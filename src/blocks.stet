@@ -13,12 +13,33 @@ pub data Place is Bytes { at: Size, size: Size, checksum: u32 }
 // The job's files don't hold what was written to them.
 pub data Damaged { problem: LogLine }
 
+// Whether a file with these contents has the value at that place, with the right checksum.
+pub spec fn has_block<T: Bytes<bytes.Anywhere>>(contents: [u8], place: Place, value: T) -> Bool {
+  place.at + place.size <= contents.size
+    and is_block(contents[place.at..place.at + place.size], place.checksum, value)
+}
+
+// Whether a file with these contents ends with this index and its trailer.
+pub spec fn has_index<T: Bytes<bytes.Anywhere>>(contents: [u8], index: T) -> Bool {
+  end = contents.size - trailer_size
+  if end < 0 { return false }
+  start = end - Int(contents.load_le64(end))
+  start >= 0 and is_block(contents[start..end], contents.load_le32(end + 8), index)
+}
+
+spec fn is_block<T: Bytes<bytes.Anywhere>>(block: [u8], checksum: u32, value: T) -> Bool {
+  bytes.spells(block, value) and crc.crc32c_of(0, block) == checksum
+}
+
 // `size` counts every byte so far, including those that were taken.
-pub type Writer { output: List<u8> = [], size: Size = 0 }
+pub type Writer { pub readonly output: List<u8> = [], pub readonly size: Size = 0 }
 
 pub fn Writer.new() -> Writer { Writer {} }
 
 pub fn Writer.add<T: Bytes<bytes.Anywhere>>(edit self, value: T) -> Place {
+  claim (old @output).is_prefix_of(@output) and @size - @output.size == old @size - old @output.size
+  claim if bytes.is_lossless<T>() and @size == @output.size { has_block(@output, result, value) }
+
   start = @output.size
   bytes.encode_to(value, edit @output)
   place = Place { at: @size, size: @output.size - start, checksum: crc.crc32c(0, @output[start..]) }
@@ -31,6 +52,9 @@ pub fn Writer.take_output(edit self) -> List<u8> { replace(edit @output, []) }
 
 // Ends the file, and returns the bytes that haven't been taken.
 pub fn Writer.finish<T: Bytes<bytes.Anywhere>>(edit self, index: T) -> List<u8> {
+  claim (old @output).is_prefix_of(result)
+  claim if bytes.is_lossless<T>() and old @size == old @output.size { has_index(result, index) }
+
   place = @add(index)
   @output.put_le64(u64(place.size))
   @output.put_le32(place.checksum)
@@ -38,12 +62,42 @@ pub fn Writer.finish<T: Bytes<bytes.Anywhere>>(edit self, index: T) -> List<u8> 
 }
 
 pub fn read_block<T: Bytes<bytes.Anywhere> + Owned>(file: io.File, place: Place) -> T {
+  claim never uses files except [files.read]
+  claim every contents: List<u8> {
+    every value: T {
+      if bytes.is_lossless<T>()
+          and io.holds(file.name, contents)
+          and has_block(contents, place, value) {
+        fails io.Error or (succeeds and bytes.is_copy(some(result), value))
+      }
+    }
+  }
+
+  // A block with any other checksum is refused.
+  claim every contents: List<u8> {
+    if succeeds and io.holds(file.name, contents) {
+      crc.crc32c_of(
+        0,
+        contents[min(place.at, contents.size)..min(place.at + place.size, contents.size)],
+      ) == place.checksum
+    }
+  }
+
   block = file.read_exact(place.at, place.size) else fail damaged(file, "is cut short")
   if crc.crc32c(0, block) != place.checksum { fail damaged(file, "has a wrong checksum") }
   bytes.try_decode<T>(block) else fail damaged(file, "is in an unknown format")
 }
 
 pub fn read_index<T: Bytes<bytes.Anywhere> + Owned>(file: io.File) -> T {
+  claim never uses files except [files.read]
+  claim every contents: List<u8> {
+    every index: T {
+      if bytes.is_lossless<T>() and io.holds(file.name, contents) and has_index(contents, index) {
+        fails io.Error or (succeeds and bytes.is_copy(some(result), index))
+      }
+    }
+  }
+
   end = Size.of(file.size() - trailer_size) else fail damaged(file, "is cut short")
   trailer = file.read_exact(end, trailer_size) else fail damaged(file, "is cut short")
   size = trailer.load_le64(0)

@@ -147,9 +147,20 @@ pub fn encode_section(stamp: Stamp, scores: Bundle, parcels: [Parcel]) -> (List<
     label.to == parcels[i].to and label.credit == parcels[i].bundle.credits.sum()
   }
 
+  // The contents have the summary, and the scores and each parcel where it says that they are.
+  claim blocks.has_index(result.0, result.1) and blocks.has_block(result.0, result.1.scores, scores)
+  claim every i, label in result.1.parcels {
+    blocks.has_block(result.0, label.place, parcels[i].bundle)
+  }
+
   Stamp { job_id, section, graph_checksum, step, step_sum } = stamp
   var writer = blocks.Writer(), labels = List<Label>()
-  for Parcel { to, bundle } in parcels {
+  for done, Parcel { to, bundle } in parcels {
+    invariant labels.size == done and writer.size == writer.output.size
+    invariant every i, label in labels {
+      blocks.has_block(writer.output, label.place, parcels[i].bundle)
+    }
+
     place = writer.add(bundle)
     labels.push(Label { from: section, to, step, credit: bundle.credits.sum(), place })
   }
