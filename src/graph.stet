@@ -51,6 +51,12 @@ pub fn Builder.add_link(edit self, to: ClipId, weight: Weight) {
 pub fn Builder.finish(take self) -> Graph {
   require not @own.is_empty()
 
+  // Each link still leads to the clip that it was added with, and each clip has just one slot.
+  claim result.link_ends == old @link_ends and result.weights == old @weights
+  claim result.targets.size == old @targets.size
+    and every link, slot in result.targets { result.clips.get(slot) == (old @targets)[link] }
+  claim every slot in 1..result.clips.size { result.clips[slot - 1] < result.clips[slot] }
+
   // Each mention of a clip is its id, and the link that leads to it if there is one.
   var mentions = List<(ClipId, Size?)>()
   for clip in @own { mentions.push((clip, none)) }
@@ -58,7 +64,18 @@ pub fn Builder.finish(take self) -> Graph {
   mentions.sort_by_int(mention => mention.0)
 
   var clips = List<ClipId>(), targets = List<Size>.filled(@targets.size, 0)
-  for (clip, link) in mentions {
+  prove every i in 0..@targets.size { mentions.has((@targets[i], i)) }
+  prove every (clip, link) in mentions {
+    if link is some(i) { @targets.get(i) == clip }
+  }
+
+  for done, (clip, link) in mentions {
+    invariant every slot in 1..clips.size { clips[slot - 1] < clips[slot] }
+    invariant if done == 0 { clips.is_empty() } else { clips.last() == mentions[done - 1].0 }
+    invariant every mention in mentions[..done] {
+      if mention.1 is some(i) { clips.get(targets[i]) == mention.0 }
+    }
+
     if clips.last() != clip { clips.push(clip) }
     if link is some(index) { targets[index] = clips.size - 1 }
   }
