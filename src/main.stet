@@ -10,6 +10,17 @@ import ./runner
 import ./store { Plan }
 import ./ranking
 
+// Only the import and a step save a section, so a new command can't get around a step's claims.
+claim never uses store.save_section except [importer.create_job, runner.step]
+
+claim never uses files except [
+  files.read,
+  importer.create_job,
+  runner.run,
+  store.hold_still,
+  ranking.gather,
+]
+
 // Ranks clips by passing credit along the links between them. The work is kept in the folder JOB,
 // and can be killed and resumed at any time.
 data Options { command: Command }

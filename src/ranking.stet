@@ -14,6 +14,7 @@ data Entry { rank: Size, clip: ClipId, score: Credit }
 // Reads all the scores. After this, the ranking doesn't need the sections' files.
 pub fn gather(folder: Path, books: Ledger) -> Ranking {
   claim if succeeds { result.unsettled == ledger.pending_in(books.summaries) }
+  claim never uses files except [files.read, sorter.Sorter.spill]
 
   // The rows are the scores that this ledger lists.
   claim before store.read_scores(_, summary) {

@@ -20,6 +20,16 @@ pub fn run(folder: Path, goal: Goal) -> unix.SignalKind? {
     store.lock_job returned _ and store.prepare_to_resume returned _
   }
 
+  // Besides its steps, a run only locks and tidies the job, and writes the ranking.
+  claim never uses files except [
+    files.read,
+    step,
+    store.lock_job,
+    store.prepare_to_resume,
+    ranking.gather,
+    save_ranking,
+  ]
+
   plan = store.read_plan(folder)
   _lock = store.lock_job(folder)
   store.prepare_to_resume(folder)
@@ -36,9 +46,12 @@ pub fn run(folder: Path, goal: Goal) -> unix.SignalKind? {
   })
 
   // Signals have their usual effect again, so a second Ctrl-C doesn't have to wait for the ranking.
-  var ranked = ranking.gather(folder, books)
-  io.save_with(store.ranking_path(folder), add => ranked.write(none, add))
+  save_ranking(folder, ranking.gather(folder, books))
   received
+}
+
+fn save_ranking(folder: Path, take ranked: ranking.Ranking) {
+  io.save_with(store.ranking_path(folder), add => ranked.write(none, add))
 }
 
 fn step(folder: Path, plan: Plan, edit books: Ledger, index: Size) {

@@ -182,6 +182,13 @@ pub fn encode_section(stamp: Stamp, scores: Bundle, parcels: [Parcel]) -> (List<
 
 // Replaces the file atomically and durably, once no reader is holding the job still.
 pub fn save_section(folder: Path, section: Size, contents: [u8]) {
+  claim never uses files except [io.lock, io.save]
+  claim before io.save(_, saved, durable) {
+    saved == contents and durable and io.lock(shared: false) returned _
+  }
+
+  claim if succeeds { io.save.calls.size == 1 and io.save returned _ }
+
   _lock = io.lock(sections_path(folder))
   io.save(section_path(folder, section), contents)
 }
