@@ -23,6 +23,9 @@ pub type Sorter<T> {
   writer: blocks.Writer,
   runs: List<Run<T>> = [],
 }
+  // However many rows are added, at most one batch of them is in memory.
+  claim 0 < @batch_size and @batch.size <= @batch_size
+  claim @writer.output.is_empty() and every run in @runs { run.rows.is_empty() }
 
 // The file is made in `folder`, and only if there are more than `batch_size` rows.
 pub fn new<T>(folder: Path, batch_size: Size = 1 << 20) -> Sorter<T> {

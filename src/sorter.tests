@@ -15,7 +15,8 @@ fn check_sorts(keys: [Int], batch_size: Size) {
   var sorted = sorter.finish()
   while sorted.next() is some(row) { found.push(row) }
   expect found == expected.sorted_by(row => (row.key, row.value))
-  expect io.list_names(".").is_empty()
+  left_behind = io.list_names(".")
+  expect left_behind.is_empty()
 }
 
 test "it agrees with a sort in memory" (keys: List<Int>, batch_size: BatchSize) {
@@ -30,4 +31,9 @@ test "runs can have several blocks, and many ties" {
 test "a full disk is reported" {
   Fs.free_bytes = 0
   expect check_sorts([3, 2, 1], 1) fails io.Error { reason: :full, .. }
+}
+
+test "whatever the disk does, the rows are all sorted or a failure is reported" {
+  keys: List<Int> = [5, 3, 8, 3, 1, 9, 2]
+  simulate(() => check_sorts(keys, 2) catch io.Error(_) {})
 }

@@ -1,5 +1,6 @@
 #!/usr/bin/env python3
 """Imports, runs and ranks a graph that's far larger than the memory that the program takes."""
+import filecmp
 import os
 import resource
 import subprocess
@@ -27,12 +28,18 @@ with open("job/ranking.tsv") as ranking:
     for rank, line in enumerate(ranking, 1):
         number, clip, score = map(int, line.split()[:3])
         assert number == rank and (previous is None or previous < (-score, clip))
-        previous = (-score, clip)
+        if previous is not None:
+            assert label == ("certain" if -previous[0] - score > unsettled else "uncertain")
+        previous, label = (-score, clip), line.split()[3]
         seen[clip] += 1
         kept += score
 
-assert step == 40 and seen.count(1) == CLIPS
+assert step == 40 and seen.count(1) == CLIPS and label == "-"
 assert kept > 0 and kept + unsettled == start == CLIPS * 10**9
+
+with open("printed.tsv", "w") as printed:
+    subprocess.run([PROGRAM, "rank", "job"], stdout=printed, check=True)
+assert filecmp.cmp("printed.tsv", "job/ranking.tsv", shallow=False)
 
 megabytes = resource.getrusage(resource.RUSAGE_CHILDREN).ru_maxrss // 1024
 print(f"peak memory: {megabytes} MB")
