@@ -388,3 +388,64 @@ test "a job that has lost its sections' folder is damaged" with scenarios {
       == refusal("the job is damaged: \"bare/sections/\" is missing", 3)
   })
 }
+
+// Parcels are in flight and one has been delivered, so some bytes are never read again.
+test "a changed byte in a job that's under way never changes its ranking" with scenarios {
+  path = each("job/graph", "job/sections/0", "job/sections/1", "job/sections/2")
+  position = each(0..16)
+  with_job(() => {
+    expect run_command("run job --steps 2") == CommandResult {}
+    var contents = contents_of(path)
+    contents[contents.size * position / 16] ^= 1
+    write_file(path, contents)
+
+    so_far = run_command("rank job")
+    expect so_far == CommandResult { stdout: history()[2].ranking() }
+      or (so_far.exit_code == 3 and so_far.stdout == "")
+    result = run_command("run job")
+    expect result == CommandResult {} or result.exit_code == 3
+    last_saved = if result.exit_code == 0 { history().size - 1 } else { 2 }
+    expect read_file("job/ranking.tsv") == history()[last_saved].ranking()
+  })
+}
+
+data Ranked { clip: Text, score: Int, label: Text }
+
+fn saved_ranking() -> List<Ranked> {
+  text = read_file("job/ranking.tsv") else panic("a run saves its ranking")
+  text.lines()[4..].map(line => {
+    [_, clip, score, label] = line.split('\t').list() else panic("a line has four columns")
+    Ranked { clip, score: score.to_int() else panic("a score is a number"), label }
+  })
+}
+
+// This doesn't use the model, so it would notice a mistake that the model shares.
+test "a job ends with all its credit kept, and no certain order is ever reversed" (
+  lines: Watches,
+  keep: KeepPercent,
+  credit: SomeCredit,
+  section_size: Small,
+) with scenarios {
+  input = lines.map(((clip, next, times)) => "{clip} {next} {times}").join("\n")
+  with_tool(() => {
+    options = "--keep {keep} --credit {credit} --section-size {section_size}"
+    expect run_command("init job - {options}", input: input) == CommandResult {}
+    var earlier = List<List<Ranked>>()
+    for _ in 0..5 {
+      expect run_command("run job --steps 2") == CommandResult {}
+      earlier.push(saved_ranking())
+    }
+
+    expect run_command("run job") == CommandResult {}
+    final = Map.of(saved_ranking(), row => (row.clip, row.score))
+    expect final.values().sum() == credit * final.size
+    for rows in earlier {
+      for at, row in rows {
+        expect final[row.clip] >= row.score
+        if row.label == "certain" {
+          expect rows[at + 1..].all(below => final[row.clip] > final[below.clip])
+        }
+      }
+    }
+  })
+}
