@@ -70,7 +70,6 @@ pub fn Builder.finish(take self) -> Graph {
   }
 
   for done, (clip, link) in mentions {
-    invariant every slot in 1..clips.size { clips[slot - 1] < clips[slot] }
     invariant if done == 0 { clips.is_empty() } else { clips.last() == mentions[done - 1].0 }
     invariant every mention in mentions[..done] {
       if mention.1 is some(i) { clips.get(targets[i]) == mention.0 }

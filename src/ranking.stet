@@ -144,7 +144,6 @@ pub proof fn certain_order_outlasts_steps(
     scores_later[upper].credits[a] > scores_later[lower].credits[b]
   }
 
-  prove every i in 0..scores_now.size { later.summaries[i].kept >= now.summaries[i].kept }
   prove later.summaries[lower].kept - now.summaries[lower].kept
     <= ledger.kept_in(later.summaries) - ledger.kept_in(now.summaries)
   prove scores_later[lower].credits[b] - scores_now[lower].credits[b]

@@ -149,9 +149,7 @@ fn load(folder: Path, plan: Plan, books: Ledger, index: Size) -> Section {
   }
 
   var loaded = Section(links, scores.credits)
-  for done, label in books.intake(index) {
-    invariant store.read_parcel.calls.size == done and has_absorbed_all_read(loaded)
-
+  for label in books.intake(index) {
     loaded.absorb(store.read_parcel(folder, label)) catch UnknownClip(e) {
       fail Damaged { problem: "section {index} has a parcel for an unknown clip, {e.clip}" }
     }

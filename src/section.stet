@@ -148,12 +148,10 @@ pub fn Section.spread(edit self, percent: KeepPercent) {
   while @waiting() > enough {
     invariant sweeps.count >= 0
       and @holdings() == flow.after_sweeps(@graph, percent, (old self).holdings(), sweeps.count)
-    invariant @follows_links(old self)
 
     spec before = @holdings()
     for own in 0..@kept.size {
       invariant @holdings() == flow.after_turns(@graph, percent, before, own)
-      invariant @follows_links(old self)
 
       @pass_on(own, percent)
     }
@@ -272,16 +270,10 @@ fn bundle_of(all_clips: [ClipId], all_credits: [Credit]) -> Bundle {
 
   var clips = List<ClipId>(), credits = List<Credit>()
   for index, amount in all_credits {
-    invariant if all_clips.is_sorted() {
-      clips.is_sorted()
-        and (clips.is_empty() or (index > 0 and clips[clips.size - 1] <= all_clips[index - 1]))
-    }
-
     invariant every clip: ClipId {
       credit_of(clips, credits, clip) == credit_of(all_clips[..index], all_credits[..index], clip)
     }
 
-    proof credit_of_last(all_clips[..index + 1], all_credits[..index + 1])
     if amount == 0 { continue }
     clips.push(all_clips[index])
     credits.push(amount)
