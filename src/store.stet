@@ -96,14 +96,22 @@ pub fn read_graph(folder: Path, plan: Plan, section: Size) -> Graph {
 
 pub fn read_scores(folder: Path, summary: Summary) -> Bundle {
   claim if succeeds { result.credits.sum() == summary.kept }
+  claim if succeeds { was_read(result, summary.section, summary.scores) }
 
   read_bundle(folder, summary.section, summary.scores, summary.kept)
 }
 
 pub fn read_parcel(folder: Path, label: Label) -> Bundle {
   claim if succeeds { result.credits.sum() == label.credit }
+  claim if succeeds { was_read(result, label.from, label.place) }
 
   read_bundle(folder, label.from, label.place, label.credit)
+}
+
+// Whether this is the block at that place in that section's file.
+pub spec fn was_read(bundle: Bundle, section: Size, place: Place) -> Bool {
+  (any open_section(_, opened) returned _ { opened == section })
+    and any blocks.read_block<Bundle>(_, at) returned block { at == place and block == bundle }
 }
 
 fn read_bundle(folder: Path, section: Size, place: Place, expected: Credit) -> Bundle {
