@@ -5,6 +5,7 @@
 - **Who gets a division's remainder?** The spec only says that it counts. Here it goes on waiting at the clip that divided, so no link is favored by its place in the list.
 - **Is `certain` about this job, or about exact arithmetic?** Here it's about this job's final scores. Rounding can part two clips by a few units where exact fractions would tie them, and once nothing is unsettled even that gap is labeled certain. Another `--section-size` can round differently.
 - **When is the job done?** Here it's when no credit is unsettled, unless the user asks to stop sooner.
+- **Should a job from the first release be refused?** It has no id, so rule 6 has a gap for it: a file from another such job with the same links passes for its own. Here it still resumes, so that no work is lost. Importing it again closes the gap.
 
 ## Rules that must always hold
 1. No credit is ever created or lost. Kept, waiting and parceled credit add up to exactly the starting amount, division remainders included.
@@ -23,6 +24,9 @@
 - A step sweeps its section's clips in ascending order, until at most an eighth of the credit that was waiting is still waiting there.
 - Clips with equal scores are listed by ascending id, and their order is never certain. With `--top`, the last line is still compared with the clip after it.
 - ranking.tsv is as of the step that it names. A killed run leaves the earlier one.
+- A file from another `init` is damage, even if that had the same links and options. A copy of a job's whole folder is the same job.
+- An old copy of a section's file is damage, unless it leaves all the files just as they were after some earlier step. The job then goes on from that step. A job from the first release gets this check once it has taken a step.
+- The first release can't read a job that this one has imported or run.
 - An interrupted `init` starts over. `init` never replaces a job.
 - A second `run` or `init` on a busy job fails at once. `rank` and `status` make a run's next commit wait while they read.
 - `init`, and a ranking of over 2^20 clips, sort through an unnamed file in the job's folder, so they need room and permission to write there.

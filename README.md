@@ -40,17 +40,28 @@ A step loads the section with the most credit waiting, absorbs its parcels, and 
 With 10 million clips and 100 million links, `init` took 38 s and 120 MB of memory, a step 50 ms and 80 MB, and the job's folder 2 GB. A tenth of that graph settles completely in 26 s. Besides one section, a run holds about 60 bytes for each pair of sections that a parcel joins, so raise `--section-size` if there would be more than a few thousand sections.
 
 ## What's proved
-- A step gives out exactly the credit that it took in, division remainders included. So in the job's ledger, kept, waiting and parceled credit always add up to the starting amount.
-- A step changes the disk by one save, and in no other way.
-- A step takes in all of its section's pending parcels, and the commit ends just those. A delivered parcel never becomes pending again.
-- No section has more credit waiting than the one that's chosen.
-- Passing credit along never lowers a score.
-- Two scores are labeled `certain` exactly when their gap exceeds the unsettled credit, and no way of handing out that credit can then reverse or tie them.
+The numbers are those of the rules in NOTES.md.
+- **Credit (1).** A step gives out exactly the credit that it took in, division remainders included. So in the job's ledger, kept, waiting and parceled credit always add up to the starting amount.
+- **Each clip's credit (1, 2).** In a step, each clip gets just what the parcels have for it. It keeps its percentage, and each link takes its exact share to its own target (src/flow.stet has the rule). What's left is saved under the same clip, in a parcel to the section whose range has that clip. A clip that no link leads to gains nothing.
+- **Parcels (2).** A step reads each of its section's pending parcels once, and the commit ends just those. A delivered parcel never becomes pending again.
+- **Certain orders (3).** A step never saves a lower score for a clip than the one that it read. Each line of a ranking is labeled `certain` exactly when its gap to the next row exceeds the ledger's unsettled credit, even with `--top`. If no score falls, no later ledger of the job reverses or ties such an order.
+- **Saving (4).** A step changes the disk by one durable save, and in no other way. Only a step and the import save a section.
+- **The next section (5).** No section has more credit waiting than the one that a step works on, and no earlier one has as much.
+- **Files (6).** The bytes that a step saves hold its summary, scores and parcels, and a block that's unchanged reads back as it was written, unless the read fails. A job doesn't open if a section's file has another job's id, or if one is older than it was when the newest was saved.
+- **Memory (7).** While rows are added to a sort, it holds at most one batch of them.
+
+### Where the proofs stop
+- They're about one step at a time. That the next step or command finds the file that this one saved rests on the file system, and is only tested.
+- They start from the graph and the sections' ranges that the import saved. Of the import, only the numbering of a section's clips is proved to keep each link's target and weight.
+- They say where credit goes in each sweep, and that at most an eighth is left waiting, but not that the sweeps stop as soon as that's so.
+- They cover the scores that go into the ranking's sort, and the lines that are made from the rows that come out. The sort itself, the heading and the writing of those lines are only tested.
+- They don't rule out a panic, or a step that refuses a sound job.
 
 ## What's checked at run time
-Every block that's read has to match its checksum, and each parcel the amount that its sender listed. Whenever a job is opened, its sections have to add up to the starting amount. Overflows and indexes are guarded.
+Every block that's read has to match its checksum, which is a CRC-32C, so it catches accidents and not forgery. Each parcel has to hold the amount that its sender listed, and name only clips that its section knows. A section's scores have to be for its own clips, and its clips in order. Whenever a job is opened, its sections have to be its own, be from one moment, and add up to the starting amount. Overflows and indexes are guarded.
 
 ## What's only tested
-- That the import, each clip's share, the ranking's order and its text are right, and that a job ends. These are compared with a plain model, and the final scores with a floating-point one.
-- That a save is atomic, and that the files read back as the ledger that was saved. Kills, power cuts and disk faults are simulated at each file operation, and the built program is killed at random times.
-- Commands that run at once, signals, damaged files, and memory on 20 million links.
+- That the import and the ranking's order and text are right, and that a job ends. These are compared with a plain model, and the final scores with a floating-point one.
+- That a save is atomic, and that a job resumes from it. Kills, power cuts and disk faults are simulated at each file operation, and the built program is killed at random times.
+- That each import gets its own id, and that a job from the first release resumes.
+- Commands that run at once, signals, the reports of damaged files, and memory on 20 million links.
