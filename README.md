@@ -42,7 +42,7 @@ With 10 million clips and 100 million links, `init` took 38 s and 120 MB of memo
 ## What's proved
 The numbers are those of the rules in NOTES.md.
 - **Credit (1).** A step gives out exactly the credit that it took in, division remainders included. So in the job's ledger, kept, waiting and parceled credit always add up to the starting amount.
-- **Each clip's credit (1, 2).** In a step, each clip gets just what the parcels have for it. It keeps its percentage, and each link takes its exact share to its own target (src/flow.stet has the rule). What's left is saved under the same clip, in a parcel to the section whose range has that clip. A clip that no link leads to gains nothing.
+- **Each clip's credit (1, 2).** In a step, each clip gets just what the parcels have for it. It keeps its percentage, and each link takes its exact share to its own target (src/flow.stet has the rule). What's left is saved under the same clip, in a parcel to the section whose range has that clip. Passing credit along gives nothing to a clip that none of the section's links leads to.
 - **Parcels (2).** A step reads each of its section's pending parcels once, and the commit ends just those. A delivered parcel never becomes pending again.
 - **Certain orders (3).** A step never saves a lower score for a clip than the one that it read. Each line of a ranking is labeled `certain` exactly when its gap to the next row exceeds the ledger's unsettled credit, even with `--top`. If no score falls, no later ledger of the job reverses or ties such an order.
 - **Saving (4).** A step changes the disk by one durable save, and in no other way. Only a step and the import save a section.
