@@ -2,8 +2,8 @@
 import tasks
 import unix
 import server/scenarios {
-  CommandResult, check_all_or_nothing, check_concurrent, read_file, read_file_bytes, remove_file,
-  run_command, set_disk_fault, start_command, wait, write_file,
+  CommandResult, check_all_or_nothing, check_concurrent, main_host, read_file, read_file_bytes,
+  remove_file, run_command, set_disk_fault, start_command, wait, write_file,
 }
 import ./model { Model, Watch }
 
@@ -447,5 +447,37 @@ test "a job ends with all its credit kept, and no certain order is ever reversed
         }
       }
     }
+  })
+}
+
+// The folders job/ and other/ trade names.
+fn swap_jobs() {
+  expect main_host().run_function(() => io.swap("job", "other", durable: false))
+}
+
+// Until the result is dropped, a run waits between loading a section and saving it.
+fn hold_up_commits() -> io.Lock {
+  main_host().run_function(() => io.lock("job/sections/", shared: true))
+}
+
+test "a run leaves alone a job that's moved to its path" with scenarios {
+  with_job(() => {
+    expect run_command("init other -", input: "8 9\n") == CommandResult {}
+    untouched = run_command("status other")
+    reader = hold_up_commits()
+    process = start_command("run job")
+    wait(1s)
+    swap_jobs()
+    _ = take reader
+    exit_code = process.wait_for_exit(1m)
+    expect run_command("status job") == untouched
+    expect exit_code == 0 and read_file("other/ranking.tsv") == history().last()?.ranking()
+  })
+}
+
+test "a job's folder can be named with a dot at its end" with scenarios {
+  with_job(() => {
+    expect run_command("run job/.") == CommandResult {}
+    expect read_file("job/ranking.tsv") == history().last()?.ranking()
   })
 }
