@@ -481,3 +481,50 @@ test "a job's folder can be named with a dot at its end" with scenarios {
     expect read_file("job/ranking.tsv") == history().last()?.ranking()
   })
 }
+
+// Every file in the folder, by its path there.
+fn files_in(folder: Str) -> List<(Text, List<u8>)> {
+  entries = main_host().run_function(() => io.walk("./{folder}", _ => true))
+  entries
+    .filter(entry => entry.stat.kind is :file)
+    .map(entry => (entry.name, contents_of("{folder}/{entry.name}")))
+}
+
+// Each sync takes 100 ms, so the swaps fall in every part of a command's work.
+test "a command that writes stays with its job, whenever another takes its place" with scenarios {
+  is_import = each(true, false)
+  delay = 50ms + 100ms * each(0..20)
+  with_tool(() => {
+    import_command = "init job links {small_options}"
+    if is_import {
+      expect run_command("init job -") == refusal("the input has no clips")
+    } else {
+      expect run_command(import_command) == CommandResult {}
+    }
+
+    expect run_command("init other -", input: "8 9\n") == CommandResult {}
+    untouched = files_in("other")
+    set_disk_fault(:slow(100ms))
+    process = start_command(if is_import { import_command } else { "run job" })
+    wait(delay)
+    swap_jobs()
+    expect process.wait_for_exit(1m) == 0
+    expect files_in("job") == untouched
+    expect run_command("rank other").stdout
+      == history()[if is_import { 0 } else { history().size - 1 }].ranking()
+  })
+}
+
+test "a command that reads stays with its job, if another takes its place" with scenarios {
+  command = each("rank job", "status job")
+  with_job(() => {
+    expect run_command("init other -", input: "8 9\n") == CommandResult {}
+    expected = run_command(command).stdout
+    commit = main_host().run_function(() => io.lock("job/sections/"))
+    process = start_command(command)
+    wait(1s)
+    swap_jobs()
+    _ = take commit
+    expect process.wait_for_exit(1m) == 0 and process.stdout() == expected
+  })
+}
