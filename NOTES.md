@@ -28,6 +28,7 @@
 - An old copy of a section's file is damage, unless it leaves all the files just as they were after some earlier step. The job then goes on from that step. A job from the first release gets this check once it has taken a step.
 - The first release can't read a job that this one has imported or run.
 - An interrupted `init` starts over. `init` never replaces a job.
+- A command stays with the folder that it opened, even if that's moved or another job takes its path. JOB may be a symbolic link, but the job's own files and sections/ may not.
 - A second `run` or `init` on a busy job fails at once. `rank` and `status` make a run's next commit wait while they read.
 - `init`, and a ranking of over 2^20 clips, sort through an unnamed file in the job's folder, so they need room and permission to write there.
 - After SIGINT or SIGTERM, a run finishes its step, saves the ranking, and ends by that signal.

@@ -1,7 +1,6 @@
 // Makes a new job from a list of links, which can be in any order and larger than memory.
 import clock { random_id }
 import error
-import file_changes
 import io
 import ./blocks { Place }
 import ./credit { ClipId, Credit, KeepPercent, Weight }
@@ -14,17 +13,17 @@ import ./store { Plan }
 // `section_size` is the number of clips and links at which a section is full.
 pub data Settings { credit_per_clip: Credit, keep_percent: KeepPercent, section_size: Int }
 
-pub fn create_job(folder: Path, take input: io.Reader, settings: Settings) {
-  file_changes.claim_folder(folder, "scores-job", "This folder holds a ranking job.")
+pub fn create_job(path: Path, take input: io.Reader, settings: Settings) {
+  folder = store.claim_folder(path)
   _lock = store.lock_job(folder)
-  if io.exists(store.graph_path(folder)) { fail error.other("the folder already has a job") }
+  if folder.exists(store.graph_name) { fail error.other("the folder already has a job") }
 
   // An import that was interrupted may have left some sections.
-  io.remove_tree(store.sections_path(folder))
-  io.make_folders(store.sections_path(folder))
+  folder.remove_tree(store.sections_name)
+  folder.make_folders(store.sections_name)
 
   var links = read_links(folder, input)
-  io.save_with(store.graph_path(folder), add => {
+  folder.save_with(store.graph_name, add => {
     var cutter = Cutter { folder, settings, job_id: random_id(Int.max_value()) }
     each_clip(edit links, (clip, next) => {
       if cutter.builder.size() >= settings.section_size { add(cutter.cut()) }
@@ -37,7 +36,7 @@ pub fn create_job(folder: Path, take input: io.Reader, settings: Settings) {
 
 // Each row's key is a clip. It has one of that clip's links, or none if it only says that the clip
 // exists, as it must for one that's only ever linked to.
-fn read_links(folder: Path, take input: io.Reader) -> Sorted<Link?> {
+fn read_links(folder: io.Folder, take input: io.Reader) -> Sorted<Link?> {
   var links = sorter.new<Link?>(folder), line_number = 0
   input.each_line(text => {
     line_number += 1
@@ -71,7 +70,7 @@ fn each_clip<E>(edit links: Sorted<Link?>, visit: fn(ClipId, Map<ClipId, Weight>
 
 // Cuts the clips into sections. Its methods return the next bytes of the graph's file.
 type Cutter {
-  folder: Path,
+  folder: read io.Folder,
   settings: Settings,
   job_id: Int,
   builder: graph.Builder = graph.Builder(),

@@ -17,6 +17,7 @@ claim never uses files except [
   files.read,
   importer.create_job,
   runner.run,
+  store.open_folder,
   store.hold_still,
   ranking.gather,
 ]
@@ -63,19 +64,21 @@ fn perform(command: Command) {
       },
     )
     :run(job, run) => {
-      received = runner.run(job.path(), runner.Goal { until: run.until, steps: run.steps })
+      folder = store.open_folder(job.path())
+      received = runner.run(folder, runner.Goal { until: run.until, steps: run.steps })
       if received is some(signal) { Signals.exit_with_signal(signal) }
     }
     :rank(job, rank) => {
-      var ranked = inspect(job.path(), (_, books) => ranking.gather(job.path(), books))
+      folder = store.open_folder(job.path())
+      var ranked = inspect(folder, (_, books) => ranking.gather(folder, books))
       io.with_stdout(add => ranked.write(rank.top, add))
     }
-    :status(job) => io.write_stdout(inspect(job.path(), status_text))
+    :status(job) => io.write_stdout(inspect(store.open_folder(job.path()), status_text))
   }
 }
 
 // Looks at a job that may be running. Print afterward, so that a slow reader can't hold it up.
-fn inspect<T: Owned, E>(folder: Path, look: fn(Plan, Ledger) -> T fails E) -> T {
+fn inspect<T: Owned, E>(folder: io.Folder, look: fn(Plan, Ledger) -> T fails E) -> T {
   plan = store.read_plan(folder)
   _lock = store.hold_still(folder)
   look(plan, store.read_ledger(folder, plan))

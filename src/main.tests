@@ -1,4 +1,5 @@
 // These tests run the real main on a simulated machine.
+import file_details
 import tasks
 import unix
 import server/scenarios {
@@ -508,8 +509,16 @@ test "a command that writes stays with its job, whenever another takes its place
     process = start_command(if is_import { import_command } else { "run job" })
     wait(delay)
     swap_jobs()
-    expect process.wait_for_exit(1m) == 0
+    exit_code = process.wait_for_exit(1m)
     expect files_in("job") == untouched
+
+    // An import syncs its folder's name before opening it, so here it begins on the other job.
+    if is_import and delay < 100ms {
+      expect exit_code == 1 and process.stderr() == refusal("the folder already has a job").stderr
+      return
+    }
+
+    expect exit_code == 0
     expect run_command("rank other").stdout
       == history()[if is_import { 0 } else { history().size - 1 }].ranking()
   })
@@ -526,5 +535,27 @@ test "a command that reads stays with its job, if another takes its place" with 
     swap_jobs()
     _ = take commit
     expect process.wait_for_exit(1m) == 0 and process.stdout() == expected
+  })
+}
+
+test "a job that can only be read still has a status and a ranking" with scenarios {
+  with_job(() => {
+    main_host().run_function(() => {
+      file_details.chmod("job/sections", 0o555)
+      file_details.chmod("job", 0o555)
+    })
+
+    expect steps_committed() == 0
+    expect run_command("rank job") == CommandResult { stdout: history()[0].ranking() }
+  })
+}
+
+test "a run removes what killed commands left, and nothing else" with scenarios {
+  with_job(() => {
+    left: [Str] = ["job/.sort-1", "job/sections/.0.130e754d2a336f4a.saving~"]
+    for path in left { write_file(path, "") }
+    write_file("job/.notes", "mine")
+    expect_to_finish()
+    expect left.all(path => read_file(path) is none) and read_file("job/.notes") == "mine"
   })
 }

@@ -14,7 +14,7 @@ import ./ranking
 pub data Goal { until: Credit, steps: Size? }
 
 // Ends by saving the ranking. A signal that asks it to stop ends the run early, and is returned.
-pub fn run(folder: Path, goal: Goal) -> unix.SignalKind? {
+pub fn run(folder: io.Folder, goal: Goal) -> unix.SignalKind? {
   // No step is taken until the job is locked, and the last run's steps are durable.
   claim before step(_, _, _, _) {
     store.lock_job returned _ and store.prepare_to_resume returned _
@@ -50,11 +50,11 @@ pub fn run(folder: Path, goal: Goal) -> unix.SignalKind? {
   received
 }
 
-fn save_ranking(folder: Path, take ranked: ranking.Ranking) {
-  io.save_with(store.ranking_path(folder), add => ranked.write(none, add))
+fn save_ranking(folder: io.Folder, take ranked: ranking.Ranking) {
+  folder.save_with(store.ranking_name, add => ranked.write(none, add))
 }
 
-fn step(folder: Path, plan: Plan, edit books: Ledger, index: Size) {
+fn step(folder: io.Folder, plan: Plan, edit books: Ledger, index: Size) {
   require books.summaries.size == plan.starts.size, index < plan.starts.size
   proved require ledger.is_richest(books.summaries, index)
 
@@ -114,7 +114,7 @@ fn step(folder: Path, plan: Plan, edit books: Ledger, index: Size) {
 
 // Reads a section, and absorbs its parcels one at a time, since together they may not fit in
 // memory.
-fn load(folder: Path, plan: Plan, books: Ledger, index: Size) -> Section {
+fn load(folder: io.Folder, plan: Plan, books: Ledger, index: Size) -> Section {
   require index < books.summaries.size
   claim if succeeds {
     result.kept.sum() == books.summaries[index].kept

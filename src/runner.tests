@@ -12,7 +12,8 @@ fn step_from(scores: Bundle, waiting: Bundle) {
   io.save("links", "1 2\n")
   settings = importer.Settings { credit_per_clip: 10, keep_percent: 50, section_size: 9 }
   importer.create_job("job", io.reader("links"), settings)
-  plan = store.read_plan("job")
+  folder = store.open_folder("job")
+  plan = store.read_plan(folder)
   stamp = store.Stamp {
     job_id: plan.job_id,
     section: 0,
@@ -22,10 +23,10 @@ fn step_from(scores: Bundle, waiting: Bundle) {
   }
 
   (contents, _) = store.encode_section(stamp, scores, [Parcel { to: 0, bundle: waiting }])
-  store.save_section("job", 0, contents)
+  store.save_section(folder, 0, contents)
 
-  var books = store.read_ledger("job", plan)
-  step("job", plan, edit books, 0)
+  var books = store.read_ledger(folder, plan)
+  step(folder, plan, edit books, 0)
 }
 
 fn ten_each(clips: [ClipId]) -> Bundle { Bundle { clips, credits: [10, 10] } }

@@ -1,12 +1,15 @@
 // Sorts more rows than fit in memory. Each full batch is sorted and written to a file as one run,
 // and the runs are merged at the end. The file has no name, so a kill doesn't leave it behind.
 import bytes { Bytes }
-import file_changes
+import clock { random_id }
 import io
 import ./blocks { Place }
 
 // A merge holds one block of each run in memory.
 const rows_per_block = 1024
+
+// The file has a name for just a moment. A kill right then leaves it behind, empty.
+pub const file_prefix = ".sort-"
 
 pub data Row<T> { key: Int, value: T }
 pub Row<T: Bytes<For>> is Bytes
@@ -16,7 +19,7 @@ pub Row<T: Bytes<For>> is Bytes
 type Run<T> { unread: List<Place>, rows: List<Row<T>> = [] }
 
 pub type Sorter<T> {
-  folder: Path,
+  folder: read io.Folder,
   batch_size: Size,
   batch: List<Row<T>> = [],
   file: io.File? = none,
@@ -28,7 +31,7 @@ pub type Sorter<T> {
   claim @writer.output.is_empty() and every run in @runs { run.rows.is_empty() }
 
 // The file is made in `folder`, and only if there are more than `batch_size` rows.
-pub fn new<T>(folder: Path, batch_size: Size = 1 << 20) -> Sorter<T> {
+pub fn new<T>(folder: io.Folder, batch_size: Size = 1 << 20) -> Sorter<T> {
   require batch_size > 0
 
   Sorter { folder, batch_size, writer: blocks.Writer() }
@@ -40,7 +43,7 @@ pub fn Sorter.add<T: Bytes<bytes.Anywhere> + Plain>(edit self, key: Int, take va
 }
 
 fn Sorter.spill<T: Bytes<bytes.Anywhere> + Plain>(edit self) {
-  if @file is none { @file = file_changes.create_unnamed(@folder) }
+  if @file is none { @file = create_unnamed(@folder) }
   file = @file else panic("the file was just made")
 
   @batch.sort_by_int(row => row.key)
@@ -49,6 +52,13 @@ fn Sorter.spill<T: Bytes<bytes.Anywhere> + Plain>(edit self) {
   file.add(@writer.take_output())
   @runs.push(Run { unread: unread.reversed() })
   @batch.clear()
+}
+
+fn create_unnamed(folder: io.Folder) -> io.File {
+  name = "{file_prefix}{random_id(Int.max_value())}"
+  file = folder.create_new(name, replacing: none, mode: 0o600)
+  folder.remove(name, durable: false)
+  file
 }
 
 // Gives out a sorter's rows. `heads` has the next key of each run that has one, and that run's

@@ -6,7 +6,8 @@ type BatchSize = Size where 1 <= it <= 6
 
 // Each row's value is its position, which shows the order of ties.
 fn check_sorts(keys: [Int], batch_size: Size) {
-  var sorter = new<Int>(".", batch_size), expected = List<Row<Int>>(), found = List<Row<Int>>()
+  folder = io.Folder.open_to_edit(".")
+  var sorter = new<Int>(folder, batch_size), expected = List<Row<Int>>(), found = List<Row<Int>>()
   for value, key in keys {
     sorter.add(key, value)
     expected.push(Row { key, value })

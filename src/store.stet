@@ -3,17 +3,20 @@
 //     graph        each section's links, and the plan. The job exists once this does.
 //     sections/N   section N's scores, the parcels that it sent, and its summary.
 //     ranking.tsv  the ranking from the end of the latest run. Nothing reads it.
+//     scores-job   marks the folder as this program's.
 //
 // A step is committed by replacing one section's file, so a crash can't leave half of one.
 import bytes { Bytes }
 import error
 import file_changes
+import file_trees
 import io
 import ./blocks { Damaged, Place }
 import ./credit { ClipId, Credit, KeepPercent }
 import ./graph { Graph }
 import ./ledger { Label, Ledger, Summary }
 import ./section { Bundle, Parcel }
+import ./sorter
 
 // The index of the graph's file. For each section, `starts` has its first clip, and `graphs` has
 // the place of its links. `job_id` is random, and is none if the job is from before there were ids.
@@ -27,47 +30,76 @@ pub data Plan is Bytes {
   job_id: Int? = none,
 } where not starts.is_empty() and starts.size == graphs.size
 
-pub fn graph_path(folder: Path) -> Path { "{folder}/graph" }
+pub const graph_name = "graph"
+pub const sections_name = "sections"
+pub const ranking_name = "ranking.tsv"
+const marker_name = "scores-job"
 
-pub fn sections_path(folder: Path) -> Path { "{folder}/sections/" }
+fn section_name(section: Size) -> Text { "{sections_name}/{section}" }
 
-pub fn ranking_path(folder: Path) -> Path { "{folder}/ranking.tsv" }
+// A command opens its job's folder once, and reaches every file through that. So it stays with the
+// job that it began on and locked, even if another is moved to the same path.
+pub fn open_folder(path: Path) -> io.Folder {
+  io.Folder.open_to_edit(path) catch io.Error { reason: :missing, .. } {
+    fail no_job(path.display())
+  }
+}
 
-fn section_path(folder: Path, section: Size) -> Path { "{folder}/sections/{section}" }
+// Opens a folder for an import. It has to be new, empty or this program's already.
+pub fn claim_folder(path: Path) -> io.Folder {
+  folder = io.Folder.open_or_create(path)
+  file_changes.claim_folder(path, marker_name, "This folder holds a ranking job.")
+
+  // The claim goes by the path, which may have led to another folder by then.
+  if not folder.exists(marker_name) { fail folder.error("", :changed) }
+  folder
+}
+
+fn no_job(name: Str) -> error.Error { error.other("there's no job in {name}") }
 
 // Only one command at a time may change a job. The kernel releases the lock if it's killed.
-pub fn lock_job(folder: Path) -> io.Lock {
-  io.lock("{folder}/", 0s) catch io.Error { reason: :busy, .. } {
+pub fn lock_job(folder: io.Folder) -> io.Lock {
+  folder.lock(0s) catch io.Error { reason: :busy, .. } {
     fail error.other("the job is busy with another command")
   }
 }
 
 // While this is held, a running job's next commit waits, so the sections' files agree with each
 // other.
-pub fn hold_still(folder: Path) -> io.Lock { io.lock(sections_path(folder), shared: true) }
+pub fn hold_still(folder: io.Folder) -> io.Lock {
+  folder.subfolder(sections_name).lock(shared: true)
+}
 
 // A run that was killed may have renamed a section's file without syncing the folder. That step has
 // to be durable before another builds on it, or a power cut could keep just the later one. The
 // same goes for an import that was killed as it ended.
-pub fn prepare_to_resume(folder: Path) {
-  for each_folder in [folder, sections_path(folder)] {
-    io.sync(each_folder)
-    _ = file_changes.remove_temps(each_folder)
+pub fn prepare_to_resume(folder: io.Folder) {
+  sync_and_tidy(folder)
+  sync_and_tidy(folder.subfolder(sections_name))
+}
+
+// The job is locked, so any file that's unfinished was left by a command that was killed.
+fn sync_and_tidy(folder: io.Folder) {
+  folder.sync()
+  for name in folder.list_names() {
+    if file_trees.is_unfinished(name) or name.starts_with(sorter.file_prefix) {
+      folder.remove(name, durable: false)
+    }
   }
 }
 
-pub fn read_plan(folder: Path) -> Plan {
-  file = io.open(graph_path(folder)) catch io.Error { reason: :missing, .. } {
-    fail error.other("there's no job in {folder}")
+pub fn read_plan(folder: io.Folder) -> Plan {
+  file = folder.open(graph_name) catch io.Error { reason: :missing, .. } {
+    fail no_job(folder.name)
   }
 
   // The import makes this folder before the graph's file.
-  if not io.exists(sections_path(folder)) { fail missing(sections_path(folder)) }
+  if not folder.exists(sections_name) { fail missing("{folder.name_of(sections_name)}/") }
   blocks.read_index<Plan>(file)
 }
 
 // Reads each section's summary. That's all there is to recovering from a kill.
-pub fn read_ledger(folder: Path, plan: Plan) -> Ledger {
+pub fn read_ledger(folder: io.Folder, plan: Plan) -> Ledger {
   claim if succeeds {
     result.start == plan.start and result.summaries.size == plan.starts.size
   }
@@ -90,18 +122,18 @@ pub fn read_ledger(folder: Path, plan: Plan) -> Ledger {
   Ledger.recover(plan.start, summaries) catch flaw { fail Damaged { problem: flaw.message } }
 }
 
-pub fn read_graph(folder: Path, plan: Plan, section: Size) -> Graph {
-  blocks.read_block<Graph>(io.open(graph_path(folder)), plan.graphs[section])
+pub fn read_graph(folder: io.Folder, plan: Plan, section: Size) -> Graph {
+  blocks.read_block<Graph>(folder.open(graph_name), plan.graphs[section])
 }
 
-pub fn read_scores(folder: Path, summary: Summary) -> Bundle {
+pub fn read_scores(folder: io.Folder, summary: Summary) -> Bundle {
   claim if succeeds { result.credits.sum() == summary.kept }
   claim if succeeds { was_read(result, summary.section, summary.scores) }
 
   read_bundle(folder, summary.section, summary.scores, summary.kept)
 }
 
-pub fn read_parcel(folder: Path, label: Label) -> Bundle {
+pub fn read_parcel(folder: io.Folder, label: Label) -> Bundle {
   claim if succeeds { result.credits.sum() == label.credit }
   claim if succeeds { was_read(result, label.from, label.place) }
 
@@ -114,7 +146,7 @@ pub spec fn was_read(bundle: Bundle, section: Size, place: Place) -> Bool {
     and any blocks.read_block<Bundle>(_, at) returned block { at == place and block == bundle }
 }
 
-fn read_bundle(folder: Path, section: Size, place: Place, expected: Credit) -> Bundle {
+fn read_bundle(folder: io.Folder, section: Size, place: Place, expected: Credit) -> Bundle {
   claim if succeeds { result.credits.sum() == expected }
 
   file = open_section(folder, section)
@@ -126,13 +158,13 @@ fn read_bundle(folder: Path, section: Size, place: Place, expected: Credit) -> B
   bundle
 }
 
-fn open_section(folder: Path, section: Size) -> io.File {
-  io.open(section_path(folder, section)) catch io.Error { reason: :missing, .. } {
-    fail missing(section_path(folder, section))
+fn open_section(folder: io.Folder, section: Size) -> io.File {
+  folder.open(section_name(section)) catch io.Error { reason: :missing, .. } {
+    fail missing(folder.name_of(section_name(section)))
   }
 }
 
-fn missing(path: Path) -> Damaged { Damaged { problem: "{path} is missing" } }
+fn missing(path: Str) -> Damaged { Damaged { problem: "{path} is missing" } }
 
 // Says whose file a section's is, and which step wrote it. A Summary has the same fields.
 pub data Stamp { job_id: Int?, section: Size, graph_checksum: u32, step: Size, step_sum: Int }
@@ -189,14 +221,14 @@ pub fn encode_section(stamp: Stamp, scores: Bundle, parcels: [Parcel]) -> (List<
 }
 
 // Replaces the file atomically and durably, once no reader is holding the job still.
-pub fn save_section(folder: Path, section: Size, contents: [u8]) {
-  claim never uses files except [io.lock, io.save]
-  claim before io.save(_, saved, durable) {
-    saved == contents and durable and io.lock(shared: false) returned _
+pub fn save_section(folder: io.Folder, section: Size, contents: [u8]) {
+  claim never uses files except [io.Folder.subfolder, io.Folder.lock, io.Folder.save]
+  claim before io.Folder.save(_, _, saved, _, durable) {
+    saved == contents and durable and io.Folder.lock(shared: false) returned _
   }
 
-  claim if succeeds { io.save.calls.size == 1 and io.save returned _ }
+  claim if succeeds { io.Folder.save.calls.size == 1 and io.Folder.save returned _ }
 
-  _lock = io.lock(sections_path(folder))
-  io.save(section_path(folder, section), contents)
+  _lock = folder.subfolder(sections_name).lock()
+  folder.save(section_name(section), contents)
 }
