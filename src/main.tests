@@ -559,3 +559,16 @@ test "a run removes what killed commands left, and nothing else" with scenarios 
     expect left.all(path => read_file(path) is none) and read_file("job/.notes") == "mine"
   })
 }
+
+test "a job that has lost its graph is damaged, and init doesn't erase it" with scenarios {
+  with_job(() => {
+    expect run_command("run job --steps 2") == CommandResult {}
+    graph = contents_of("job/graph")
+    remove_file("job/graph")
+    expect run_command(each("init job links", "run job", "rank job", "status job"))
+      == refusal("the job is damaged: \"job/graph\" is missing", 3)
+
+    write_file("job/graph", graph)
+    expect steps_committed() == 2
+  })
+}
