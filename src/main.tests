@@ -572,3 +572,23 @@ test "a job that has lost its graph is damaged, and init doesn't erase it" with 
     expect steps_committed() == 2
   })
 }
+
+// After one step, the job's work is in sections/0 and ranking.tsv.
+test "whichever files a job loses, that's reported, and init keeps its work" with scenarios {
+  names: [Str] = ["graph", "sections/0", "sections/1", "sections/2", "ranking.tsv"]
+  lost = names.filter(_ => each(false, true))
+  with_job(() => {
+    expect run_command("run job --steps 1") == CommandResult {}
+    for name in lost { remove_file("job/{name}") }
+    left = files_in("job")
+
+    is_whole = lost.all(name => name == "ranking.tsv")
+    is_unstarted = lost.has("graph") and lost.has("sections/0") and lost.has("ranking.tsv")
+    expect run_command("status job").exit_code
+      == if is_whole { 0 } else if is_unstarted { 1 } else { 3 }
+
+    imported = run_command("init job links")
+    expect (imported.exit_code == 0) == is_unstarted
+    expect is_unstarted or files_in("job") == left
+  })
+}
