@@ -27,7 +27,7 @@
 - A file from another `init` is damage, even if that had the same links and options. A copy of a job's whole folder is the same job.
 - An old copy of a section's file is damage, unless it leaves all the files just as they were after some earlier step. The job then goes on from that step. A job from the first release gets this check once it has taken a step.
 - The first release can't read a job that this one has imported or run.
-- An interrupted `init` starts over. `init` never replaces a job.
+- An interrupted `init` starts over. `init` never replaces a job, even a damaged one. A folder with no graph is a damaged job if it has a ranking or a section that has had a step, and otherwise an interrupted `init`.
 - A command stays with the folder that it opened, even if that's moved or another job takes its path. JOB may be a symbolic link, but the job's own files and sections/ may not.
 - A second `run` or `init` on a busy job fails at once. `rank` and `status` make a run's next commit wait while they read.
 - `init`, and a ranking of over 2^20 clips, sort through an unnamed file in the job's folder, so they need room and permission to write there.

@@ -16,7 +16,10 @@ pub data Settings { credit_per_clip: Credit, keep_percent: KeepPercent, section_
 pub fn create_job(path: Path, take input: io.Reader, settings: Settings) {
   folder = store.claim_folder(path)
   _lock = store.lock_job(folder)
-  if folder.exists(store.graph_name) { fail error.other("the folder already has a job") }
+  if store.has_job(folder) {
+    _ = store.read_plan(folder)  // If that job has lost its graph, this says so.
+    fail error.other("the folder already has a job")
+  }
 
   // An import that was interrupted may have left some sections.
   folder.remove_tree(store.sections_name)

@@ -88,9 +88,28 @@ fn sync_and_tidy(folder: io.Folder) {
   }
 }
 
+// An interrupted import has no graph, and isn't a job. But if a run has left its work in the
+// folder, that's a job that has lost its graph.
+pub fn has_job(folder: io.Folder) -> Bool {
+  if folder.exists(graph_name) { return true }
+  folder.exists(marker_name) and (folder.exists(ranking_name) or has_taken_a_step(folder))
+}
+
+// An import that's starting over may be removing the sections meanwhile.
+fn has_taken_a_step(folder: io.Folder) -> Bool {
+  names = folder.list_names(sections_name) catch io.Error { reason: :missing, .. } { return false }
+  for section in names.filter_map(name => Size.of(try name.parse_digits(10))) {
+    file = folder.open(section_name(section)) catch io.Error { reason: :missing, .. } { continue }
+    if blocks.read_index<Summary>(file).step > 0 { return true }
+  }
+
+  false
+}
+
 pub fn read_plan(folder: io.Folder) -> Plan {
+  if not has_job(folder) { fail no_job(folder.name) }
   file = folder.open(graph_name) catch io.Error { reason: :missing, .. } {
-    fail no_job(folder.name)
+    fail missing(folder.name_of(graph_name))
   }
 
   // The import makes this folder before the graph's file.
