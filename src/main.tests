@@ -592,3 +592,14 @@ test "whichever files a job loses, that's reported, and init keeps its work" wit
     expect is_unstarted or files_in("job") == left
   })
 }
+
+test "a signal that comes as the ranking is being saved doesn't lose it" with scenarios {
+  with_job(() => {
+    set_disk_fault(:slow(100ms))
+    process = start_command("run job --steps 1")
+    wait(450ms)  // That's two syncs to resume, two for the step, and half of the ranking's first.
+    process.signal(:term)
+    expect process.wait_for_exit(1m) == 143
+    expect read_file("job/ranking.tsv") == history()[1].ranking()
+  })
+}
