@@ -603,3 +603,23 @@ test "a signal that comes as the ranking is being saved doesn't lose it" with sc
     expect read_file("job/ranking.tsv") == history()[1].ranking()
   })
 }
+
+// The run makes eight syncs, of 100 ms each. timeout(1) is one program that signals twice.
+test "whenever signals come, and however many, the ranking is of the last step" with scenarios {
+  (signal, exit_code) = each((unix.SignalKind.int, 130), (unix.SignalKind.term, 143))
+  first = 50ms + 100ms * each(0..8)
+  repeats = each(0, 4)
+  with_job(() => {
+    set_disk_fault(:slow(100ms))
+    process = start_command("run job --steps 2")
+    wait(first)
+    process.signal(signal)
+    for _ in 0..repeats {
+      wait(100ms)
+      if process.exit_code() is none { process.signal(signal) }
+    }
+
+    expect process.wait_for_exit(1m) == exit_code
+    expect read_file("job/ranking.tsv") == history()[steps_committed()].ranking()
+  })
+}
