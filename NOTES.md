@@ -31,5 +31,5 @@
 - A command stays with the folder that it opened, even if that's moved or another job takes its path. JOB may be a symbolic link, but the job's own files and sections/ may not.
 - A second `run` or `init` on a busy job fails at once. `rank` and `status` make a run's next commit wait while they read.
 - `init`, and a ranking of over 2^20 clips, sort through an unnamed file in the job's folder, so they need room and permission to write there.
-- After SIGINT or SIGTERM, a run finishes its step, saves the ranking, and ends by that signal.
+- After SIGINT or SIGTERM, a run finishes its step, saves the ranking, and ends by that signal. More of them don't hurry it, but SIGKILL is always safe.
 - In `status`, `delivered-parcels` counts only those that are still in their senders' files.

@@ -30,24 +30,21 @@ pub fn run(folder: io.Folder, goal: Goal) -> unix.SignalKind? {
     save_ranking,
   ]
 
-  plan = store.read_plan(folder)
-  _lock = store.lock_job(folder)
-  store.prepare_to_resume(folder)
+  sockets.receive_signals([:int, :term], signals => {
+    plan = store.read_plan(folder)
+    _lock = store.lock_job(folder)
+    store.prepare_to_resume(folder)
 
-  var books = store.read_ledger(folder, plan), steps = 0
-  received = sockets.receive_signals([:int, :term], signals => {
-    while books.unsettled() > goal.until and steps != goal.steps {
+    var books = store.read_ledger(folder, plan), steps = 0, received = signals.next(wait: 0s)
+    while received is none and books.unsettled() > goal.until and steps != goal.steps {
       step(folder, plan, edit books, books.richest())
       steps += 1
-      if signals.next(wait: 0s) is some(signal) { return signal }
+      received = signals.next(wait: 0s)
     }
 
-    none
+    save_ranking(folder, ranking.gather(folder, books))
+    received else signals.next(wait: 0s)
   })
-
-  // Signals have their usual effect again, so a second Ctrl-C doesn't have to wait for the ranking.
-  save_ranking(folder, ranking.gather(folder, books))
-  received
 }
 
 fn save_ranking(folder: io.Folder, take ranked: ranking.Ranking) {
