@@ -1,8 +1,10 @@
 #!/usr/bin/env python3
 """Checks that rank doesn't hold up a run, on a job that takes it a while to read."""
 import os
+import signal
 import subprocess
 import threading
+from pathlib import Path
 
 PROGRAM = os.environ["PROGRAM"]
 CLIPS = 2_500_000
@@ -33,6 +35,31 @@ def run_while_readers_overlap():
             reader.join()
 
 
+def is_sorting(process):
+    """Whether it has made its sort's file, as it does before it has read half of the scores."""
+    try:
+        return any(".sort-" in os.readlink(fd) for fd in Path(f"/proc/{process.pid}/fd").iterdir())
+    except FileNotFoundError:
+        return False
+
+
+def run_while_a_reader_is_stopped():
+    """However long rank takes, the run doesn't wait, and the ranking is of the step it began at."""
+    with subprocess.Popen([PROGRAM, "rank", "job"], stdout=subprocess.PIPE, text=True) as reader:
+        try:
+            while not is_sorting(reader):
+                assert reader.poll() is None
+            reader.send_signal(signal.SIGSTOP)
+            expected = Path("job/ranking.tsv").read_text()
+            scores("run", "job", "--steps", "40", timeout=PATIENCE)
+        finally:
+            reader.send_signal(signal.SIGCONT)
+        assert reader.stdout.read() == expected
+    assert reader.returncode == 0
+
+
 links = "".join(f"{clip} {clip * 7919 % CLIPS}\n" for clip in range(CLIPS))
 scores("init", "job", "-", "--section-size", "200000", input=links)
+scores("run", "job", "--steps", "10")
+run_while_a_reader_is_stopped()
 run_while_readers_overlap()
