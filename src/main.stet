@@ -18,7 +18,7 @@ claim never uses files except [
   importer.create_job,
   runner.run,
   store.open_folder,
-  store.hold_still,
+  store.take_snapshot,
   ranking.gather,
 ]
 
@@ -70,18 +70,21 @@ fn perform(command: Command) {
     }
     :rank(job, rank) => {
       folder = store.open_folder(job.path())
-      var ranked = inspect(folder, (_, books) => ranking.gather(folder, books))
+      var ranked = inspect(folder, (_, books, held) => ranking.gather(folder, books, held))
       io.with_stdout(add => ranked.write(rank.top, add))
     }
-    :status(job) => io.write_stdout(inspect(store.open_folder(job.path()), status_text))
+    :status(job) => {
+      folder = store.open_folder(job.path())
+      io.write_stdout(inspect(folder, (plan, books, _) => status_text(plan, books)))
+    }
   }
 }
 
-// Looks at a job that may be running. Print afterward, so that a slow reader can't hold it up.
-fn inspect<T: Owned, E>(folder: io.Folder, look: fn(Plan, Ledger) -> T fails E) -> T {
+// Looks at a job that may be running. Print afterward, so that a slow pipe can't keep the snapshot.
+fn inspect<T: Owned, E>(folder: io.Folder, look: fn(Plan, Ledger, [io.File]) -> T fails E) -> T {
   plan = store.read_plan(folder)
-  _lock = store.hold_still(folder)
-  look(plan, store.read_ledger(folder, plan))
+  snapshot = store.take_snapshot(folder, plan)
+  look(plan, store.read_ledger(folder, plan, snapshot.files), snapshot.files)
 }
 
 fn status_text(plan: Plan, books: Ledger) -> Text {

@@ -12,7 +12,7 @@ pub type Ranking { step: Size, start: Credit, unsettled: Credit, rows: Sorted<Cl
 data Entry { rank: Size, clip: ClipId, score: Credit }
 
 // Reads all the scores. After this, the ranking doesn't need the sections' files.
-pub fn gather(folder: io.Folder, books: Ledger) -> Ranking {
+pub fn gather(folder: io.Folder, books: Ledger, held: [io.File] = []) -> Ranking {
   claim if succeeds { result.unsettled == ledger.pending_in(books.summaries) }
   claim never uses files except [files.read, sorter.Sorter.spill]
 
@@ -34,7 +34,7 @@ pub fn gather(folder: io.Folder, books: Ledger) -> Ranking {
 
   var rows = sorter.new<ClipId>(folder)
   for summary in books.summaries {
-    scores = store.read_scores(folder, summary)
+    scores = store.read_scores(folder, summary, held)
     for index, clip in scores.clips { rows.add(-scores.credits[index], clip) }
   }
 

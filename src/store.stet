@@ -64,10 +64,23 @@ pub fn lock_job(folder: io.Folder) -> io.Lock {
   }
 }
 
-// While this is held, a running job's next commit waits, so the sections' files agree with each
-// other.
-pub fn hold_still(folder: io.Folder) -> io.Lock {
-  folder.subfolder(sections_name).lock(shared: true)
+// The sections' files as they were between two commits. A commit replaces a file and never changes
+// one, so those that are open stay as they are while a run goes on. If there are too many to keep
+// open, `files` is empty, and `lock` makes the next commit wait instead.
+pub type Snapshot { pub readonly files: List<io.File> = [], lock: io.Lock? = none }
+
+pub fn take_snapshot(folder: io.Folder, plan: Plan) -> Snapshot {
+  lock = folder.subfolder(sections_name).lock(shared: true)
+  var files = List<io.File>()
+  for section in 0..plan.starts.size {
+    file = open_section(folder, section) catch io.Error { reason: :too_many, .. } {
+      return Snapshot { lock }
+    }
+
+    files.push(file)
+  }
+
+  Snapshot { files }
 }
 
 // A run that was killed may have renamed a section's file without syncing the folder. That step has
@@ -109,16 +122,18 @@ fn has_taken_a_step(folder: io.Folder) -> Bool {
 pub fn read_plan(folder: io.Folder) -> Plan {
   if not has_job(folder) { fail no_job(folder.name) }
   file = folder.open(graph_name) catch io.Error { reason: :missing, .. } {
-    fail missing(folder.name_of(graph_name))
+    fail damaged(folder, graph_name, "is missing")
   }
 
   // The import makes this folder before the graph's file.
-  if not folder.exists(sections_name) { fail missing("{folder.name_of(sections_name)}/") }
+  if not folder.exists(sections_name) { fail damaged(folder, "{sections_name}/", "is missing") }
   blocks.read_index<Plan>(file)
 }
 
 // Reads each section's summary. That's all there is to recovering from a kill.
-pub fn read_ledger(folder: io.Folder, plan: Plan) -> Ledger {
+//
+// Here and below, `held` is a snapshot's files. A run needs none, since only it changes the job.
+pub fn read_ledger(folder: io.Folder, plan: Plan, held: [io.File] = []) -> Ledger {
   claim if succeeds {
     result.start == plan.start and result.summaries.size == plan.starts.size
   }
@@ -129,10 +144,9 @@ pub fn read_ledger(folder: io.Folder, plan: Plan) -> Ledger {
 
   var summaries = List<Summary>()
   for section in 0..plan.starts.size {
-    file = open_section(folder, section)
-    summary = blocks.read_index<Summary>(file)
+    summary = with_section(folder, section, held, file => blocks.read_index<Summary>(file))
     if summary.job_id != plan.job_id or summary.graph_checksum != plan.graphs[section].checksum {
-      fail blocks.damaged(file, "belongs to another section or job")
+      fail damaged(folder, section_name(section), "belongs to another section or job")
     }
 
     summaries.push(summary)
@@ -145,11 +159,11 @@ pub fn read_graph(folder: io.Folder, plan: Plan, section: Size) -> Graph {
   blocks.read_block<Graph>(folder.open(graph_name), plan.graphs[section])
 }
 
-pub fn read_scores(folder: io.Folder, summary: Summary) -> Bundle {
+pub fn read_scores(folder: io.Folder, summary: Summary, held: [io.File] = []) -> Bundle {
   claim if succeeds { result.credits.sum() == summary.kept }
   claim if succeeds { was_read(result, summary.section, summary.scores) }
 
-  read_bundle(folder, summary.section, summary.scores, summary.kept)
+  read_bundle(folder, summary.section, summary.scores, summary.kept, held)
 }
 
 pub fn read_parcel(folder: io.Folder, label: Label) -> Bundle {
@@ -161,29 +175,45 @@ pub fn read_parcel(folder: io.Folder, label: Label) -> Bundle {
 
 // Whether this is the block at that place in that section's file.
 pub spec fn was_read(bundle: Bundle, section: Size, place: Place) -> Bool {
-  (any open_section(_, opened) returned _ { opened == section })
+  (any with_section<Bundle>(_, opened) returned _ { opened == section })
     and any blocks.read_block<Bundle>(_, at) returned block { at == place and block == bundle }
 }
 
-fn read_bundle(folder: io.Folder, section: Size, place: Place, expected: Credit) -> Bundle {
+fn read_bundle(
+  folder: io.Folder,
+  section: Size,
+  place: Place,
+  expected: Credit,
+  held: [io.File] = [],
+) -> Bundle {
   claim if succeeds { result.credits.sum() == expected }
 
-  file = open_section(folder, section)
-  bundle = blocks.read_block<Bundle>(file, place)
+  bundle = with_section(folder, section, held, file => blocks.read_block<Bundle>(file, place))
   if bundle.credits.sum(amount => i128(amount)) != expected {
-    fail blocks.damaged(file, "doesn't hold the credit that its summary lists")
+    fail damaged(folder, section_name(section), "doesn't hold the credit that its summary lists")
   }
 
   bundle
 }
 
+fn with_section<T: Owned, E>(
+  folder: io.Folder,
+  section: Size,
+  held: [io.File],
+  look: fn(io.File) -> T fails E,
+) -> T {
+  if held.is_empty() { look(open_section(folder, section)) } else { look(held[section]) }
+}
+
 fn open_section(folder: io.Folder, section: Size) -> io.File {
   folder.open(section_name(section)) catch io.Error { reason: :missing, .. } {
-    fail missing(folder.name_of(section_name(section)))
+    fail damaged(folder, section_name(section), "is missing")
   }
 }
 
-fn missing(path: Str) -> Damaged { Damaged { problem: "{path} is missing" } }
+fn damaged(folder: io.Folder, name: Str, problem: LogLine) -> Damaged {
+  Damaged { problem: "{folder.name_of(name)} {problem}" }
+}
 
 // Says whose file a section's is, and which step wrote it. A Summary has the same fields.
 pub data Stamp { job_id: Int?, section: Size, graph_checksum: u32, step: Size, step_sum: Int }
@@ -239,7 +269,7 @@ pub fn encode_section(stamp: Stamp, scores: Bundle, parcels: [Parcel]) -> (List<
   (writer.finish(summary), summary)
 }
 
-// Replaces the file atomically and durably, once no reader is holding the job still.
+// Replaces the file atomically and durably, once no reader is taking a snapshot.
 pub fn save_section(folder: io.Folder, section: Size, contents: [u8]) {
   claim never uses files except [io.Folder.subfolder, io.Folder.lock, io.Folder.save]
   claim before io.Folder.save(_, _, saved, _, durable) {

@@ -1,6 +1,7 @@
 #!/usr/bin/env python3
 """Checks that rank doesn't hold up a run, on a job that takes it a while to read."""
 import os
+import resource
 import signal
 import subprocess
 import threading
@@ -58,8 +59,23 @@ def run_while_a_reader_is_stopped():
     assert reader.returncode == 0
 
 
+def read_with_few_open_files():
+    """The limits are on both sides of what the job's 25 sections need, and a run is under way."""
+    with subprocess.Popen([PROGRAM, "run", "job"]) as run:
+        try:
+            for limit in range(24, 40):
+                ranking = scores(
+                    "rank", "job", "--top", "1",
+                    preexec_fn=lambda: resource.setrlimit(resource.RLIMIT_NOFILE, (limit, limit)),
+                )
+                assert len(ranking.splitlines()) == 5
+        finally:
+            run.kill()
+
+
 links = "".join(f"{clip} {clip * 7919 % CLIPS}\n" for clip in range(CLIPS))
 scores("init", "job", "-", "--section-size", "200000", input=links)
 scores("run", "job", "--steps", "10")
 run_while_a_reader_is_stopped()
 run_while_readers_overlap()
+read_with_few_open_files()
