@@ -623,3 +623,11 @@ test "whenever signals come, and however many, the ranking is of the last step" 
     expect read_file("job/ranking.tsv") == history()[steps_committed()].ranking()
   })
 }
+
+test "links after a bare CR aren't silently dropped or misread" with scenarios {
+  input = each("# old export\r1 2\r3 4\n5 6\n", "1 2\r3\r")
+  with_tool(() => {
+    expect run_command("init job -", input: input)
+      == refusal("line 1: a line must end with LF or CR LF, and not with CR alone")
+  })
+}
