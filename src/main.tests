@@ -631,3 +631,17 @@ test "links after a bare CR aren't silently dropped or misread" with scenarios {
       == refusal("line 1: a line must end with LF or CR LF, and not with CR alone")
   })
 }
+
+test "however its lines end, a file is read as written or refused" with scenarios {
+  lines = List.filled_by(2, _ => Text(each("# note", "1", "2 3")))
+  ending = each("\n", "\r\n", "\r\r\n", "\r")
+  with_tool(() => {
+    expect run_command("init plain -", input: lines.join("\n") + "\n8 9\n") == CommandResult {}
+    imported = run_command("init job -", input: lines.join(ending) + "{ending}\n8 9{ending}")
+    if ending == "\r" {
+      expect imported.exit_code == 1
+    } else {
+      expect run_command("status job") == run_command("status plain")
+    }
+  })
+}
