@@ -18,7 +18,7 @@
 
 ## Other rules
 - A clip's kept part rounds up, and each link's share, which is in proportion to its TIMES, rounds down. A clip may link to itself.
-- The starting amount, and one clip's TIMES, can each add up to at most 2^63 - 1. An import with more, with a bad line or with no clips is refused.
+- The starting amount, and one clip's TIMES, can each add up to at most 2^63 - 1. An import with more, with a bad line or with no clips is refused. A CR in the middle of a line, even a comment, makes it bad.
 - A section is a range of clip ids. A clip's links are never split, so the last clip can take a section past `--section-size`, and one clip's links have to fit in memory.
 - The credit that's waiting for a section includes the pending parcels to it. If sections tie, the one with the lowest clips goes first.
 - A step sweeps its section's clips in ascending order, until at most an eighth of the credit that was waiting is still waiting there.

@@ -9,10 +9,14 @@ pub table Mistake | message: LogLine {
   bad_clip        | "a clip must be a whole number from 0 to 9223372036854775807"
   bad_times       | "TIMES must be a whole number from 1 to 9223372036854775807"
   too_many_words  | "expected CLIP, CLIP NEXT or CLIP NEXT TIMES"
+  bare_cr         | "a line must end with LF or CR LF, and not with CR alone"
 }
 
 // Returns none for a blank line or a comment.
 pub fn parse(text: [u8]) -> Line? {
+  // This would pass for a space, and make one line of several.
+  if text.trim().has('\r') { fail Mistake.bare_cr }
+
   var words = text.words()
   first = try words.next()
   if first.starts_with("#") { return none }
