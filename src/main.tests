@@ -645,3 +645,18 @@ test "however its lines end, a file is read as written or refused" with scenario
     }
   })
 }
+
+// The run syncs twice to resume, and then twice to commit.
+test "a reader waits for a commit that's in progress" with scenarios {
+  delay = each(250ms, 350ms)
+  with_job(() => {
+    set_disk_fault(:slow(100ms))
+    process = start_command("run job --steps 1")
+    wait(delay)
+    main_host().run_function(() => {
+      expect io.lock("job/sections/", 0s, shared: true) fails io.Error { reason: :busy, .. }
+    })
+
+    expect process.wait_for_exit(1m) == 0
+  })
+}

@@ -272,8 +272,11 @@ pub fn encode_section(stamp: Stamp, scores: Bundle, parcels: [Parcel]) -> (List<
 // Replaces the file atomically and durably, once no reader is taking a snapshot.
 pub fn save_section(folder: io.Folder, section: Size, contents: [u8]) {
   claim never uses files except [io.Folder.subfolder, io.Folder.lock, io.Folder.save]
-  claim before io.Folder.save(_, _, saved, _, durable) {
-    saved == contents and durable and io.Folder.lock(shared: false) returned _
+  claim before io.Folder.save(_, name, saved, _, durable) {
+    name == "sections/{section}"
+      and saved == contents
+      and durable
+      and io.Folder.lock(shared: false) returned _
   }
 
   claim if succeeds { io.Folder.save.calls.size == 1 and io.Folder.save returned _ }
