@@ -2,10 +2,11 @@
 
 ## Open questions
 - **What does a clip do if nothing is watched after it?** The spec doesn't say. Here it keeps all the credit that reaches it, which favors dead ends. PageRank would share that credit among all clips.
-- **Who gets a division's remainder?** The spec only says that it counts. Here it goes on waiting at the clip that divided, so no link is favored by its place in the list.
-- **Is `certain` about this job, or about exact arithmetic?** Here it's about this job's final scores. Rounding can part two clips by a few units where exact fractions would tie them, and once nothing is unsettled even that gap is labeled certain. Another `--section-size` can round differently.
+- **Who gets a division's remainder?** The spec only says that it counts. Here it goes on waiting at the clip that divided, so no link is favored by its place in the list. But a clip passes nothing on once every share rounds to 0: with `--credit 1000`, a clip with 2,000 links keeps all 1,000, where exact fractions give it 150. Sharing out the remainder would mend that, and change every job's scores.
+- **Is `certain` about this job, or about exact arithmetic?** Here it's about this job's final scores. Rounding can move a clip's score by about as many units as it has links, so it can part two clips that exact fractions would tie, or reverse them. Once nothing is unsettled, even that order is labeled certain: the clips of `1 2` and `2 1` end 4 apart. Another `--section-size` can round differently.
 - **When is the job done?** Here it's when no credit is unsettled, unless the user asks to stop sooner.
-- **Should a job from the first release be refused?** It has no id, so rule 6 has a gap for it: a file from another such job with the same links passes for its own. Here it still resumes, so that no work is lost. Importing it again closes the gap.
+- **Should a job from the first release be refused?** It has no id, so rule 6 has a gap for it: a file from another such job with the same links passes for its own, and the job ends with that one's scores, labeled certain. Here it still resumes, so that no work is lost. Importing it again closes the gap.
+- **Must one clip's links be allowed to exceed memory?** Here they aren't, which is a gap in rule 7: a clip with 12 million links takes 600 MB. One line of the input also has to fit.
 
 ## Rules that must always hold
 1. No credit is ever created or lost. Kept, waiting and parceled credit add up to exactly the starting amount, division remainders included.

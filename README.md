@@ -20,7 +20,7 @@ prints
     3	3	516	certain
     4	4	150	-
 
-`certain` means that the gap to the next clip exceeds all the unsettled credit, so finishing the job can't change their order. Otherwise it's `uncertain`.
+`certain` means that the gap to the next clip exceeds all the unsettled credit, so finishing the job can't change their order. Otherwise it's `uncertain`. That's about this job's whole-number scores. Rounding favors a clip that has many links for its credit, so keep `--credit` far above any clip's number of links.
 
 | Command | What it does |
 |-|-|
@@ -37,7 +37,7 @@ The exit code is 1 for a failure, 2 for a wrong command line, and 3 for a damage
 A step loads the section with the most credit waiting, absorbs its parcels, and passes credit along. It commits by atomically replacing that section's one file, which has its scores, its outgoing parcels and the step's number. That number is the receipt: a parcel has been delivered if its receiver has had a later step than the one that sent it. So there's no log to replay, and nothing to delete. If a section runs again while a parcel of its own is still pending, that credit moves into the new parcel in the same commit.
 
 ## Size
-With 10 million clips and 100 million links, `init` took 38 s and 120 MB of memory, a step 50 ms and 80 MB, and the job's folder 2 GB. A tenth of that graph settles completely in 26 s. Besides one section, a run holds about 60 bytes for each pair of sections that a parcel joins, so raise `--section-size` if there would be more than a few thousand sections.
+With 10 million clips and 100 million links, `init` took 38 s and 120 MB of memory, a step 50 ms and 80 MB, and the job's folder 2 GB. A tenth of that graph settles completely in 26 s. Besides one section, a run holds about 60 bytes for each pair of sections that a parcel joins, so raise `--section-size` if there would be more than a few thousand sections. Small sections are slow too: 3 million links settle in 6 s as 4 sections, and in a minute as 330.
 
 ## What's proved
 The numbers are those of the rules in NOTES.md.
@@ -45,7 +45,7 @@ The numbers are those of the rules in NOTES.md.
 - **Each clip's credit (1, 2).** In a step, each clip gets just what the parcels have for it. It keeps its percentage, and each link takes its exact share to its own target (src/flow.stet has the rule). What's left is saved under the same clip, in a parcel to the section whose range has that clip. Passing credit along gives nothing to a clip that none of the section's links leads to.
 - **Parcels (2).** A step reads each of its section's pending parcels once, and the commit ends just those. A delivered parcel never becomes pending again.
 - **Certain orders (3).** A step never saves a lower score for a clip than the one that it read. Each line of a ranking is labeled `certain` exactly when its gap to the next row exceeds the ledger's unsettled credit, even with `--top`. If no score falls, no later ledger of the job reverses or ties such an order.
-- **Saving (4).** A step changes the disk by one durable save, and in no other way. Only a step and the import save a section.
+- **Saving (4).** A step changes the disk by one durable save of its own section's file, and in no other way. Only a step and the import save a section.
 - **The next section (5).** No section has more credit waiting than the one that a step works on, and no earlier one has as much.
 - **Files (6).** The bytes that a step saves hold its summary, scores and parcels, and a block that's unchanged reads back as it was written, unless the read fails. A job doesn't open if a section's file has another job's id, or if one is older than it was when the newest was saved.
 - **Memory (7).** While rows are added to a sort, it holds at most one batch of them.
@@ -55,6 +55,7 @@ The numbers are those of the rules in NOTES.md.
 - They start from the graph and the sections' ranges that the import saved. Of the import, only the numbering of a section's clips is proved to keep each link's target and weight.
 - They say where credit goes in each sweep, and that at most an eighth is left waiting, but not that the sweeps stop as soon as that's so.
 - They cover the scores that go into the ranking's sort, and the lines that are made from the rows that come out. The sort itself, the heading and the writing of those lines are only tested.
+- They don't cover how long a lock is held, or the syncing and tidying with which a run resumes.
 - They don't rule out a panic, or a step that refuses a sound job.
 
 ## What's checked at run time
@@ -64,4 +65,5 @@ Every block that's read has to match its checksum, which is a CRC-32C, so it cat
 - That the import and the ranking's order and text are right, and that a job ends. These are compared with a plain model, and the final scores with a floating-point one.
 - That a save is atomic, and that a job resumes from it. Kills, power cuts and disk faults are simulated at each file operation, and the built program is killed at random times.
 - That each import gets its own id, and that a job from the first release resumes.
-- Commands that run at once, signals, the reports of damaged files, and memory on 20 million links.
+- That a command stays with its job if the folder is moved, and that `rank` doesn't hold up a run.
+- Commands that run at once, signals, the reports of damaged or lost files, and memory on 20 million links.
