@@ -30,7 +30,7 @@
 - The first release can't read a job that this one has imported or run.
 - An interrupted `init` starts over. `init` never replaces a job, even a damaged one. A folder with no graph is a damaged job if it has a ranking or a section that has had a step, and otherwise an interrupted `init`.
 - A command stays with the folder that it opened, even if that's moved or another job takes its path. JOB may be a symbolic link, but the job's own files and sections/ may not.
-- A second `run` or `init` on a busy job fails at once. `rank` and `status` make a run's next commit wait only while they open the sections' files, and the files that it replaces take up room until they've been read. If there are more sections than the hard limit on open files, it waits for the whole reading.
+- A second `run` or `init` on a busy job fails at once. `rank` and `status` make a run's next commit wait only while they open the sections' files, and the files that it replaces take up room until they've been read. If the limit on open files is too low for that, it waits for the whole reading.
 - `init`, and a ranking of over 2^20 clips, sort through an unnamed file in the job's folder, so they need room and permission to write there.
 - After SIGINT or SIGTERM, a run finishes its step, saves the ranking, and ends by that signal. More of them don't hurry it, but SIGKILL is always safe.
 - In `status`, `delivered-parcels` counts only those that are still in their senders' files.

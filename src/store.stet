@@ -71,16 +71,17 @@ pub type Snapshot { pub readonly files: List<io.File> = [], lock: io.Lock? = non
 
 pub fn take_snapshot(folder: io.Folder, plan: Plan) -> Snapshot {
   lock = folder.subfolder(sections_name).lock(shared: true)
-  var files = List<io.File>()
-  for section in 0..plan.starts.size {
-    file = open_section(folder, section) catch io.Error { reason: :too_many, .. } {
-      return Snapshot { lock }
-    }
-
-    files.push(file)
+  files = open_sections(folder, plan.starts.size) catch io.Error { reason: :too_many, .. } {
+    return Snapshot { lock }
   }
 
   Snapshot { files }
+}
+
+fn open_sections(folder: io.Folder, count: Size) -> List<io.File> {
+  // These close at the return, which leaves room for the sort's file and the runtime's own.
+  _spare = List.filled_by(8, _ => open_section(folder, 0))
+  List.filled_by(count, section => open_section(folder, section))
 }
 
 // A run that was killed may have renamed a section's file without syncing the folder. That step has

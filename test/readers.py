@@ -63,7 +63,7 @@ def read_with_few_open_files():
     """The limits are on both sides of what the job's 25 sections need, and a run is under way."""
     with subprocess.Popen([PROGRAM, "run", "job"]) as run:
         try:
-            for limit in range(24, 40):
+            for limit in range(24, 50):
                 ranking = scores(
                     "rank", "job", "--top", "1",
                     preexec_fn=lambda: resource.setrlimit(resource.RLIMIT_NOFILE, (limit, limit)),
