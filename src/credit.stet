@@ -1,10 +1,13 @@
-// The units that the rest of the program counts in, and the rule for dividing credit.
+// The units that the rest of the program counts in, and the rules for dividing credit.
 
 pub type Credit = Int where it >= 0
 pub type ClipId = Int where it >= 0
 
 // The number of times that one clip was watched after another.
 pub type Weight = Int where it >= 1
+
+// What a clip, or a whole section, counts for when credit is dealt.
+pub type SeedWeight = Int where it >= 0
 
 // At 0% no credit would ever settle.
 pub type KeepPercent = Int where 1 <= it <= 100
@@ -27,8 +30,9 @@ test kept_part {
   Int.max_value(), 100 => 0x7fff_ffff_ffff_ffff
 }
 
-// Returns one link's share of `amount`, where `whole` is the weight of all of the clip's links.
-pub inline fn share(amount: Credit, weight: Weight, whole: Weight) -> Credit {
+// Returns a weight's share of `amount`, rounded down. For a link, `whole` is the weight of all of
+// its clip's links.
+pub inline fn share(amount: Credit, weight: SeedWeight, whole: Weight) -> Credit {
   require weight <= whole
   claim result * whole <= amount * weight < (result + 1) * whole
 
@@ -41,3 +45,59 @@ test share {
   2, 1, 3  => 0
   Int.max_value(), Int.max_value() - 1, Int.max_value() => 0x7fff_ffff_ffff_fffe
 }
+
+// Divides an amount among receivers that have these weights, and leaves nothing over.
+pub fn deal(amount: Credit, weights: [SeedWeight]) -> List<Credit> {
+  require weights.sum() > 0
+  claim is_dealt(amount, weights, result)
+
+  // No credit is created or lost, and a receiver with no weight gets none.
+  claim result.sum() == amount
+  claim every i, weight in weights {
+    if weight == 0 { result[i] == 0 }
+  }
+
+  deal_to_some(amount, weights, 0, weights.sum())
+}
+
+// The first k receivers together get their weight's part of the amount, rounded down.
+pub spec fn is_dealt(amount: Int, weights: [SeedWeight], parts: [Credit]) -> Bool {
+  parts.size == weights.size and weights.sum() > 0 and every k in 0..=weights.size {
+    parts[..k].sum() == amount * weights[..k].sum() / weights.sum()
+  }
+}
+
+test deal {
+  600, [4, 2, 1]                            => [342, 172, 86]
+  2, [1, 1, 1]                              => [0, 1, 1]
+  1, [0, 5, 5, 0]                           => [0, 0, 1, 0]
+  0, [3]                                    => [0]
+  Int.max_value(), [Int.max_value() - 1, 1] => [0x7fff_ffff_ffff_fffe, 1]
+}
+
+// Returns what some neighboring receivers get in a deal that has too many to hold at once. Those
+// before them weigh `earlier`, and all the receivers weigh `whole`.
+pub fn deal_to_some(
+  amount: Credit,
+  weights: [SeedWeight],
+  earlier: SeedWeight,
+  whole: Weight,
+) -> List<Credit> {
+  require earlier + weights.sum() <= whole
+  claim result.size == weights.size
+  claim every k in 0..=weights.size {
+    amount * earlier / whole + result[..k].sum() == amount * (earlier + weights[..k].sum()) / whole
+  }
+
+  var parts = List<Credit>(), reached = earlier, given = share(amount, earlier, whole)
+  for weight in weights {
+    reached += weight
+    due = share(amount, reached, whole)
+    parts.push(due - given)
+    given = due
+  }
+
+  parts
+}
+
+expect deal_to_some(600, [2, 1], 4, 7) == [172, 86]
