@@ -1,6 +1,6 @@
 // One section of the graph: a range of clip ids, and the links that leave those clips.
 import bytes { Bytes }
-import ./credit { ClipId, Weight }
+import ./credit { ClipId, SeedWeight, Weight }
 
 // While a section is loaded, each clip that it mentions has a *slot*, which is its index in
 // `clips`.
@@ -8,12 +8,14 @@ import ./credit { ClipId, Weight }
 // - `first_own`: the slot of the section's first clip. The rest of its own come right after it.
 // - `link_ends`: for each of its own clips, where that clip's part of `targets` and `weights` ends.
 // - `targets`: the slot that each link leads to.
+// - `seeds`: the weight of each of its own clips, or nothing if the job has no seeds.
 pub data Graph is Bytes {
   clips: List<ClipId>,
   first_own: Size,
   link_ends: List<Size>,
   targets: List<Size>,
   weights: List<Weight>,
+  seeds: List<SeedWeight> = [],
 }
 
 pub fn Graph.own_clips(self) -> [ClipId] { @clips[@first_own..][..@link_ends.size] }
@@ -24,6 +26,7 @@ pub type Builder {
   link_ends: List<Size> = [],
   targets: List<ClipId> = [],
   weights: List<Weight> = [],
+  seeds: List<SeedWeight> = [],
 }
 
 pub fn Builder.new() -> Builder { Builder {} }
@@ -31,11 +34,13 @@ pub fn Builder.new() -> Builder { Builder {} }
 // The number of clips and links so far.
 pub fn Builder.size(self) -> Int { @own.size + @targets.size }
 
-pub fn Builder.add_clip(edit self, clip: ClipId) {
+// In a job with seeds, every clip has to have a `seed`.
+pub fn Builder.add_clip(edit self, clip: ClipId, seed: SeedWeight? = none) {
   require if @own.last() is some(previous) { previous < clip }
 
   @own.push(clip)
   @link_ends.push(@targets.size)
+  if seed is some(weight) { @seeds.push(weight) }
 }
 
 // Adds a link from the latest clip.
@@ -53,6 +58,7 @@ pub fn Builder.finish(take self) -> Graph {
 
   // Each link still leads to the clip that it was added with, and each clip has just one slot.
   claim result.link_ends == old @link_ends and result.weights == old @weights
+  claim result.seeds == old @seeds
   claim result.targets.size == old @targets.size
     and every link, slot in result.targets { result.clips.get(slot) == (old @targets)[link] }
   claim every slot in 1..result.clips.size { result.clips[slot - 1] < result.clips[slot] }
@@ -80,7 +86,7 @@ pub fn Builder.finish(take self) -> Graph {
   }
 
   first_own = clips.partition_point(clip => clip < @own[0])
-  Graph { clips, first_own, link_ends: @link_ends, targets, weights: @weights }
+  Graph { clips, first_own, link_ends: @link_ends, targets, weights: @weights, seeds: @seeds }
 }
 
 test "a section's own clips lie between the others that it links to" {

@@ -1,19 +1,25 @@
-// Makes a new job from a list of links, which can be in any order and larger than memory.
+// Makes a new job from a list of links and any seeds, which can be in any order and larger than
+// memory.
 import clock { random_id }
 import error
 import io
 import ./blocks { Place }
-import ./credit { ClipId, Credit, KeepPercent, Weight }
+import ./credit { ClipId, Credit, KeepPercent, SeedWeight, Weight }
 import ./edges { Link }
 import ./graph
 import ./section { Bundle, Parcel }
-import ./sorter { Sorted }
+import ./sorter { Sorted, Sorter }
 import ./store { Plan }
 
 // `section_size` is the number of clips and links at which a section is full.
 pub data Settings { credit_per_clip: Credit, keep_percent: KeepPercent, section_size: Int }
 
-pub fn create_job(path: Path, take input: io.Reader, settings: Settings) {
+pub fn create_job(
+  path: Path,
+  take input: io.Reader,
+  settings: Settings,
+  take seed_input: io.Reader? = none,
+) {
   folder = store.claim_folder(path)
   _lock = store.lock_job(folder)
   if store.has_job(folder) {
@@ -25,9 +31,22 @@ pub fn create_job(path: Path, take input: io.Reader, settings: Settings) {
   folder.remove_tree(store.sections_name)
   folder.make_folders(store.sections_name)
 
-  var links = read_links(folder, input)
+  var rows = sorter.new<Link?>(folder), seeds: Seeds? = none
+  if take seed_input is some(reader) { seeds = read_seeds(folder, reader, edit rows) }
+  read_links(input, edit rows)
+  var links = rows.finish()
+
+  // A clip's part of the starting amount depends on how many clips there are in all.
+  if edit seeds is some(given) { given.start = starting_amount(settings, links.count_keys()) }
+
   folder.save_with(store.graph_name, add => {
-    var cutter = Cutter { folder, settings, job_id: random_id(Int.max_value()) }
+    var cutter = Cutter {
+      folder,
+      settings,
+      seeds: seeds.take(),
+      job_id: random_id(Int.max_value()),
+    }
+
     each_clip(edit links, (clip, next) => {
       if cutter.builder.size() >= settings.section_size { add(cutter.cut()) }
       cutter.add(clip, next)
@@ -37,10 +56,53 @@ pub fn create_job(path: Path, take input: io.Reader, settings: Settings) {
   })
 }
 
+fn starting_amount(settings: Settings, clip_count: Size) -> Credit {
+  settings.credit_per_clip.checked_mul(clip_count)
+    else fail error.other("the credit adds up to more than {Int.max_value()}, so lower --credit")
+}
+
+// Each row's key is a clip, and `whole` adds up their weights. `start` is the amount to deal among
+// them, and `dealt_to` is the weight of the clips that have had their part.
+type Seeds { rows: Sorted<SeedWeight>, whole: Weight, start: Credit = 0, dealt_to: SeedWeight = 0 }
+
+// Also adds a row to `links` for each clip, so that it joins the job.
+fn read_seeds(folder: io.Folder, take input: io.Reader, edit links: Sorter<Link?>) -> Seeds {
+  var rows = sorter.new<SeedWeight>(folder), total: SeedWeight = 0, line_number = 0
+  input.each_line(text => {
+    line_number += 1
+    parsed = edges.parse_seed(text) catch e {
+      fail error.other("line {line_number} of the seeds: {e.message}")
+    }
+
+    seed = parsed else return
+    total = total.checked_add(seed.weight)
+      else fail error.other("the weights of the seeds add up to more than {Int.max_value()}")
+    rows.add(seed.clip, seed.weight)
+    links.add(seed.clip, none)
+  })
+
+  whole = Weight.of(total) else fail error.other("the weights of the seeds add up to 0")
+  Seeds { rows: rows.finish(), whole }
+}
+
+// Adds up a clip's rows. This has to be asked of every clip, in ascending order.
+fn Seeds.take_weight(edit self, clip: ClipId) -> SeedWeight {
+  var weight: SeedWeight = 0
+  while @rows.peek_key() == clip and @rows.next() is some(row) { weight += row.value }
+  weight
+}
+
+// Returns the starting credit of the next clips, which have these weights.
+fn Seeds.deal_next(edit self, weights: [SeedWeight]) -> List<Credit> {
+  parts = credit.deal_to_some(@start, weights, @dealt_to, @whole)
+  @dealt_to += weights.sum()
+  parts
+}
+
 // Each row's key is a clip. It has one of that clip's links, or none if it only says that the clip
 // exists, as it must for one that's only ever linked to.
-fn read_links(folder: io.Folder, take input: io.Reader) -> Sorted<Link?> {
-  var links = sorter.new<Link?>(folder), line_number = 0
+fn read_links(take input: io.Reader, edit links: Sorter<Link?>) {
+  var line_number = 0
   input.each_line(text => {
     line_number += 1
     parsed = edges.parse(text) catch e { fail error.other("line {line_number}: {e.message}") }
@@ -48,8 +110,6 @@ fn read_links(folder: io.Folder, take input: io.Reader) -> Sorted<Link?> {
     links.add(line.clip, line.link)
     if line.link is some(link) { links.add(link.to, none) }
   })
-
-  links.finish()
 }
 
 // Visits the clips in ascending order, each with its total weight for each clip that it links to.
@@ -75,6 +135,7 @@ fn each_clip<E>(edit links: Sorted<Link?>, visit: fn(ClipId, Map<ClipId, Weight>
 type Cutter {
   folder: read io.Folder,
   settings: Settings,
+  seeds: Seeds?,
   job_id: Int,
   builder: graph.Builder = graph.Builder(),
   writer: blocks.Writer = blocks.Writer(),
@@ -86,11 +147,11 @@ type Cutter {
 }
 
 fn Cutter.add(edit self, clip: ClipId, next: Map<ClipId, Weight>) {
-  @start = @start.checked_add(@settings.credit_per_clip)
-    else fail error.other("the credit adds up to more than {Int.max_value()}, so lower --credit")
   @clip_count += 1
+  @start = starting_amount(@settings, @clip_count)
   @link_count += next.size
-  @builder.add_clip(clip)
+  seed: SeedWeight? = if edit @seeds is some(seeds) { seeds.take_weight(clip) } else { none }
+  @builder.add_clip(clip, seed)
   for to, weight in next { @builder.add_link(to, weight) }
 }
 
@@ -100,9 +161,14 @@ fn Cutter.cut(edit self) -> List<u8> {
   clips = links.own_clips()
   section = @starts.size
   scores = Bundle { clips, credits: List.filled(clips.size, 0) }
-  bundle = Bundle { clips, credits: List.filled(clips.size, @settings.credit_per_clip) }
+  credits = if edit @seeds is some(seeds) {
+    seeds.deal_next(links.seeds)
+  } else {
+    List.filled(clips.size, @settings.credit_per_clip)
+  }
+
   place = @writer.add(links)
-  waiting = Parcel { to: section, bundle }
+  waiting = Parcel { to: section, bundle: Bundle { clips, credits } }
   stamp = store.Stamp {
     job_id: @job_id,
     section,

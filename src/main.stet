@@ -34,8 +34,9 @@ type Command =
 
 data Init {
   keep: KeepPercent = 15,              // the part of its credit that a clip keeps
-  credit: Positive = 1_000_000_000,    // the credit that each clip starts with
+  credit: Positive = 1_000_000_000,    // the starting credit for each clip
   section_size: Positive = 1_000_000,  // the clips and links to load at a time
+  seeds: cli.FileOrDash?,              // a file of weights, by which credit is dealt to the clips
 }
 
 data Run {
@@ -50,7 +51,14 @@ data Rank {
 type Positive = Int where it >= 1
 
 Options is cli.Cli { command as "COMMAND" }
-Init is cli.Cli { keep as "--keep PERCENT" }
+Init is cli.Cli { keep as "--keep PERCENT", seeds as "--seeds FILE" }
+
+fn reads_stdin_twice(command: Command) -> Bool {
+  command is :init(_, links, init)
+    and links.file() is none
+    and init.seeds is some(seeds)
+    and seeds.file() is none
+}
 
 fn perform(command: Command) {
   match command {
@@ -62,6 +70,7 @@ fn perform(command: Command) {
         keep_percent: init.keep,
         section_size: init.section_size,
       },
+      if init.seeds is some(seeds) { io.reader_or_stdin(seeds.path()) } else { none },
     )
     :run(job, run) => {
       folder = store.open_folder(job.path())
@@ -106,6 +115,10 @@ fn status_text(plan: Plan, books: Ledger) -> Text {
 
 fn main() -> u8 {
   options = cli.read<Options>("scores") catch e { return cli.report(e) }
+  if reads_stdin_twice(options.command) {
+    return cli.report(cli.invalid("scores", "LINKS and --seeds can't both be standard input"))
+  }
+
   perform(options.command) catch failure {
     return match failure {
       io.Error(e) => io.report(1, "scores: {e}")

@@ -6,7 +6,7 @@ import server/scenarios {
   CommandResult, check_all_or_nothing, check_concurrent, main_host, read_file, read_file_bytes,
   remove_file, run_command, set_disk_fault, start_command, wait, write_file,
 }
-import ./model { Model, Watch }
+import ./model { Model, Seed, Watch }
 
 // Clip 5 is only ever linked to, and clip 6 has no links at all.
 const links = "# clip next times\n3 1\n1 2 3\n2 3\n1 4\n4 5\n4 1\n6\n"
@@ -124,19 +124,38 @@ type Small = Int where 1 <= it <= 9
 type Watches = List<(FewClips, FewClips, Small)> where 1 <= it.size <= 20
 type SomeCredit = Int where 1 <= it <= 100_000
 
+// Some of these clips aren't in any link.
+type Digit = Int where 0 <= it <= 9
+type SeedLines = List<(Digit, Digit)> where it.size <= 8
+
+// Writes the seeds' file, and returns the option that names it. No lines stand for no seeds.
+fn seeds_option(seeds: [Seed]) -> Text {
+  if seeds.is_empty() { return "" }
+  write_file("seeds", seeds.map(seed => "{seed.clip} {seed.weight}").join("\n"))
+  " --seeds seeds"
+}
+
+// Gives no seeds if the weights add up to 0, since `init` refuses that.
+fn seeds_from(lines: SeedLines, spacing: Int) -> List<Seed> {
+  if lines.all(line => line.1 == 0) { return [] }
+  lines.map(((clip, weight)) => Seed { clip: clip * spacing, weight })
+}
+
 test "a job that's stopped and resumed agrees with a plain model" (
   lines: Watches,
   keep: KeepPercent,
   credit: SomeCredit,
   section_size: Small,
+  seed_lines: SeedLines,
   runs: [Small; 3],
 ) with scenarios {
   watches =
     lines.map(((clip, next, times)) => Watch { clip: clip * 1000, next: next * 1000, times })
   input = watches.map(watch => "{watch.clip} {watch.next} {watch.times}").join("\n")
+  seeds = seeds_from(seed_lines, 1000)
   with_tool(() => {
-    var model = Model(watches, keep, credit, section_size)
-    options = "--keep {keep} --credit {credit} --section-size {section_size}"
+    var model = Model(watches, keep, credit, section_size, seeds: seeds)
+    options = "--keep {keep} --credit {credit} --section-size {section_size}{seeds_option(seeds)}"
     expect run_command("init job - {options}", input: input) == CommandResult {}
     for steps in runs {
       expect run_command("run job --steps {steps}") == CommandResult {}
@@ -658,5 +677,53 @@ test "a reader waits for a commit that's in progress" with scenarios {
     })
 
     expect process.wait_for_exit(1m) == 0
+  })
+}
+
+// At --keep 100, each clip's score is just what it started with.
+test "the starting amount is dealt among all the clips, across sections" with scenarios {
+  size = each(1, 3, 100)
+  with_tool(() => {
+    write_file("pairs", "1 2\n2 1\n3 4\n5 1\n")
+    seeds = "# views\r\n3 2\r\n1\r\n\r\n6\r\n5 0\r\n1 3"
+    options = "--seeds - --credit 100 --keep 100 --section-size {size}"
+    expect run_command("init job pairs {options}", input: seeds) == CommandResult {}
+    expect run_command("run job") == CommandResult {}
+    expect saved_ranking().map(row => "{row.clip}={row.score}").join(" ")
+      == "1=342 3=172 6=86 2=0 4=0 5=0"
+  })
+}
+
+test "bad seeds are refused, and make no job" with scenarios {
+  most = Int.max_value()
+  (input, message) = each<(Text, Text)>(
+    ("1\n\n# 2\n3 4 5\n", "line 4 of the seeds: expected CLIP or CLIP WEIGHT"),
+    ("1 -2\n", "line 1 of the seeds: WEIGHT must be a whole number from 0 to {most}"),
+    ("1\r2\n", "line 1 of the seeds: a line must end with LF or CR LF, and not with CR alone"),
+    ("1 0\n2 0\n", "the weights of the seeds add up to 0"),
+    ("# none\n", "the weights of the seeds add up to 0"),
+    ("1 {most}\n2\n", "the weights of the seeds add up to more than {most}"),
+  )
+  with_tool(() => {
+    expect run_command("init job links --seeds -", input: input) == refusal(message)
+    expect run_command("status job") == refusal("there's no job in job")
+    expect run_command("init job links --seeds -", input: "1 {most}\n2 0\n") == CommandResult {}
+  })
+}
+
+test "the links and the seeds can't both be standard input" with scenarios {
+  with_tool(() => {
+    expect run_command("init job - --seeds -", input: "1 2\n").exit_code == 2
+    expect read_file("job/scores-job") is none
+  })
+}
+
+test "seeds alone make a job, and its starting amount has the same limit" with scenarios {
+  with_tool(() => {
+    write_file("seeds", "4\n7 0\n")
+    expect run_command("init job - --seeds seeds --credit {1 << 62}")
+      == refusal("the credit adds up to more than 9223372036854775807, so lower --credit")
+    expect run_command("init job - --seeds seeds") == CommandResult {}
+    expect run_command("status job").stdout.starts_with("clips 2\nlinks 0\n")
   })
 }

@@ -1,6 +1,7 @@
 // A slow, plain job that holds everything in memory. It calls none of the program's code.
 
 pub data Watch { clip: Int, next: Int, times: Int }
+pub data Seed { clip: Int, weight: Int }
 
 // `parcels` has the credit on its way from a section to a clip. A parcel is removed when it's
 // absorbed.
@@ -8,6 +9,7 @@ pub type Model {
   watches: List<Watch>,
   keep: Int,
   start: Int,
+  weights: Map<Int, Int> = Map(),
   sections: List<List<Int>> = [],
   kept: Map<Int, Int> = Map(),
   waiting: Map<Int, Int> = Map(),
@@ -21,10 +23,10 @@ pub fn Model.new(
   credit: Int,
   section_size: Int,
   lone_clips: [Int] = [],
+  seeds: [Seed] = [],
 ) -> Model {
-  clips = Set.of(watches.map(watch => watch.clip) + watches.map(watch => watch.next) + lone_clips)
-    .keys()
-    .sorted()
+  linked = watches.map(watch => watch.clip) + watches.map(watch => watch.next)
+  clips = Set.of(linked + lone_clips + seeds.map(seed => seed.clip)).keys().sorted()
   var model = Model { watches: copy watches, keep, start: credit * clips.size }, size = section_size
   for clip in clips {
     if size >= section_size {
@@ -35,10 +37,29 @@ pub fn Model.new(
     model.sections[model.sections.size - 1].push(clip)
     size += 1 + model.links(clip).size
     model.kept[clip] = 0
-    model.waiting[clip] = credit
+    model.waiting[clip] = 0
+    model.weights[clip] = if seeds.is_empty() { 1 } else { 0 }
   }
 
+  for seed in seeds { model.weights[seed.clip] += seed.weight }
+  model.deal_among(clips, credit * clips.size)
   model
+}
+
+// What the first `count` receivers get between them.
+fn dealt_to_first(count: Int, amount: Int, weights: [Int]) -> Int {
+  if amount == 0 { 0 } else { amount * weights[..count].sum() / weights.sum() }
+}
+
+fn deal(amount: Int, weights: [Int]) -> List<Int> {
+  List.filled_by(
+    weights.size,
+    at => dealt_to_first(at + 1, amount, weights) - dealt_to_first(at, amount, weights),
+  )
+}
+
+fn Model.deal_among(edit self, clips: [Int], amount: Int) {
+  for at, part in deal(amount, clips.map(clip => @weights[clip])) { @waiting[clips[at]] += part }
 }
 
 fn Model.links(self, clip: Int) -> Map<Int, Int> {

@@ -84,13 +84,35 @@ pub fn Sorter.finish<T: Bytes<bytes.Anywhere> + Plain>(take self) -> Sorted<T> {
 
 // Takes out the row with the lowest key. Rows that tie come in the order they were added.
 pub fn Sorted.next<T: Bytes<bytes.Anywhere> + Plain>(edit self) -> Row<T>? {
-  (_, index) = try @heads.peek()
-  edit run = @runs[index]
+  take_lowest(edit @runs, edit @heads, @file)
+}
+
+// The key of the row that `next` would give.
+pub fn Sorted.peek_key<T>(self) -> Int? { @heads.peek()?.0 }
+
+// Counts the different keys among the rows that are left. It reads them all, but takes none out.
+pub fn Sorted.count_keys<T: Bytes<bytes.Anywhere> + Plain>(self) -> Size {
+  var runs = copy @runs, heads = copy @heads, count: Size = 0, previous: Int? = none
+  while take_lowest(edit runs, edit heads, @file) is some(row) {
+    if row.key != previous { count += 1 }
+    previous = row.key
+  }
+
+  count
+}
+
+inline fn take_lowest<T: Bytes<bytes.Anywhere> + Plain>(
+  edit runs: List<Run<T>>,
+  edit heads: Heap<(Int, Int)>,
+  file: io.File?,
+) -> Row<T>? {
+  (_, index) = try heads.peek()
+  edit run = runs[index]
   row = run.rows.pop() else panic("a run with a next key has a row")
-  if run.next_key(@file) is some(key) {
-    @heads.replace_first((key, index), (a, b) => a < b)
+  if run.next_key(file) is some(key) {
+    heads.replace_first((key, index), (a, b) => a < b)
   } else {
-    @heads.pop((a, b) => a < b)
+    heads.pop((a, b) => a < b)
   }
 
   row

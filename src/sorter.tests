@@ -14,6 +14,8 @@ fn check_sorts(keys: [Int], batch_size: Size) {
   }
 
   var sorted = sorter.finish()
+  expect sorted.count_keys() == Set.of(keys).size
+  expect sorted.peek_key() == keys.min()
   while sorted.next() is some(row) { found.push(row) }
   expect found == expected.sorted_by(row => (row.key, row.value))
   left_behind = io.list_names(".")
