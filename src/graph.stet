@@ -20,6 +20,11 @@ pub data Graph is Bytes {
 
 pub fn Graph.own_clips(self) -> [ClipId] { @clips[@first_own..][..@link_ends.size] }
 
+// The weight of each of the section's own clips.
+pub fn Graph.clip_weights(self) -> List<SeedWeight> {
+  if @seeds.is_empty() { List.filled(@link_ends.size, 1) } else { @seeds }
+}
+
 // Collects a section's clips and links, which have to come in ascending order of their clips.
 pub type Builder {
   own: List<ClipId> = [],

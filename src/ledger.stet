@@ -11,8 +11,9 @@ import ./blocks { Place }
 import ./credit { Credit }
 
 // Describes a parcel that's in the file of section `from`. The credit that's waiting at a section's
-// own clips is stored as a parcel from that section to itself.
-pub data Label { from: Size, to: Size, step: Size, credit: Credit, place: Place }
+// own clips is stored as a parcel from that section to itself. `dealt` is the part of `credit`
+// that's for the receiving section as a whole, and the block at `place` has the rest, clip by clip.
+pub data Label { from: Size, to: Size, step: Size, credit: Credit, place: Place, dealt: Credit = 0 }
 
 // The index of a section's file. `step` wrote it, or is 0 if the import did. `graph_checksum` ties
 // the file to the section's links, and `job_id` to the import that began it, so that another job's
@@ -226,6 +227,20 @@ pub fn Ledger.intake(self, section: Size) -> List<Label> {
   }
 
   @summaries.flat_map(sender => sender.parcels.filter(label => is_due(@summaries, label, section)))
+}
+
+// Adds up what these parcels have for each of the job's sections as a whole.
+pub fn dealt_by_section(labels: [Label], count: Size) -> List<Credit> {
+  claim result.size == count and result.sum() == labels.sum(label => label.dealt)
+  claim every section in 0..count { result[section] == dealt_to(labels, section) }
+
+  var parts = List<Credit>.filled(count, 0)
+  for label in labels { parts[label.to] += label.dealt }
+  parts
+}
+
+pub spec fn dealt_to(labels: [Label], section: Int) -> Int {
+  labels.sum(label => if label.to == section { label.dealt } else { 0 })
 }
 
 pub fn is_due(summaries: [Summary], label: Label, section: Int) -> Bool {

@@ -5,8 +5,9 @@ import unix
 import ./blocks { Damaged }
 import ./credit { ClipId, Credit }
 import ./flow
-import ./ledger { Ledger }
-import ./section { Section, UnknownClip }
+import ./graph { Graph }
+import ./ledger { Label, Ledger }
+import ./section { Bundle, Section, UnknownClip }
 import ./store { Plan }
 import ./ranking
 
@@ -83,9 +84,9 @@ fn step(folder: io.Folder, plan: Plan, edit books: Ledger, index: Size) {
 
   // Each clip's credit is saved just as the rule moved it, and goes to the section that owns it.
   claim before store.encode_section(_, scores, parcels) {
-    any load(_, _, _, section) returned loaded {
+    any load(_, _, _, section, _, _) returned loaded {
       section == index
-        and any Section.pack(spread, _) returned _ {
+        and any Section.pack(spread, _, _) returned _ {
           spread.graph == loaded.graph
             and flow.flows_to(loaded.graph, plan.keep_percent, loaded.holdings(), spread.holdings())
             and scores.credits == spread.kept
@@ -94,7 +95,10 @@ fn step(folder: io.Folder, plan: Plan, edit books: Ledger, index: Size) {
     }
   }
 
-  var loaded = load(folder, plan, books, index)
+  // The section deals its own part among its clips. The parts that it sent earlier are sent again.
+  due = books.intake(index)
+  var dealt = ledger.dealt_by_section(due, plan.starts.size)
+  var loaded = load(folder, plan, books, index, due, replace(edit dealt[index], 0))
   loaded.spread(plan.keep_percent)
   stamp = store.Stamp {
     job_id: plan.job_id,
@@ -104,18 +108,27 @@ fn step(folder: io.Folder, plan: Plan, edit books: Ledger, index: Size) {
     step_sum: books.next_step_sum(index),
   }
 
-  (contents, summary) = store.encode_section(stamp, loaded.scores(), loaded.pack(plan.starts))
+  parcels = loaded.pack(plan.starts, dealt)
+  (contents, summary) = store.encode_section(stamp, loaded.scores(), parcels)
   store.save_section(folder, index, contents)
   books.commit(summary)
 }
 
 // Reads a section, and absorbs its parcels one at a time, since together they may not fit in
-// memory.
-fn load(folder: io.Folder, plan: Plan, books: Ledger, index: Size) -> Section {
+// memory. `dealt` is all that they have for the section as a whole.
+fn load(
+  folder: io.Folder,
+  plan: Plan,
+  books: Ledger,
+  index: Size,
+  due: [Label],
+  dealt: Credit,
+) -> Section {
   require index < books.summaries.size
+  proved require due == books.intake(index) and dealt == ledger.dealt_to(due, index)
   claim if succeeds {
     result.kept.sum() == books.summaries[index].kept
-      and result.loose.sum() == ledger.intake_of(books.summaries, index)
+      and result.loose.sum() == dealt + due.sum(label => label.credit - label.dealt)
   }
 
   claim if succeeds {
@@ -132,11 +145,9 @@ fn load(folder: io.Folder, plan: Plan, books: Ledger, index: Size) -> Section {
   }
 
   // Each parcel that's due is read once, and each clip gets just what those parcels have for it.
-  claim before store.read_parcel(_, label) {
-    books.intake(index).get(store.read_parcel.calls.size) == label
-  }
+  claim before store.read_parcel(_, label) { due.get(store.read_parcel.calls.size) == label }
 
-  claim if succeeds { store.read_parcel.calls.size == books.intake(index).size }
+  claim if succeeds { store.read_parcel.calls.size == due.size }
   claim if succeeds { has_absorbed_all_read(result) }
 
   scores = store.read_scores(folder, books.summaries[index])
@@ -145,14 +156,25 @@ fn load(folder: io.Folder, plan: Plan, books: Ledger, index: Size) -> Section {
     fail Damaged { problem: "section {index} has scores for the wrong clips" }
   }
 
+  parts = deal_among_clips(links, dealt)
+    else fail Damaged { problem: "section {index} has been dealt credit, but has no weight" }
   var loaded = Section(links, scores.credits)
-  for label in books.intake(index) {
+  loaded.absorb(parts) catch UnknownClip(_) { panic("a section knows its own clips") }
+  for label in due {
     loaded.absorb(store.read_parcel(folder, label)) catch UnknownClip(e) {
       fail Damaged { problem: "section {index} has a parcel for an unknown clip, {e.clip}" }
     }
   }
 
   loaded
+}
+
+// Returns none if there's credit to deal, and no clip to take it.
+fn deal_among_clips(links: Graph, amount: Credit) -> Bundle? {
+  if amount == 0 { return Bundle {} }
+  weights = links.clip_weights()
+  if weights.sum() == 0 { return none }
+  Bundle { clips: links.own_clips(), credits: credit.deal(amount, weights) }
 }
 
 spec fn has_absorbed_all_read(loaded: Section) -> Bool {

@@ -7,8 +7,8 @@ import ./section { Bundle, Parcel }
 with Fs, Disk, FileInfo, FileControl = FakeDisk.new()
 
 // Makes a job whose one section has the clips 1 and 2, with 20 credit between them. Then rewrites
-// that section's file, and takes a step.
-fn step_from(scores: Bundle, waiting: Bundle) {
+// that section's file, takes a step, and returns the scores.
+fn step_from(scores: Bundle, waiting: Bundle, dealt: Credit = 0) -> List<Credit> {
   io.save("links", "1 2\n")
   settings = importer.Settings { credit_per_clip: 10, keep_percent: 50, section_size: 9 }
   importer.create_job("job", io.reader("links"), settings)
@@ -22,11 +22,12 @@ fn step_from(scores: Bundle, waiting: Bundle) {
     step_sum: 0,
   }
 
-  (contents, _) = store.encode_section(stamp, scores, [Parcel { to: 0, bundle: waiting }])
+  (contents, _) = store.encode_section(stamp, scores, [Parcel { to: 0, bundle: waiting, dealt }])
   store.save_section(folder, 0, contents)
 
   var books = store.read_ledger(folder, plan)
   step(folder, plan, edit books, 0)
+  store.read_scores(folder, books.summaries[0]).credits
 }
 
 fn ten_each(clips: [ClipId]) -> Bundle { Bundle { clips, credits: [10, 10] } }
@@ -48,4 +49,16 @@ test "a step refuses a parcel for a clip that its section doesn't know" {
   expect step_from(no_scores([1, 2]), ten_each([1, 3])) fails Damaged {
     problem: "section 0 has a parcel for an unknown clip, 3",
   }
+}
+
+// Clip 1 has 4 of its own and is dealt 8, of which it keeps half.
+test "a step deals among its clips what was dealt to its section" {
+  expect step_from(no_scores([1, 2]), Bundle { clips: [1], credits: [4] }, 16)[0] == 6
+}
+
+test "credit can't be dealt among clips that have no weight" {
+  var builder = graph.Builder()
+  builder.add_clip(1, 0)
+  links = builder.finish()
+  expect deal_among_clips(links, 0) == Bundle {} and deal_among_clips(links, 1) is none
 }

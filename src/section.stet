@@ -29,8 +29,11 @@ pub spec fn credit_of(clips: [ClipId], credits: [Credit], clip: Int) -> Int {
     .sum(i => if clips[i] == clip { credits[i] } else { 0 })
 }
 
-// Credit for the clips of the section that's numbered `to`.
-pub data Parcel { to: Size, bundle: Bundle }
+// Credit for the section that's numbered `to`. `bundle` is for certain of its clips, and `dealt` is
+// for the section to deal among them all.
+pub data Parcel { to: Size, bundle: Bundle, dealt: Credit = 0 }
+
+pub spec fn Parcel.total(self) -> Int { @bundle.credits.sum() + @dealt }
 
 // A section owns the clips from its start up to the next one's.
 pub spec fn owns(starts: [ClipId], section: Int, clip: Int) -> Bool {
@@ -209,16 +212,21 @@ pub fn Section.scores(self) -> Bundle {
 }
 
 // Packs the loose credit into one parcel for each section that's owed any, including this one.
-// `starts` has the first clip of each section, in ascending order.
-pub fn Section.pack(self, starts: [ClipId]) -> List<Parcel> {
-  require not starts.is_empty()
-  claim result.sum(parcel => parcel.bundle.credits.sum()) == @loose.sum()
+// `starts` has the first clip of each section, in ascending order, and `dealt` has what each is
+// owed as a whole.
+pub fn Section.pack(self, starts: [ClipId], dealt: [Credit]) -> List<Parcel> {
+  require not starts.is_empty(), dealt.size == starts.size
+  claim result.sum(parcel => parcel.total()) == @loose.sum() + dealt.sum()
   claim every parcel in result { parcel.to < starts.size and parcel.bundle.clips.is_sorted() }
   claim @is_packed_in(result, starts)
+  claim every to in 0..starts.size { dealt_in(result, to) == dealt[to] }
+
+  // No section gets two parcels.
+  claim every i in 1..result.size { result[i - 1].to < result[i].to }
 
   var parcels = List<Parcel>(), first = 0
   for to in 0..starts.size {
-    invariant parcels.sum(parcel => parcel.bundle.credits.sum()) == @loose[..first].sum()
+    invariant parcels.sum(parcel => parcel.total()) == @loose[..first].sum() + dealt[..to].sum()
     invariant every clip: ClipId {
       parcels.sum(parcel => parcel.bundle.credit_for(clip))
         == credit_of(@graph.clips[..first], @loose[..first], clip)
@@ -240,11 +248,19 @@ pub fn Section.pack(self, starts: [ClipId]) -> List<Parcel> {
 
     proof credit_splits(@graph.clips[..end], @loose[..end], first)
     bundle = bundle_of(@graph.clips[first..end], @loose[first..end])
-    if not bundle.credits.is_empty() { parcels.push(Parcel { to, bundle }) }
+    if not bundle.credits.is_empty() or dealt[to] > 0 {
+      parcels.push(Parcel { to, bundle, dealt: dealt[to] })
+    }
+
     first = end
   }
 
   parcels
+}
+
+// What these parcels have for a section as a whole.
+pub spec fn dealt_in(parcels: [Parcel], section: Int) -> Int {
+  parcels.sum(parcel => if parcel.to == section { parcel.dealt } else { 0 })
 }
 
 // Each clip's loose credit is packed under its own id, and addressed to the section that owns it.

@@ -18,7 +18,8 @@ test "credit is shared by weight, and the remainder goes on waiting" {
   section.absorb(Bundle { clips: [10], credits: [100] })
   section.spread(15)
   expect section.scores() == Bundle { clips: [10, 11], credits: [15, 0] }
-  expect section.pack([0, 10, 15, 25]) == [parcel(0, 3, 28), parcel(1, 10, 1), parcel(3, 25, 56)]
+  expect section.pack([0, 10, 15, 25], [0; 4])
+    == [parcel(0, 3, 28), parcel(1, 10, 1), parcel(3, 25, 56)]
 }
 
 test "a clip with no links keeps all that reaches it" {
@@ -26,7 +27,7 @@ test "a clip with no links keeps all that reaches it" {
   section.absorb(Bundle { clips: [10, 11], credits: [100, 7] })
   section.spread(15)
   expect section.kept == [15, 92]
-  expect section.pack([10]).is_empty()
+  expect section.pack([10], [0]).is_empty()
 }
 
 test "a clip that links to itself is swept until an eighth is left" {
@@ -34,7 +35,7 @@ test "a clip that links to itself is swept until an eighth is left" {
   section.absorb(Bundle { clips: [10], credits: [80] })
   section.spread(50)
   expect section.kept == [70, 0]
-  expect section.pack([10]) == [parcel(0, 10, 10)]
+  expect section.pack([10], [0]) == [parcel(0, 10, 10)]
 }
 
 test "credit for another section's clip is packed with what's newly passed to it" {
@@ -42,7 +43,14 @@ test "credit for another section's clip is packed with what's newly passed to it
   section.absorb(Bundle { clips: [25], credits: [5] })
   section.absorb(Bundle { clips: [10], credits: [10] })
   section.spread(50)
-  expect section.pack([10, 20]) == [parcel(1, 25, 10)]
+  expect section.pack([10, 20], [0, 0]) == [parcel(1, 25, 10)]
+}
+
+test "what's dealt to a section travels in the one parcel to it, with or without other credit" {
+  var section = section_with([(25, 1)])
+  section.absorb(Bundle { clips: [25], credits: [5] })
+  expect section.pack([10, 20, 30], [3, 4, 0])
+    == [Parcel { to: 0, bundle: Bundle {}, dealt: 3 }, Parcel { ..parcel(1, 25, 5), dealt: 4 }]
 }
 
 test "a parcel for an unknown clip is refused" {

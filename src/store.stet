@@ -168,10 +168,10 @@ pub fn read_scores(folder: io.Folder, summary: Summary, held: [io.File] = []) ->
 }
 
 pub fn read_parcel(folder: io.Folder, label: Label) -> Bundle {
-  claim if succeeds { result.credits.sum() == label.credit }
+  claim if succeeds { result.credits.sum() + label.dealt == label.credit }
   claim if succeeds { was_read(result, label.from, label.place) }
 
-  read_bundle(folder, label.from, label.place, label.credit)
+  read_bundle(folder, label.from, label.place, label.credit - label.dealt)
 }
 
 // Whether this is the block at that place in that section's file.
@@ -184,7 +184,7 @@ fn read_bundle(
   folder: io.Folder,
   section: Size,
   place: Place,
-  expected: Credit,
+  expected: Int,
   held: [io.File] = [],
 ) -> Bundle {
   claim if succeeds { result.credits.sum() == expected }
@@ -229,12 +229,13 @@ pub fn encode_section(stamp: Stamp, scores: Bundle, parcels: [Parcel]) -> (List<
   }
 
   claim result.1.kept == scores.credits.sum()
-  claim result.1.total()
-    == scores.credits.sum() + parcels.sum(parcel => parcel.bundle.credits.sum())
+  claim result.1.total() == scores.credits.sum() + parcels.sum(parcel => parcel.total())
 
   // Each parcel's label has its receiver and its credit.
   claim result.1.parcels.size == parcels.size and every i, label in result.1.parcels {
-    label.to == parcels[i].to and label.credit == parcels[i].bundle.credits.sum()
+    label.to == parcels[i].to
+      and label.credit == parcels[i].total()
+      and label.dealt == parcels[i].dealt
   }
 
   // The contents have the summary, and the scores and each parcel where it says that they are.
@@ -245,14 +246,21 @@ pub fn encode_section(stamp: Stamp, scores: Bundle, parcels: [Parcel]) -> (List<
 
   Stamp { job_id, section, graph_checksum, step, step_sum } = stamp
   var writer = blocks.Writer(), labels = List<Label>()
-  for done, Parcel { to, bundle } in parcels {
+  for done, Parcel { to, bundle, dealt } in parcels {
     invariant labels.size == done and writer.size == writer.output.size
     invariant every i, label in labels {
       blocks.has_block(writer.output, label.place, parcels[i].bundle)
     }
 
     place = writer.add(bundle)
-    labels.push(Label { from: section, to, step, credit: bundle.credits.sum(), place })
+    labels.push(Label {
+      from: section,
+      to,
+      step,
+      credit: bundle.credits.sum() + dealt,
+      place,
+      dealt,
+    })
   }
 
   place = writer.add(scores)
