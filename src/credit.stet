@@ -12,6 +12,9 @@ pub type SeedWeight = Int where it >= 0
 // At 0% no credit would ever settle.
 pub type KeepPercent = Int where 1 <= it <= 100
 
+// What a clip with no links does with the credit that's left after its percentage.
+pub type DeadEnds = return | keep
+
 // Returns what a clip keeps of the credit that waits at it. Rounding up makes even the last unit
 // settle, so a job always ends.
 pub fn kept_part(amount: Credit, percent: KeepPercent) -> Credit {

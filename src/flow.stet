@@ -1,53 +1,72 @@
 // The rule for how credit flows within a section, slot by slot. Only claims use it, and it calls
 // none of the code that they're about.
+import ./credit { DeadEnds }
 import ./graph { Graph }
 
-// A section's scores, and the loose credit in each of its slots.
-pub spec data Holdings { kept: List<Int>, loose: List<Int> }
+// A section's scores, the loose credit in each of its slots, and what its dead ends handed back.
+pub spec data Holdings { kept: List<Int>, loose: List<Int>, handed_back: Int }
+
+pub spec data Rule { percent: Int, dead_ends: DeadEnds }
 
 pub spec data Sweeps { count: Int }
 
 // Whether some number of whole sweeps turns `before` into `after`.
-pub spec fn flows_to(graph: Graph, percent: Int, before: Holdings, after: Holdings) -> Bool {
-  any sweeps: Sweeps { after == after_sweeps(graph, percent, before, sweeps.count) }
+pub spec fn flows_to(graph: Graph, rule: Rule, before: Holdings, after: Holdings) -> Bool {
+  any sweeps: Sweeps { after == after_sweeps(graph, rule, before, sweeps.count) }
 }
 
-pub spec fn after_sweeps(graph: Graph, percent: Int, before: Holdings, count: Int) -> Holdings {
+pub spec fn after_sweeps(graph: Graph, rule: Rule, before: Holdings, count: Int) -> Holdings {
   if count <= 0 { return before }
-  after_turns(graph, percent, after_sweeps(graph, percent, before, count - 1), graph.link_ends.size)
+  after_turns(graph, rule, after_sweeps(graph, rule, before, count - 1), graph.link_ends.size)
 }
 
 // In a sweep, each of the section's own clips takes a turn, in order.
-pub spec fn after_turns(graph: Graph, percent: Int, before: Holdings, count: Int) -> Holdings {
+pub spec fn after_turns(graph: Graph, rule: Rule, before: Holdings, count: Int) -> Holdings {
   if count <= 0 { return before }
-  after_turn(graph, percent, after_turns(graph, percent, before, count - 1), count - 1)
+  after_turn(graph, rule, after_turns(graph, rule, before, count - 1), count - 1)
 }
 
 // The clip keeps its part, and each of its links takes a share of the rest to its target. Whatever
-// isn't kept or shared stays where it was.
-pub spec fn after_turn(graph: Graph, percent: Int, before: Holdings, own: Int) -> Holdings {
+// isn't kept, shared or handed back stays where it was.
+pub spec fn after_turn(graph: Graph, rule: Rule, before: Holdings, own: Int) -> Holdings {
   home = graph.first_own + own
-  turn = turn_of(graph, percent, own, before.loose.get(home) else 0)
+  turn = turn_of(graph, rule, own, before.loose.get(home) else 0)
   Holdings {
     kept: range_list(0, before.kept.size)
       .map(i => before.kept[i] + if i == own { turn.keep } else { 0 }),
     loose: range_list(0, before.loose.size).map(slot => {
-      given = if slot == home { turn.keep + turn.shared(graph, turn.end) } else { 0 }
+      given = if slot == home {
+        turn.keep + turn.handed_back() + turn.shared(graph, turn.end)
+      } else {
+        0
+      }
+
       before.loose[slot] - given + turn.shared_with(graph, turn.end, slot)
     }),
+    handed_back: before.handed_back + turn.handed_back(),
   }
 }
 
 // The clip's links are those from `first` up to `end`, and `whole` is their weight.
 pub spec data Turn { keep: Int, passed: Int, first: Int, end: Int, whole: Int }
 
-// A clip keeps its percentage, rounded up, or everything if it has no links.
-pub spec fn turn_of(graph: Graph, percent: Int, own: Int, amount: Int) -> Turn {
+// A clip keeps its percentage, rounded up, or everything if it has no links and dead ends keep.
+pub spec fn turn_of(graph: Graph, rule: Rule, own: Int, amount: Int) -> Turn {
   first = graph.link_ends.get(own - 1) else 0
   end = graph.link_ends.get(own) else 0
-  keep = if first >= end { amount } else { (amount * percent + 99) / 100 }
+  keep = if first >= end and rule.dead_ends == :keep {
+    amount
+  } else {
+    (amount * rule.percent + 99) / 100
+  }
+
   whole = range_list(first, end).sum(link => graph.weights.get(link) else 0)
   Turn { keep, passed: amount - keep, first, end, whole }
+}
+
+// A clip with no links hands back all that it doesn't keep.
+pub spec fn Turn.handed_back(self) -> Int {
+  if @first >= @end { @passed } else { 0 }
 }
 
 // A link's share is in proportion to its weight, and rounds down.

@@ -4,7 +4,7 @@ import clock { random_id }
 import error
 import io
 import ./blocks { Place }
-import ./credit { ClipId, Credit, KeepPercent, SeedWeight, Weight }
+import ./credit { ClipId, Credit, DeadEnds, KeepPercent, SeedWeight, Weight }
 import ./edges { Link }
 import ./graph
 import ./section { Bundle, Parcel }
@@ -12,7 +12,12 @@ import ./sorter { Sorted, Sorter }
 import ./store { Plan }
 
 // `section_size` is the number of clips and links at which a section is full.
-pub data Settings { credit_per_clip: Credit, keep_percent: KeepPercent, section_size: Int }
+pub data Settings {
+  credit_per_clip: Credit,
+  keep_percent: KeepPercent,
+  section_size: Int,
+  dead_ends: DeadEnds,
+}
 
 pub fn create_job(
   path: Path,
@@ -144,6 +149,7 @@ type Cutter {
   link_count: Size = 0,
   starts: List<ClipId> = [],
   graphs: List<Place> = [],
+  weights: List<SeedWeight> = [],
 }
 
 fn Cutter.add(edit self, clip: ClipId, next: Map<ClipId, Weight>) {
@@ -182,6 +188,7 @@ fn Cutter.cut(edit self) -> List<u8> {
 
   @starts.push(clips[0])
   @graphs.push(place)
+  @weights.push(links.clip_weights().sum())
   @writer.take_output()
 }
 
@@ -195,5 +202,7 @@ fn Cutter.finish(edit self) -> List<u8> {
     starts: @starts,
     graphs: @graphs,
     job_id: @job_id,
+    dead_ends: @settings.dead_ends,
+    weights: @weights,
   })
 }

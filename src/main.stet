@@ -3,7 +3,7 @@ import cli
 import error
 import io
 import ./blocks { Damaged }
-import ./credit { Credit, KeepPercent }
+import ./credit { Credit, DeadEnds, KeepPercent }
 import ./importer
 import ./ledger { Ledger }
 import ./runner
@@ -37,6 +37,7 @@ data Init {
   credit: Positive = 1_000_000_000,    // the starting credit for each clip
   section_size: Positive = 1_000_000,  // the clips and links to load at a time
   seeds: cli.FileOrDash?,              // a file of weights, by which credit is dealt to the clips
+  dead_ends: DeadEnds = :return,       // what a clip with no links does with the rest of its credit
 }
 
 data Run {
@@ -51,7 +52,10 @@ data Rank {
 type Positive = Int where it >= 1
 
 Options is cli.Cli { command as "COMMAND" }
-Init is cli.Cli { keep as "--keep PERCENT", seeds as "--seeds FILE" }
+
+Init is cli.Cli {
+  keep as "--keep PERCENT", seeds as "--seeds FILE", dead_ends as "--dead-ends"
+}
 
 fn reads_stdin_twice(command: Command) -> Bool {
   command is :init(_, links, init)
@@ -69,6 +73,7 @@ fn perform(command: Command) {
         credit_per_clip: init.credit,
         keep_percent: init.keep,
         section_size: init.section_size,
+        dead_ends: init.dead_ends,
       },
       if init.seeds is some(seeds) { io.reader_or_stdin(seeds.path()) } else { none },
     )

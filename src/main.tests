@@ -39,6 +39,7 @@ test "init refuses bad input, and can be tried again" with scenarios {
       == refusal("the credit adds up to more than 9223372036854775807, so lower --credit")
     expect run_command("init job links {each("--keep 0", "--keep 101", "--credit 0")}").exit_code
       == 2
+    expect run_command("init job links --dead-ends drop").exit_code == 2
     expect run_command("init job links") == CommandResult {}
   })
 }
@@ -58,7 +59,8 @@ test "init overwrites neither a job nor someone's files" with scenarios {
 // and 4 absorb 138 and 21, keep 36 and 19, and send 253 to clip 1 and 51 to clip 5.
 test "status follows the credit from step to step" with scenarios {
   with_tool(() => {
-    expect run_command("init job links --section-size 4 --credit 100") == CommandResult {}
+    expect run_command("init job links --section-size 4 --credit 100 --dead-ends keep")
+      == CommandResult {}
     expect run_command("run job --steps 2") == CommandResult {}
     expect run_command("status job").stdout == """
       clips 6
@@ -88,7 +90,7 @@ test "a folder with no job is refused" with scenarios {
 // Clip 1 keeps 50 and passes 50 to clip 2, which keeps its 150. The section of 3 and 4 comes next.
 test "an order becomes certain once its gap exceeds the unsettled credit" with scenarios {
   with_tool(() => {
-    options = "--section-size 3 --credit 100 --keep 50"
+    options = "--section-size 3 --credit 100 --keep 50 --dead-ends keep"
     expect run_command("init job - {options}", input: "1 2\n3\n4\n") == CommandResult {}
     expect run_command("run job --until 200") == CommandResult {}
     expect read_file("job/ranking.tsv") == """
@@ -147,6 +149,7 @@ test "a job that's stopped and resumed agrees with a plain model" (
   credit: SomeCredit,
   section_size: Small,
   seed_lines: SeedLines,
+  dead_ends: DeadEnds,
   runs: [Small; 3],
 ) with scenarios {
   watches =
@@ -154,9 +157,10 @@ test "a job that's stopped and resumed agrees with a plain model" (
   input = watches.map(watch => "{watch.clip} {watch.next} {watch.times}").join("\n")
   seeds = seeds_from(seed_lines, 1000)
   with_tool(() => {
-    var model = Model(watches, keep, credit, section_size, seeds: seeds)
+    var model = Model(watches, keep, credit, section_size, dead_ends.name, seeds: seeds)
     options = "--keep {keep} --credit {credit} --section-size {section_size}{seeds_option(seeds)}"
-    expect run_command("init job - {options}", input: input) == CommandResult {}
+    expect run_command("init job - {options} --dead-ends {dead_ends.name}", input: input)
+      == CommandResult {}
     for steps in runs {
       expect run_command("run job --steps {steps}") == CommandResult {}
       for _ in 0..steps { model.step() }
@@ -167,7 +171,7 @@ test "a job that's stopped and resumed agrees with a plain model" (
 }
 
 // A job of three sections that takes several steps, with parcels going both ways.
-const small_options = "--section-size 4 --credit 20 --keep 50"
+const small_options = "--section-size 4 --credit 20 --keep 50 --dead-ends keep"
 
 fn with_job(scene: fn()) {
   with_tool(() => {
@@ -180,7 +184,7 @@ fn with_job(scene: fn()) {
 fn history() -> List<Model> {
   lines = [(3, 1, 1), (1, 2, 3), (2, 3, 1), (1, 4, 1), (4, 5, 1), (4, 1, 1)]
   watches = lines.map(((clip, next, times)) => Watch { clip, next, times })
-  var model = Model(watches, 50, 20, 4, lone_clips: [6]), states: List<Model> = [model]
+  var model = Model(watches, 50, 20, 4, "keep", lone_clips: [6]), states: List<Model> = [model]
   while model.unsettled() > 0 {
     model.step()
     states.push(model)
@@ -725,5 +729,63 @@ test "seeds alone make a job, and its starting amount has the same limit" with s
       == refusal("the credit adds up to more than 9223372036854775807, so lower --credit")
     expect run_command("init job - --seeds seeds") == CommandResult {}
     expect run_command("status job").stdout.starts_with("clips 2\nlinks 0\n")
+  })
+}
+
+test "what dead ends hand back is waiting or parceled, and the seeds' file isn't needed"
+    with scenarios {
+  with_tool(() => {
+    write_file("links.txt", "1 2 3\n1 3\n2 1\n3 4\n5 1\n")
+    write_file("seeds.txt", "# views\n3 2\n1\n6\n5 0\n1 3\n")
+    options = "--seeds seeds.txt --credit 100 --keep 50 --section-size 4"
+    expect run_command("init job links.txt {options}") == CommandResult {}
+    remove_file("seeds.txt")
+    expect run_command("run job --steps 3") == CommandResult {}
+    expect run_command("status job").stdout == """
+      clips 6
+      links 5
+      sections 3
+      steps 3
+      start 600
+      kept 494
+      waiting 35
+      parceled 71
+      pending-parcels 3
+      delivered-parcels 2
+
+      """
+
+    expect run_command("rank job").stdout == """
+      # step 3
+      # start 600
+      # unsettled 106
+      # rank\tclip\tscore\tabove-next
+      1\t1\t204\tuncertain
+      2\t3\t111\tuncertain
+      3\t2\t76\tuncertain
+      4\t4\t56\tuncertain
+      5\t6\t47\tuncertain
+      6\t5\t0\t-
+
+      """
+  })
+}
+
+test "by default, dead ends hand credit back to every clip alike" with scenarios {
+  with_tool(() => {
+    expect run_command("init job - --credit 1000", input: "1 2\n1 3\n2 1\n4 1\n")
+      == CommandResult {}
+    expect run_command("run job") == CommandResult {}
+    expect run_command("rank job").stdout == """
+      # step 13
+      # start 4000
+      # unsettled 0
+      # rank\tclip\tscore\tabove-next
+      1\t1\t1555\tcertain
+      2\t2\t1037\tcertain
+      3\t3\t1036\tcertain
+      4\t4\t372\t-
+
+      """
   })
 }

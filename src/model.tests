@@ -4,16 +4,19 @@ pub data Watch { clip: Int, next: Int, times: Int }
 pub data Seed { clip: Int, weight: Int }
 
 // `parcels` has the credit on its way from a section to a clip. A parcel is removed when it's
-// absorbed.
+// absorbed. `dealt` has the credit that one section has dealt to another, or to itself.
 pub type Model {
   watches: List<Watch>,
   keep: Int,
+  returns: Bool,
   start: Int,
   weights: Map<Int, Int> = Map(),
   sections: List<List<Int>> = [],
   kept: Map<Int, Int> = Map(),
   waiting: Map<Int, Int> = Map(),
   parcels: Map<(Int, Int), Int> = Map(),
+  dealt: Map<(Int, Int), Int> = Map(),
+  handed_back: Int = 0,
   steps: Int = 0,
 }
 
@@ -22,12 +25,15 @@ pub fn Model.new(
   keep: Int,
   credit: Int,
   section_size: Int,
+  dead_ends: Str,
   lone_clips: [Int] = [],
   seeds: [Seed] = [],
 ) -> Model {
   linked = watches.map(watch => watch.clip) + watches.map(watch => watch.next)
   clips = Set.of(linked + lone_clips + seeds.map(seed => seed.clip)).keys().sorted()
-  var model = Model { watches: copy watches, keep, start: credit * clips.size }, size = section_size
+  returns = dead_ends == "return"
+  var model = Model { watches: copy watches, keep, returns, start: credit * clips.size }
+  var size = section_size
   for clip in clips {
     if size >= section_size {
       model.sections.push([])
@@ -77,13 +83,28 @@ fn Model.parceled_to(self, clips: [Int]) -> Int {
   @parcels.entry_list().sum(entry => if clips.has(entry.key.1) { entry.value } else { 0 })
 }
 
-pub fn Model.unsettled(self) -> Int { @waiting.values().sum() + @parcels.values().sum() }
+fn Model.dealt_where(self, counts: fn(Int, Int) -> Bool) -> Int {
+  @dealt.entry_list().sum(entry => if counts(entry.key.0, entry.key.1) { entry.value } else { 0 })
+}
+
+fn Model.all_waiting(self) -> Int {
+  @waiting.values().sum() + @dealt_where((from, to) => from == to)
+}
+
+fn Model.all_parceled(self) -> Int {
+  @parcels.values().sum() + @dealt_where((from, to) => from != to)
+}
+
+pub fn Model.unsettled(self) -> Int { @all_waiting() + @all_parceled() }
 
 // Does nothing if the job is done.
 pub fn Model.step(edit self) {
   if @unsettled() == 0 { return }
   @steps += 1
-  amounts = @sections.map(clips => @waiting_at(clips) + @parceled_to(clips))
+  amounts = List.filled_by(@sections.size, at => {
+    @waiting_at(@sections[at]) + @parceled_to(@sections[at]) + @dealt_where((_, to) => to == at)
+  })
+
   section = amounts.find_where(amount => amount == amounts.max()) else panic("there's a section")
   clips = copy @sections[section]
 
@@ -92,17 +113,25 @@ pub fn Model.step(edit self) {
   }
 
   @parcels.retain((key, _) => not clips.has(key.1))
+  @deal_among(clips, @dealt_where((_, to) => to == section))
+  @dealt.retain((key, _) => key.1 != section)
+
   while @waiting_at(clips) * 8 > amounts[section] {
     for clip in clips { @pass_on(section, clip) }
   }
+
+  weights = @sections.map(own => own.sum(clip => @weights[clip]))
+  for to, part in deal(@handed_back, weights) { @dealt.get_or_insert((section, to), 0) += part }
+  @handed_back = 0
 }
 
 fn Model.pass_on(edit self, section: Int, clip: Int) {
   links = @links(clip)
   amount = @waiting[clip]
-  keep = if links.is_empty() { amount } else { (amount * @keep + 99) / 100 }
+  keep = if links.is_empty() and not @returns { amount } else { (amount * @keep + 99) / 100 }
   @kept[clip] += keep
   @waiting[clip] -= keep
+  if links.is_empty() { @handed_back += replace(edit @waiting[clip], 0) }
   for next, times in links {
     share = (amount - keep) * times / links.values().sum()
     @waiting[clip] -= share
@@ -117,7 +146,7 @@ fn Model.pass_on(edit self, section: Int, clip: Int) {
 // The lines of `status` that say where the credit is.
 pub fn Model.balance(self) -> Text {
   "steps {@steps}\nstart {@start}\nkept {@kept.values().sum()}\n"
-    + "waiting {@waiting.values().sum()}\nparceled {@parcels.values().sum()}\n"
+    + "waiting {@all_waiting()}\nparceled {@all_parceled()}\n"
 }
 
 pub fn Model.ranking(self) -> Text {

@@ -82,13 +82,15 @@ fn step(folder: io.Folder, plan: Plan, edit books: Ledger, index: Size) {
     }
   }
 
+  spec rule = flow.Rule { percent: plan.keep_percent, dead_ends: plan.dead_ends }
+
   // Each clip's credit is saved just as the rule moved it, and goes to the section that owns it.
   claim before store.encode_section(_, scores, parcels) {
     any load(_, _, _, section, _, _) returned loaded {
       section == index
         and any Section.pack(spread, _, _) returned _ {
           spread.graph == loaded.graph
-            and flow.flows_to(loaded.graph, plan.keep_percent, loaded.holdings(), spread.holdings())
+            and flow.flows_to(loaded.graph, rule, loaded.holdings(), spread.holdings())
             and scores.credits == spread.kept
             and spread.is_packed_in(parcels, plan.starts)
         }
@@ -99,7 +101,9 @@ fn step(folder: io.Folder, plan: Plan, edit books: Ledger, index: Size) {
   due = books.intake(index)
   var dealt = ledger.dealt_by_section(due, plan.starts.size)
   var loaded = load(folder, plan, books, index, due, replace(edit dealt[index], 0))
-  loaded.spread(plan.keep_percent)
+  loaded.spread(plan.keep_percent, plan.dead_ends)
+  deal_among_sections(plan, loaded.handed_back, edit dealt)
+
   stamp = store.Stamp {
     job_id: plan.job_id,
     section: index,
@@ -167,6 +171,12 @@ fn load(
   }
 
   loaded
+}
+
+// Adds each section's part of `amount` to what it has been dealt already.
+fn deal_among_sections(plan: Plan, amount: Credit, edit dealt: List<Credit>) {
+  if amount == 0 { return }
+  for section, part in credit.deal(amount, plan.weights) { dealt[section] += part }
 }
 
 // Returns none if there's credit to deal, and no clip to take it.

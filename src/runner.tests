@@ -10,7 +10,13 @@ with Fs, Disk, FileInfo, FileControl = FakeDisk.new()
 // that section's file, takes a step, and returns the scores.
 fn step_from(scores: Bundle, waiting: Bundle, dealt: Credit = 0) -> List<Credit> {
   io.save("links", "1 2\n")
-  settings = importer.Settings { credit_per_clip: 10, keep_percent: 50, section_size: 9 }
+  settings = importer.Settings {
+    credit_per_clip: 10,
+    keep_percent: 50,
+    section_size: 9,
+    dead_ends: :keep,
+  }
+
   importer.create_job("job", io.reader("links"), settings)
   folder = store.open_folder("job")
   plan = store.read_plan(folder)

@@ -3,7 +3,7 @@
 part proofs/section
 
 import bytes { Bytes }
-import ./credit { ClipId, Credit, KeepPercent }
+import ./credit { ClipId, Credit, DeadEnds, KeepPercent }
 import ./flow { Holdings }
 import ./graph { Graph }
 
@@ -48,17 +48,23 @@ pub data UnknownClip { clip: ClipId }
 // - `kept`: the score of each of the section's own clips.
 // - `loose`: the credit in each slot that hasn't settled. At the section's own clips it's waiting
 //   to be passed on, and at the others it's waiting to be sent.
+// - `handed_back`: what its dead ends haven't kept, which takes no further part in the step.
 pub type Section {
   pub readonly graph: Graph,
   pub readonly kept: List<Credit>,
   pub readonly loose: List<Credit>,
+  pub readonly handed_back: Credit = 0,
 }
   claim @loose.size == @graph.clips.size and @kept.size == @graph.link_ends.size
   claim @graph.clips.is_sorted()
 
 pub spec fn Section.loose_for(self, clip: Int) -> Int { credit_of(@graph.clips, @loose, clip) }
 
-pub spec fn Section.holdings(self) -> Holdings { Holdings { kept: @kept, loose: @loose } }
+pub spec fn Section.holdings(self) -> Holdings {
+  Holdings { kept: @kept, loose: @loose, handed_back: @handed_back }
+}
+
+pub spec fn Section.total(self) -> Int { @kept.sum() + @loose.sum() + @handed_back }
 
 // A clip that no link leads to has gained nothing, and another section's clip has lost nothing.
 pub spec fn Section.follows_links(self, earlier: Section) -> Bool {
@@ -76,6 +82,7 @@ spec fn Section.held_at(self, slot: Int) -> Int {
 pub fn Section.new(take graph: Graph, take kept: List<Credit>) -> Section {
   require kept.size == graph.link_ends.size, graph.clips.is_sorted()
   claim result.graph == old graph and result.kept == old kept and result.loose.sum() == 0
+  claim result.handed_back == 0
   claim every clip: ClipId { result.loose_for(clip) == 0 }
 
   Section { loose: List.filled(graph.clips.size, 0), graph, kept }
@@ -83,7 +90,7 @@ pub fn Section.new(take graph: Graph, take kept: List<Credit>) -> Section {
 
 pub fn Section.absorb(edit self, bundle: Bundle) {
   claim if succeeds { @loose.sum() == (old @loose).sum() + bundle.credits.sum() }
-  claim @kept == old @kept and @graph == old @graph
+  claim @kept == old @kept and @graph == old @graph and @handed_back == old @handed_back
 
   // Only a bundle that's out of order, or names an unknown clip, is refused.
   claim if bundle.clips.is_sorted() and bundle.clips.all(clip => @graph.clips.has(clip)) {
@@ -133,13 +140,15 @@ fn find_from(clips: [ClipId], start: Size, clip: ClipId) -> Size? {
 }
 
 // Has the section's clips keep and pass on their credit, until little of it is left waiting here.
-pub fn Section.spread(edit self, percent: KeepPercent) {
+pub fn Section.spread(edit self, percent: KeepPercent, dead_ends: DeadEnds) {
+  spec rule = flow.Rule { percent, dead_ends }
+
   // No credit is created or lost, and no score goes down.
-  claim @kept.sum() + @loose.sum() == (old @kept).sum() + (old @loose).sum()
+  claim @total() == (old self).total()
   claim @kept.size == old @kept.size and every i in 0..@kept.size { @kept[i] >= (old @kept)[i] }
 
   // Every clip ends up with just what the rule gives it.
-  claim @graph == old @graph and flow.flows_to(@graph, percent, (old self).holdings(), @holdings())
+  claim @graph == old @graph and flow.flows_to(@graph, rule, (old self).holdings(), @holdings())
 
   claim @follows_links(old self)
 
@@ -150,13 +159,13 @@ pub fn Section.spread(edit self, percent: KeepPercent) {
   spec var sweeps = flow.Sweeps { count: 0 }
   while @waiting() > enough {
     invariant sweeps.count >= 0
-      and @holdings() == flow.after_sweeps(@graph, percent, (old self).holdings(), sweeps.count)
+      and @holdings() == flow.after_sweeps(@graph, rule, (old self).holdings(), sweeps.count)
 
     spec before = @holdings()
     for own in 0..@kept.size {
-      invariant @holdings() == flow.after_turns(@graph, percent, before, own)
+      invariant @holdings() == flow.after_turns(@graph, rule, before, own)
 
-      @pass_on(own, percent)
+      @pass_on(own, percent, dead_ends)
     }
 
     spec sweeps = flow.Sweeps { count: sweeps.count + 1 }
@@ -166,10 +175,12 @@ pub fn Section.spread(edit self, percent: KeepPercent) {
 fn Section.waiting(self) -> Credit { @loose[@graph.first_own..][..@kept.size].sum() }
 
 // One clip keeps its part of the credit that waits at it, and shares the rest among its links. What
-// the divisions leave over goes on waiting. A clip with no links keeps everything.
-inline fn Section.pass_on(edit self, own: Size, percent: KeepPercent) {
-  claim @holdings() == flow.after_turn(@graph, percent, (old self).holdings(), own)
-  claim @kept.sum() + @loose.sum() == (old @kept).sum() + (old @loose).sum()
+// the divisions leave over goes on waiting. A clip with no links hands the rest back, or else keeps
+// everything.
+inline fn Section.pass_on(edit self, own: Size, percent: KeepPercent, dead_ends: DeadEnds) {
+  spec rule = flow.Rule { percent, dead_ends }
+  claim @holdings() == flow.after_turn(@graph, rule, (old self).holdings(), own)
+  claim @total() == (old self).total()
   claim @follows_links(old self)
 
   slot = @graph.first_own + own
@@ -178,11 +189,16 @@ inline fn Section.pass_on(edit self, own: Size, percent: KeepPercent) {
 
   first = if own == 0 { 0 } else { @graph.link_ends[own - 1] }
   end = @graph.link_ends[own]
-  keep = if first == end { amount } else { credit.kept_part(amount, percent) }
+  keep = if first == end and dead_ends == :keep {
+    amount
+  } else {
+    credit.kept_part(amount, percent)
+  }
+
   @kept[own] += keep
 
   whole = @graph.weights[first..end].sum()
-  spec turn = flow.turn_of(@graph, percent, own, amount)
+  spec turn = flow.turn_of(@graph, rule, own, amount)
   prove turn == flow.Turn { keep, passed: amount - keep, first, end, whole }
 
   var remainder = amount - keep
@@ -201,7 +217,7 @@ inline fn Section.pass_on(edit self, own: Size, percent: KeepPercent) {
     remainder -= share
   }
 
-  @loose[slot] += remainder
+  if first == end { @handed_back += remainder } else { @loose[slot] += remainder }
 }
 
 // The section's own clips, each with its score.

@@ -16,24 +16,41 @@ fn parcel(to: Size, clip: ClipId, amount: Credit) -> Parcel {
 test "credit is shared by weight, and the remainder goes on waiting" {
   var section = section_with([(3, 1), (25, 2)])
   section.absorb(Bundle { clips: [10], credits: [100] })
-  section.spread(15)
+  section.spread(15, :keep)
   expect section.scores() == Bundle { clips: [10, 11], credits: [15, 0] }
   expect section.pack([0, 10, 15, 25], [0; 4])
     == [parcel(0, 3, 28), parcel(1, 10, 1), parcel(3, 25, 56)]
 }
 
-test "a clip with no links keeps all that reaches it" {
+test "under keep, a clip with no links keeps all that reaches it" {
   var section = section_with([(11, 1)])
   section.absorb(Bundle { clips: [10, 11], credits: [100, 7] })
-  section.spread(15)
+  section.spread(15, :keep)
   expect section.kept == [15, 92]
   expect section.pack([10], [0]).is_empty()
+}
+
+// Clip 11 has 92, and keeps 13.8 of it rounded up.
+test "under return, a clip with no links keeps its percentage and hands back the rest" {
+  var section = section_with([(11, 1)])
+  section.absorb(Bundle { clips: [10, 11], credits: [100, 7] })
+  section.spread(15, :return)
+  expect section.kept == [15, 14] and section.handed_back == 78
+  expect section.pack([10], [0]).is_empty()
+}
+
+// An eighth of 160 is 20. The second sweep gets there, though 40 has been handed back.
+test "what's handed back doesn't prolong the sweeps" {
+  var section = section_with([(10, 1)])
+  section.absorb(Bundle { clips: [10, 11], credits: [80, 80] })
+  section.spread(50, :return)
+  expect section.kept == [60, 40] and section.loose == [20, 0] and section.handed_back == 40
 }
 
 test "a clip that links to itself is swept until an eighth is left" {
   var section = section_with([(10, 1)])
   section.absorb(Bundle { clips: [10], credits: [80] })
-  section.spread(50)
+  section.spread(50, :keep)
   expect section.kept == [70, 0]
   expect section.pack([10], [0]) == [parcel(0, 10, 10)]
 }
@@ -42,7 +59,7 @@ test "credit for another section's clip is packed with what's newly passed to it
   var section = section_with([(25, 1)])
   section.absorb(Bundle { clips: [25], credits: [5] })
   section.absorb(Bundle { clips: [10], credits: [10] })
-  section.spread(50)
+  section.spread(50, :keep)
   expect section.pack([10, 20], [0, 0]) == [parcel(1, 25, 10)]
 }
 
@@ -62,7 +79,7 @@ test "a parcel for an unknown clip is refused" {
 test "the largest amount and weights don't overflow" {
   var section = section_with([(3, Int.max_value() - 1), (11, 1)])
   section.absorb(Bundle { clips: [10], credits: [Int.max_value()] })
-  section.spread(1)
+  section.spread(1, :keep)
   expect section.kept.sum() + section.loose.sum() == Int.max_value()
 }
 

@@ -12,7 +12,7 @@ import file_changes
 import file_trees
 import io
 import ./blocks { Damaged, Place }
-import ./credit { ClipId, Credit, KeepPercent }
+import ./credit { ClipId, Credit, DeadEnds, KeepPercent, SeedWeight }
 import ./graph { Graph }
 import ./ledger { Label, Ledger, Summary }
 import ./section { Bundle, Parcel }
@@ -20,6 +20,8 @@ import ./sorter
 
 // The index of the graph's file. For each section, `starts` has its first clip, and `graphs` has
 // the place of its links. `job_id` is random, and is none if the job is from before there were ids.
+// `weights` has what each section's clips weigh together. A job from before there were seeds has
+// none, and needs none, since its dead ends hand nothing back.
 pub data Plan is Bytes {
   start: Credit,
   keep_percent: KeepPercent,
@@ -28,7 +30,12 @@ pub data Plan is Bytes {
   starts: List<ClipId>,
   graphs: List<Place>,
   job_id: Int? = none,
-} where not starts.is_empty() and starts.size == graphs.size
+  dead_ends: DeadEnds = :keep,
+  weights: List<SeedWeight> = [],
+}
+  where not starts.is_empty()
+    and starts.size == graphs.size
+    and (dead_ends == :keep or weights.size == starts.size)
 
 pub const graph_name = "graph"
 pub const sections_name = "sections"

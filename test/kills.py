@@ -53,7 +53,7 @@ lines = [f"{clip}" for clip in range(CLIPS)]
 lines += [f"{clip} {to} {times}" for clip in range(CLIPS) for to, times in links[clip]]
 rng.shuffle(lines)
 for job in ["unharmed", "killed"]:
-    scores("init", job, "-", "--section-size", "4000", text="\n".join(lines))
+    scores("init", job, "-", "--section-size", "4000", "--dead-ends", "keep", text="\n".join(lines))
 
 began = time.monotonic()
 scores("run", "unharmed")
