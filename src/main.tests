@@ -12,7 +12,12 @@ import ./model { Model, Seed, Watch }
 const links = "# clip next times\n3 1\n1 2 3\n2 3\n1 4\n4 5\n4 1\n6\n"
 
 fn with_tool(scene: fn()) {
-  scenarios.run(main, autostart: false, files: [("links", links.bytes)], scene)
+  scenarios.run(
+    main,
+    autostart: false,
+    files: [("links", links.bytes), ("seeds", "1 2\n5\n6 4\n".bytes)],
+    scene,
+  )
 }
 
 fn refusal(message: Str, exit_code: Int = 1) -> CommandResult {
@@ -173,18 +178,31 @@ test "a job that's stopped and resumed agrees with a plain model" (
 // A job of three sections that takes several steps, with parcels going both ways.
 const small_options = "--section-size 4 --credit 20 --keep 50 --dead-ends keep"
 
-fn with_job(scene: fn()) {
+// In the seeded job, the dead ends 5 and 6 hand credit back to their own section and to the first.
+// The second section weighs nothing.
+table Setup | options: Str {
+  plain     | small_options
+  seeded    | "--section-size 4 --credit 20 --keep 50 --seeds seeds"
+}
+
+fn with_job(scene: fn(), setup: Setup = :plain) {
   with_tool(() => {
-    expect run_command("init job links {small_options}") == CommandResult {}
+    expect run_command("init job links {setup.options}") == CommandResult {}
     scene()
   })
 }
 
 // The model of that job at each of its steps, from the start to the end.
-fn history() -> List<Model> {
+fn history(setup: Setup = :plain) -> List<Model> {
   lines = [(3, 1, 1), (1, 2, 3), (2, 3, 1), (1, 4, 1), (4, 5, 1), (4, 1, 1)]
   watches = lines.map(((clip, next, times)) => Watch { clip, next, times })
-  var model = Model(watches, 50, 20, 4, "keep", lone_clips: [6]), states: List<Model> = [model]
+  seeds = [(1, 2), (5, 1), (6, 4)].map(((clip, weight)) => Seed { clip, weight })
+  var model = match setup {
+    :plain => Model(watches, 50, 20, 4, "keep", lone_clips: [6])
+    :seeded => Model(watches, 50, 20, 4, "return", seeds: seeds)
+  }
+
+  var states: List<Model> = [model]
   while model.unsettled() > 0 {
     model.step()
     states.push(model)
@@ -194,16 +212,16 @@ fn history() -> List<Model> {
 }
 
 // Expects the job to be just as it would be after some whole number of steps, and returns that.
-fn steps_committed() -> Int {
+fn steps_committed(setup: Setup = :plain) -> Int {
   status = run_command("status job").stdout
-  steps = history().find_where(model => status.contains(model.balance()))
+  steps = history(setup).find_where(model => status.contains(model.balance()))
   expect steps is not none
   steps else panic("it was just expected")
 }
 
-fn expect_to_finish() {
+fn expect_to_finish(setup: Setup = :plain) {
   expect run_command("run job") == CommandResult {}
-  expect read_file("job/ranking.tsv") == history().last()?.ranking()
+  expect read_file("job/ranking.tsv") == history(setup).last()?.ranking()
 }
 
 test "whatever fails during a run, the job goes on to the same ranking" with scenarios {
@@ -359,6 +377,17 @@ test "a job that the first release began can be finished" with scenarios {
   })
 }
 
+// The same, as the last release without seeds saved it.
+const before_seeds = embed "golden/before-seeds/"
+
+test "a job from before there were seeds goes on under keep" with scenarios {
+  with_tool(() => {
+    for (name, contents) in before_seeds { write_file("job/{name}", contents) }
+    expect steps_committed() == 2
+    expect_to_finish()
+  })
+}
+
 // Runs a job of `count` sections to its end. Returns its sections' files at each step.
 fn files_at_each_step(count: Size) -> List<List<List<u8>>> {
   var steps = List<List<List<u8>>>()
@@ -449,11 +478,15 @@ test "a job ends with all its credit kept, and no certain order is ever reversed
   keep: KeepPercent,
   credit: SomeCredit,
   section_size: Small,
+  seed_lines: SeedLines,
+  dead_ends: DeadEnds,
 ) with scenarios {
+  seeds = seeds_from(seed_lines, 1)
   input = lines.map(((clip, next, times)) => "{clip} {next} {times}").join("\n")
   with_tool(() => {
-    options = "--keep {keep} --credit {credit} --section-size {section_size}"
-    expect run_command("init job - {options}", input: input) == CommandResult {}
+    options = "--keep {keep} --credit {credit} --section-size {section_size}{seeds_option(seeds)}"
+    expect run_command("init job - {options} --dead-ends {dead_ends.name}", input: input)
+      == CommandResult {}
     var earlier = List<List<Ranked>>()
     for _ in 0..5 {
       expect run_command("run job --steps 2") == CommandResult {}
@@ -787,5 +820,88 @@ test "by default, dead ends hand credit back to every clip alike" with scenarios
       4\t4\t372\t-
 
       """
+  })
+}
+
+test "whatever fails during a run, what's handed back arrives once" with scenarios {
+  with_job(setup: :seeded, () => {
+    outcome = simulate(() => run_command("run job"))
+    steps = steps_committed(:seeded)
+    if outcome.exit_code == 0 { expect steps == history(:seeded).size - 1 }
+    expect_to_finish(:seeded)
+  })
+}
+
+test "a step that hands credit back is all or nothing" with scenarios {
+  with_job(setup: :seeded, () => {
+    expect run_command("run job --steps 2") == CommandResult {}
+    until = history(:seeded)[3].unsettled()
+    check_all_or_nothing("run job --until {until}", reads: ["status job", "rank job"])
+  })
+}
+
+test "an import with seeds is all or nothing" with scenarios {
+  with_tool(() => check_all_or_nothing("init job links {Setup.seeded.options}", reads: [
+    "status job",
+  ]))
+}
+
+test "readers see whole steps while two runs hand credit back" with scenarios {
+  with_job(setup: :seeded, () => {
+    commands: [Str] = ["run job", "run job", "status job"]
+    results = simulate(only: [], () => tasks.map(commands, command => run_command(command)))
+    expect history(:seeded).any(model => results[2].stdout.contains(model.balance()))
+    expect read_file("job/ranking.tsv") == history(:seeded).last()?.ranking()
+  })
+}
+
+// Worked by hand: the clips start with 100, 10 and 10. Clip 1 hands back 50, as 41, 4 and 5. It
+// runs again, and hands back 20, as 16, 2 and 2.
+test "a part stays with its section when its sender runs again" with scenarios {
+  with_tool(() => {
+    write_file("seeds", "1 10\n2\n3\n")
+    options = "--seeds seeds --credit 40 --keep 50 --section-size 1"
+    expect run_command("init job - {options}") == CommandResult {}
+    expect run_command("run job --steps 2") == CommandResult {}
+    expect run_command("status job").stdout
+      .contains("kept 71\nwaiting 36\nparceled 13\npending-parcels 2\n")
+  })
+}
+
+// This doesn't use the model either.
+test "a clip that no weight reaches scores 0" (
+  lines: Watches,
+  seed_lines: SeedLines,
+  source: FewClips,
+  credit: SomeCredit,
+  section_size: Small,
+  dead_ends: DeadEnds,
+) with scenarios {
+  seeds = seeds_from(seed_lines, 1) + [Seed { clip: source, weight: 1 }]
+  var reached = Set.of(seeds.filter(seed => seed.weight > 0).map(seed => seed.clip))
+  for _ in lines {
+    for (clip, next, _) in lines {
+      if reached.has(clip) { reached.add(next) }
+    }
+  }
+
+  input = lines.map(((clip, next, times)) => "{clip} {next} {times}").join("\n")
+  with_tool(() => {
+    options = "--keep 50 --credit {credit} --section-size {section_size}{seeds_option(seeds)}"
+    expect run_command("init job - {options} --dead-ends {dead_ends.name}", input: input)
+      == CommandResult {}
+    expect run_command("run job") == CommandResult {}
+    expect saved_ranking().all(row => row.score == 0 or reached.any(clip => "{clip}" == row.clip))
+  })
+}
+
+test "the largest weights and starting amount work together" with scenarios {
+  most = Int.max_value()
+  with_tool(() => {
+    write_file("seeds", "{most} {most - 2}\n0\n5\n")
+    options = "--seeds seeds --credit {most / 7} --keep 90 --section-size 2"
+    expect run_command("init job - {options}", input: "0 {most}\n1 2\n3 4\n") == CommandResult {}
+    expect run_command("run job") == CommandResult {}
+    expect run_command("status job").stdout.contains("start {most}\nkept {most}\n")
   })
 }
