@@ -1,5 +1,5 @@
 #!/bin/sh
-# Runs the built program, $PROGRAM, on README.md's example. It starts in an empty folder.
+# Runs the built program, $PROGRAM, on README.md's examples. It starts in an empty folder.
 set -eu
 
 printf '1 2 3\n1 3\n2 1\n3 1\n4 2\n' > links.txt
@@ -17,3 +17,18 @@ grep -v '^#' job/ranking.tsv | diff expected -
 "$PROGRAM" run job
 "$PROGRAM" status job | grep -qx 'kept 4000'
 "$PROGRAM" rank job | diff job/ranking.tsv -
+
+printf '3 5\n' >> links.txt
+printf '1 3\n3\n' > seeds.txt
+"$PROGRAM" init topic links.txt --seeds seeds.txt --credit 1000
+"$PROGRAM" run topic
+tr ' ' '\t' > expected <<END
+1 1 2375 certain
+2 2 1518 certain
+3 3 773 certain
+4 5 334 certain
+5 4 0 -
+END
+"$PROGRAM" rank topic > ranked
+grep -qx '# step 7' ranked
+grep -v '^#' ranked | diff expected -
