@@ -53,6 +53,7 @@ test share {
 pub fn deal(amount: Credit, weights: [SeedWeight]) -> List<Credit> {
   require weights.sum() > 0
   claim is_dealt(amount, weights, result)
+  claim every i, part in result { part == part_dealt(amount, weights, i) }
 
   // No credit is created or lost, and a receiver with no weight gets none.
   claim result.sum() == amount
@@ -68,6 +69,13 @@ pub spec fn is_dealt(amount: Int, weights: [SeedWeight], parts: [Credit]) -> Boo
   parts.size == weights.size and weights.sum() > 0 and every k in 0..=weights.size {
     parts[..k].sum() == amount * weights[..k].sum() / weights.sum()
   }
+}
+
+// The same rule, for one receiver.
+pub spec fn part_dealt(amount: Int, weights: [SeedWeight], receiver: Int) -> Int {
+  whole = weights.sum()
+  if amount == 0 or whole == 0 or not 0 <= receiver < weights.size { return 0 }
+  amount * weights[..receiver + 1].sum() / whole - amount * weights[..receiver].sum() / whole
 }
 
 test deal {

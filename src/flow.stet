@@ -83,3 +83,73 @@ pub spec fn Turn.shared_with(self, graph: Graph, end: Int, slot: Int) -> Int {
   range_list(@first, end)
     .sum(link => if graph.targets.get(link) == slot { @share(graph, link) } else { 0 })
 }
+
+// Take any slots that have no credit, and that no link leads to except from one another. However
+// many sweeps there are, they get none, and their scores stay as they were.
+pub proof fn unreached_get_nothing(
+  graph: Graph,
+  rule: Rule,
+  before: Holdings,
+  count: Int,
+  slots: [Int],
+) {
+  require are_unreached(graph, slots), got_nothing(graph, before, before, slots)
+  claim got_nothing(graph, before, after_sweeps(graph, rule, before, count), slots)
+
+  if count > 0 {
+    unreached_get_nothing(graph, rule, before, count - 1, slots)
+    turns_miss_unreached(
+      graph,
+      rule,
+      after_sweeps(graph, rule, before, count - 1),
+      graph.link_ends.size,
+      slots,
+    )
+  }
+}
+
+proof fn turns_miss_unreached(
+  graph: Graph,
+  rule: Rule,
+  before: Holdings,
+  count: Int,
+  slots: [Int],
+) {
+  require are_unreached(graph, slots),
+    got_nothing(graph, before, before, slots),
+    count <= graph.link_ends.size
+  claim got_nothing(graph, before, after_turns(graph, rule, before, count), slots)
+
+  if count > 0 {
+    turns_miss_unreached(graph, rule, before, count - 1, slots)
+    turn_misses_unreached(
+      graph,
+      rule,
+      after_turns(graph, rule, before, count - 1),
+      count - 1,
+      slots,
+    )
+  }
+}
+
+proof fn turn_misses_unreached(graph: Graph, rule: Rule, before: Holdings, own: Int, slots: [Int]) {
+  require are_unreached(graph, slots),
+    got_nothing(graph, before, before, slots),
+    0 <= own < graph.link_ends.size
+  claim got_nothing(graph, before, after_turn(graph, rule, before, own), slots)
+}
+
+pub spec fn are_unreached(graph: Graph, slots: [Int]) -> Bool {
+  every own, end in graph.link_ends {
+    slots.has(graph.first_own + own) or every link in (graph.link_ends.get(own - 1) else 0)..end {
+      every slot in slots { graph.targets.get(link) != slot }
+    }
+  }
+}
+
+pub spec fn got_nothing(graph: Graph, before: Holdings, after: Holdings, slots: [Int]) -> Bool {
+  every slot in slots {
+    own = slot - graph.first_own
+    (after.loose.get(slot) else 0) == 0 and after.kept.get(own) == before.kept.get(own)
+  }
+}

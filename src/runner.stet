@@ -97,8 +97,21 @@ fn step(folder: io.Folder, plan: Plan, edit books: Ledger, index: Size) {
     }
   }
 
+  // What's handed back is dealt among the sections. A part that's still pending stays with its own.
+  claim before store.encode_section(_, _, parcels) {
+    any Section.pack(spread, _, _) returned _ {
+      every to in 0..plan.starts.size {
+        pending = if to == index { 0 } else { ledger.dealt_to((old books).intake(index), to) }
+        section.dealt_in(parcels, to)
+          == pending + credit.part_dealt(spread.handed_back, plan.weights, to)
+      }
+    }
+  }
+
   // The section deals its own part among its clips. The parts that it sent earlier are sent again.
   due = books.intake(index)
+  prove due.sum(label => label.credit - label.dealt) + due.sum(label => label.dealt)
+    == due.sum(label => label.credit)
   var dealt = ledger.dealt_by_section(due, plan.starts.size)
   var loaded = load(folder, plan, books, index, due, replace(edit dealt[index], 0))
   loaded.spread(plan.keep_percent, plan.dead_ends)
@@ -133,6 +146,7 @@ fn load(
   claim if succeeds {
     result.kept.sum() == books.summaries[index].kept
       and result.loose.sum() == dealt + due.sum(label => label.credit - label.dealt)
+      and result.handed_back == 0
   }
 
   claim if succeeds {
@@ -148,11 +162,16 @@ fn load(
     any store.read_graph returned links { result.graph == links }
   }
 
-  // Each parcel that's due is read once, and each clip gets just what those parcels have for it.
+  // Each parcel that's due is read once, and each clip gets just what those parcels have for it,
+  // and its part of what was dealt to the section.
   claim before store.read_parcel(_, label) { due.get(store.read_parcel.calls.size) == label }
 
   claim if succeeds { store.read_parcel.calls.size == due.size }
-  claim if succeeds { has_absorbed_all_read(result) }
+  claim if succeeds {
+    any deal_among_clips(links, amount) returned some(parts) {
+      links == result.graph and amount == dealt and has_absorbed_all_read(result, parts)
+    }
+  }
 
   scores = store.read_scores(folder, books.summaries[index])
   links = store.read_graph(folder, plan, index)
@@ -165,6 +184,8 @@ fn load(
   var loaded = Section(links, scores.credits)
   loaded.absorb(parts) catch UnknownClip(_) { panic("a section knows its own clips") }
   for label in due {
+    invariant has_absorbed_all_read(loaded, parts)
+
     loaded.absorb(store.read_parcel(folder, label)) catch UnknownClip(e) {
       fail Damaged { problem: "section {index} has a parcel for an unknown clip, {e.clip}" }
     }
@@ -175,21 +196,37 @@ fn load(
 
 // Adds each section's part of `amount` to what it has been dealt already.
 fn deal_among_sections(plan: Plan, amount: Credit, edit dealt: List<Credit>) {
+  require dealt.size == plan.starts.size, amount == 0 or plan.dead_ends == :return
+  claim dealt.size == old dealt.size and dealt.sum() == (old dealt).sum() + amount
+  claim every to in 0..dealt.size {
+    dealt[to] == (old dealt)[to] + credit.part_dealt(amount, plan.weights, to)
+  }
+
   if amount == 0 { return }
   for section, part in credit.deal(amount, plan.weights) { dealt[section] += part }
 }
 
 // Returns none if there's credit to deal, and no clip to take it.
 fn deal_among_clips(links: Graph, amount: Credit) -> Bundle? {
+  claim (result is none) == (amount > 0 and links.clip_weights().sum() == 0)
+  claim if result is some(parts) {
+    parts.credits.sum() == amount
+      and if amount > 0 {
+        parts.clips == links.own_clips()
+          and credit.is_dealt(amount, links.clip_weights(), parts.credits)
+      }
+  }
+
   if amount == 0 { return Bundle {} }
   weights = links.clip_weights()
   if weights.sum() == 0 { return none }
   Bundle { clips: links.own_clips(), credits: credit.deal(amount, weights) }
 }
 
-spec fn has_absorbed_all_read(loaded: Section) -> Bool {
+spec fn has_absorbed_all_read(loaded: Section, parts: Bundle) -> Bool {
   every clip: ClipId {
     loaded.loose_for(clip)
-      == store.read_parcel.calls.sum(call => call.result?.credit_for(clip) else 0)
+      == parts.credit_for(clip)
+        + store.read_parcel.calls.sum(call => call.result?.credit_for(clip) else 0)
   }
 }

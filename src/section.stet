@@ -152,18 +152,21 @@ pub fn Section.spread(edit self, percent: KeepPercent, dead_ends: DeadEnds) {
 
   claim @follows_links(old self)
 
-  // The credit does move.
+  // The credit does move, and some of it settles, so it can't be handed back and forth forever.
+  claim if (old self).waiting() > 0 { @kept.sum() > (old @kept).sum() }
   claim @waiting() * shrink_factor <= (old self).waiting()
 
   enough = @waiting() / shrink_factor
   spec var sweeps = flow.Sweeps { count: 0 }
   while @waiting() > enough {
+    invariant @kept.sum() > (old @kept).sum() or (@kept == old @kept and @loose == old @loose)
     invariant sweeps.count >= 0
       and @holdings() == flow.after_sweeps(@graph, rule, (old self).holdings(), sweeps.count)
 
     spec before = @holdings()
     for own in 0..@kept.size {
       invariant @holdings() == flow.after_turns(@graph, rule, before, own)
+      invariant @kept.sum() > (old @kept).sum() or (@kept == old @kept and @loose == old @loose)
 
       @pass_on(own, percent, dead_ends)
     }
@@ -182,6 +185,7 @@ inline fn Section.pass_on(edit self, own: Size, percent: KeepPercent, dead_ends:
   claim @holdings() == flow.after_turn(@graph, rule, (old self).holdings(), own)
   claim @total() == (old self).total()
   claim @follows_links(old self)
+  claim @kept.sum() > (old @kept).sum() or (@kept == old @kept and @loose == old @loose)
 
   slot = @graph.first_own + own
   amount = @loose[slot]
@@ -246,6 +250,10 @@ pub fn Section.pack(self, starts: [ClipId], dealt: [Credit]) -> List<Parcel> {
     invariant every clip: ClipId {
       parcels.sum(parcel => parcel.bundle.credit_for(clip))
         == credit_of(@graph.clips[..first], @loose[..first], clip)
+    }
+
+    invariant every other in 0..starts.size {
+      dealt_in(parcels, other) == if other < to { dealt[other] } else { 0 }
     }
 
     invariant every parcel in parcels {
