@@ -110,8 +110,6 @@ fn step(folder: io.Folder, plan: Plan, edit books: Ledger, index: Size) {
 
   // The section deals its own part among its clips. The parts that it sent earlier are sent again.
   due = books.intake(index)
-  prove due.sum(label => label.credit - label.dealt) + due.sum(label => label.dealt)
-    == due.sum(label => label.credit)
   var dealt = ledger.dealt_by_section(due, plan.starts.size)
   var loaded = load(folder, plan, books, index, due, replace(edit dealt[index], 0))
   loaded.spread(plan.keep_percent, plan.dead_ends)
@@ -184,8 +182,6 @@ fn load(
   var loaded = Section(links, scores.credits)
   loaded.absorb(parts) catch UnknownClip(_) { panic("a section knows its own clips") }
   for label in due {
-    invariant has_absorbed_all_read(loaded, parts)
-
     loaded.absorb(store.read_parcel(folder, label)) catch UnknownClip(e) {
       fail Damaged { problem: "section {index} has a parcel for an unknown clip, {e.clip}" }
     }

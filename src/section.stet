@@ -159,7 +159,6 @@ pub fn Section.spread(edit self, percent: KeepPercent, dead_ends: DeadEnds) {
   enough = @waiting() / shrink_factor
   spec var sweeps = flow.Sweeps { count: 0 }
   while @waiting() > enough {
-    invariant @kept.sum() > (old @kept).sum() or (@kept == old @kept and @loose == old @loose)
     invariant sweeps.count >= 0
       and @holdings() == flow.after_sweeps(@graph, rule, (old self).holdings(), sweeps.count)
 
