@@ -1,7 +1,7 @@
 # Notes
 
 ## Open questions
-None.
+- **Must a job with thousands of sections stay small under `return`?** A parcel goes from each section with a dead end to each section with weight, and a run keeps a label for each parcel. So memory and a step's work also grow with the square of the number of sections, as they always did when links join them all. That doesn't show at the default `--section-size`, and README.md gives the figures.
 
 ## Rules that must always hold
 1. No credit is ever created or lost. Kept, waiting and parceled credit add up to exactly the starting amount, division remainders and what dead ends hand back included.

@@ -22,27 +22,58 @@ prints
 
 `certain` means that the gap to the next clip exceeds all the unsettled credit, so finishing the job can't change their order. Otherwise it's `uncertain`. That's about this job's whole-number scores. Rounding favors a clip that has many links for its credit, so keep `--credit` far above any clip's number of links.
 
+To rank for one topic, or by views, give the clips weights. Credit then starts at those clips, and a dead end (a clip with no links) hands back to them what it doesn't keep. This adds a dead end, clip 5, to the links above, and ranks from clips 1 and 3:
+
+    printf '3 5\n' >> links.txt
+    printf '1 3\n3\n' > seeds.txt
+    scores init topic links.txt --seeds seeds.txt --credit 1000
+    scores run topic
+    cat topic/ranking.tsv
+
+prints
+
+    # step 7
+    # start 5000
+    # unsettled 0
+    # rank	clip	score	above-next
+    1	1	2375	certain
+    2	2	1518	certain
+    3	3	773	certain
+    4	5	334	certain
+    5	4	0	-
+
+Clip 4 scores 0, since it has no weight and no link leads to it.
+
 | Command | What it does |
 |-|-|
-| `init JOB LINKS` | Makes a job in a new or empty folder. `--credit` is what each clip starts with (1000000000), `--keep` the percentage that it keeps (15), and `--section-size` the number of clips and links to load at a time (1000000). |
+| `init JOB LINKS` | Makes a job in a new or empty folder. `--credit` is the starting credit for each clip (1000000000), `--keep` the percentage that a clip keeps (15), and `--section-size` the number of clips and links to load at a time (1000000). `--seeds FILE` deals the starting credit by weight. With `--dead-ends return`, the default, a dead end keeps its percentage and the rest is dealt by weight too. With `keep`, it keeps all that reaches it, as in jobs from earlier releases. |
 | `run JOB` | Starts or resumes the job, and saves JOB/ranking.tsv when it stops. That's when all credit has settled, when at most `--until N` is unsettled, after `--steps N`, or at SIGINT or SIGTERM. |
 | `rank JOB` | Prints the ranking so far, or its `--top N`, even during a run. |
 | `status JOB` | Prints the credit that's kept, waiting and parceled, even during a run. |
 
 LINKS is a file, or `-` for standard input. Each line is `CLIP NEXT TIMES`, `CLIP NEXT` (once) or just `CLIP`, in any order. Clips are numbers from 0 to 2^63 - 1. Repeated links add up, and blank lines and those that start with `#` are skipped.
 
+The seeds are a file too, or `-` if LINKS isn't, and only `init` reads them. Each line is `CLIP WEIGHT` or just `CLIP` (weight 1), with order, repeats and comments as in LINKS. The weights have to add up to between 1 and 2^63 - 1. An unlisted clip weighs 0, and a clip that's only in the seeds joins the job. Without seeds, every clip weighs 1.
+
 The exit code is 1 for a failure, 2 for a wrong command line, and 3 for a damaged job.
 
 ## How it survives a kill
-A step loads the section with the most credit waiting, absorbs its parcels, and passes credit along. It commits by atomically replacing that section's one file, which has its scores, its outgoing parcels and the step's number. That number is the receipt: a parcel has been delivered if its receiver has had a later step than the one that sent it. So there's no log to replay, and nothing to delete. If a section runs again while a parcel of its own is still pending, that credit moves into the new parcel in the same commit.
+A step loads the section with the most credit waiting, absorbs its parcels, and passes credit along. It commits by atomically replacing that section's one file, which has its scores, its outgoing parcels and the step's number. That number is the receipt: a parcel has been delivered if its receiver has had a later step than the one that sent it. So there's no log to replay, and nothing to delete. If a section runs again while a parcel of its own is still pending, that credit moves into the new parcel in the same commit. What dead ends hand back travels in the same parcels, as one amount for each section, which that section deals among its clips when it next runs.
 
 ## Size
-With 10 million clips and 100 million links, `init` took 38 s and 120 MB of memory, a step 50 ms and 80 MB, and the job's folder 2 GB. A tenth of that graph settles completely in 26 s. Besides one section, a run holds about 60 bytes for each pair of sections that a parcel joins, so raise `--section-size` if there would be more than a few thousand sections. Small sections are slow too: 3 million links settle in 6 s as 4 sections, and in a minute as 330.
+With 10 million clips and 100 million links, `init` took 38 s and 120 MB of memory, a step 50 ms and 80 MB, and the job's folder 2 GB. A seed for every clip made `init` take half as long again, and a step 80 ms and 100 MB. Under `--dead-ends keep`, a tenth of that graph settles completely in 26 s. Handing credit back takes more steps.
+
+Besides one section, a run holds about 70 bytes for each pair of sections that a parcel joins, and each step looks through them. Under `return`, every section with a dead end sends a parcel to every section with weight, so 1,000 sections can take 76 MB, and 24 ms a step. Raise `--section-size` if there would be more than that. Small sections are slow in any case: under `keep`, 3 million links settle in 6 s as 4 sections, and in a minute as 330.
+
+The links and the seeds may be larger than memory, but one clip's links have to fit (12 million take 600 MB), and so does one line of either file.
 
 ## What's proved
 The numbers are those of the rules in NOTES.md.
-- **Credit (1).** A step gives out exactly the credit that it took in, division remainders included. So in the job's ledger, kept, waiting and parceled credit always add up to the starting amount.
-- **Each clip's credit (1, 2).** In a step, each clip gets just what the parcels have for it. It keeps its percentage, and each link takes its exact share to its own target (src/flow.stet has the rule). What's left is saved under the same clip, in a parcel to the section whose range has that clip. Passing credit along gives nothing to a clip that none of the section's links leads to.
+- **Credit (1).** A step gives out exactly the credit that it took in, division remainders and what's handed back included. So in the job's ledger, kept, waiting and parceled credit always add up to the starting amount.
+- **Each clip's credit (1, 2).** In a step, each clip gets just what the parcels have for it, and its part of what was dealt to its section. It keeps its percentage, and each link takes its exact share to its own target. A dead end hands back the rest, or keeps that too under `keep` (src/flow.stet has the rule). What's left is saved under the same clip, in a parcel to the section whose range has that clip. Passing credit along gives nothing to a clip that none of the section's links leads to.
+- **Dealing (1, 2, 9).** In a deal, the first k receivers get their weight's part, rounded down. Nothing is left over, and one that weighs 0 gets nothing. A step saves for each section, in at most one parcel, just its part of what was handed back, and any part that the step's section had sent it and that's still pending.
+- **Unreached clips (9).** Within a step, clips that have no credit, and that the section's links lead to only from one another, gain no credit and no score.
+- **Settling (8).** If any credit is waiting at a section's clips, its sweeps raise their total score.
 - **Parcels (2).** A step reads each of its section's pending parcels once, and the commit ends just those. A delivered parcel never becomes pending again.
 - **Certain orders (3).** A step never saves a lower score for a clip than the one that it read. Each line of a ranking is labeled `certain` exactly when its gap to the next row exceeds the ledger's unsettled credit, even with `--top`. If no score falls, no later ledger of the job reverses or ties such an order.
 - **Saving (4).** A step changes the disk by one durable save of its own section's file, and in no other way. Only a step and the import save a section.
@@ -52,18 +83,19 @@ The numbers are those of the rules in NOTES.md.
 
 ### Where the proofs stop
 - They're about one step at a time. That the next step or command finds the file that this one saved rests on the file system, and is only tested.
-- They start from the graph and the sections' ranges that the import saved. Of the import, only the numbering of a section's clips is proved to keep each link's target and weight.
+- They start from the graph, the sections' ranges, the weights and the starting credit that the import saved. Of the import, only the arithmetic of a deal is proved, and that the numbering of a section's clips keeps each link's target and weight.
 - They say where credit goes in each sweep, and that at most an eighth is left waiting, but not that the sweeps stop as soon as that's so.
 - They cover the scores that go into the ranking's sort, and the lines that are made from the rows that come out. The sort itself, the heading and the writing of those lines are only tested.
 - They don't cover how long a lock is held, or the syncing and tidying with which a run resumes.
 - They don't rule out a panic, or a step that refuses a sound job.
 
 ## What's checked at run time
-Every block that's read has to match its checksum, which is a CRC-32C, so it catches accidents and not forgery. Each parcel has to hold the amount that its sender listed, and name only clips that its section knows. A section's scores have to be for its own clips, and its clips in order. Whenever a job is opened, its sections have to be its own, be from one moment, and add up to the starting amount. Overflows and indexes are guarded.
+Every block that's read has to match its checksum, which is a CRC-32C, so it catches accidents and not forgery. Each parcel has to hold the amount that its sender listed, and name only clips that its section knows. A section's scores have to be for its own clips, and its clips in order. A section that's dealt credit has to have some weight. Whenever a job is opened, its sections have to be its own, be from one moment, and add up to the starting amount. Overflows and indexes are guarded.
 
 ## What's only tested
-- That the import and the ranking's order and text are right, and that a job ends. These are compared with a plain model, and the final scores with a floating-point one.
+- That the import, with its seeds, and the ranking's order and text are right, and that a job ends. These are compared with a plain model, and the final scores with a floating-point one.
+- That over a whole job, a clip that no weight reaches scores 0.
 - That a save is atomic, and that a job resumes from it. Kills, power cuts and disk faults are simulated at each file operation, and the built program is killed at random times.
-- That each import gets its own id, and that a job from the first release resumes.
+- That each import gets its own id, and that jobs from earlier releases resume, with the same answers.
 - That a command stays with its job if the folder is moved, and that `rank` doesn't hold up a run.
-- Commands that run at once, signals, the reports of damaged or lost files, and memory on 20 million links.
+- Commands that run at once, signals, the reports of damaged or lost files, and memory on 20 million links and on 15 million lines of seeds.
