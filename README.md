@@ -71,7 +71,7 @@ The links and the seeds may be larger than memory, but one clip's links have to 
 The numbers are those of the rules in NOTES.md.
 - **Credit (1).** A step gives out exactly the credit that it took in, division remainders and what's handed back included. So in the job's ledger, kept, waiting and parceled credit always add up to the starting amount.
 - **Each clip's credit (1, 2).** In a step, each clip gets just what the parcels have for it, and its part of what was dealt to its section. It keeps its percentage, and each link takes its exact share to its own target. A dead end hands back the rest, or keeps that too under `keep` (src/flow.stet has the rule). What's left is saved under the same clip, in a parcel to the section whose range has that clip. Passing credit along gives nothing to a clip that none of the section's links leads to.
-- **Dealing (1, 2, 9).** In a deal, the first k receivers get their weight's part, rounded down. Nothing is left over, and one that weighs 0 gets nothing. A step saves for each section, in at most one parcel, just its part of what was handed back, and any part that the step's section had sent it and that's still pending.
+- **Dealing (1, 2, 9).** In a deal, the first k receivers get their weight's part, rounded down. Nothing is left over, and one that weighs 0 gets nothing. A step saves for each section just its part of what was handed back, and any part that the step's section had sent it and that's still pending.
 - **Unreached clips (9).** Within a step, clips that have no credit, and that the section's links lead to only from one another, gain no credit and no score.
 - **Settling (8).** If any credit is waiting at a section's clips, its sweeps raise their total score.
 - **Parcels (2).** A step reads each of its section's pending parcels once, and the commit ends just those. A delivered parcel never becomes pending again.

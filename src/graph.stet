@@ -22,6 +22,12 @@ pub fn Graph.own_clips(self) -> [ClipId] { @clips[@first_own..][..@link_ends.siz
 
 // The weight of each of the section's own clips.
 pub fn Graph.clip_weights(self) -> List<SeedWeight> {
+  claim if @seeds.is_empty() {
+    result.size == @link_ends.size and every weight in result { weight == 1 }
+  } else {
+    result == @seeds
+  }
+
   if @seeds.is_empty() { List.filled(@link_ends.size, 1) } else { @seeds }
 }
 
