@@ -1,12 +1,12 @@
 # Notes
 
 ## Open questions
-- **Must a job with thousands of sections stay small under `return`?** A parcel goes from each section with a dead end to each section with weight, and a run keeps a label for each parcel. So memory and a step's work also grow with the square of the number of sections, as they always did when links join them all. That doesn't show at the default `--section-size`, and README.md gives the figures.
+- **Should an order be `certain` if a promoted clip could still reverse it?** The ticket for `--adjust` has the last column go by the adjusted scores. But a clip at 1000 can gain ten times the unsettled credit. In README.md's first job, `2 370` and `3 1000` show 5117 above 4850 at step 7, with 248 unsettled, and end as 5394 below 5400. So rule 3 is kept, and such an order is `uncertain`. That differs from the ticket only while credit is unsettled, and only just above a promoted clip.
 
 ## Rules that must always hold
 1. No credit is ever created or lost. Kept, waiting and parceled credit add up to exactly the starting amount, division remainders and what dead ends hand back included.
 2. Each parcel is absorbed once, and so is the handed-back credit that travels in it, whatever kills the job.
-3. An order is labeled certain only if the gap exceeds all the unsettled credit, so no later step reverses it.
+3. An order is labeled certain only if the gap exceeds all the unsettled credit, so no later step reverses it. That goes for an adjusted ranking too, under the same adjustments.
 4. A kill, a power cut or a full disk costs at most the step in progress. The job goes on to the same ranking as if nothing had happened.
 5. Each step works on the section with the most credit waiting.
 6. Damage to a job's files is reported when they're read, and never turns into a wrong ranking.
@@ -14,6 +14,9 @@
 8. Every job settles completely.
 9. A clip that weighs 0, and that no chain of links reaches from a clip with weight, always scores 0.
 10. A job from before there were seeds, or one with `--dead-ends keep` and no seeds, gives the answers that it always has, as fast.
+11. Adjusting changes nothing in the job: not its scores, its saved ranking or its later runs.
+12. A clip at 0 percent never appears in a ranking, and every other clip appears once, unless `--top` cuts it off.
+13. Without `--adjust`, or with every clip at 100, the ranking is the plain one. Without it, `rank` is as fast as it was before there were adjustments.
 
 ## Other rules
 - A clip's kept part rounds up, and each link's share, which is in proportion to its TIMES, rounds down. What's left over waits at the clip. A clip may link to itself, and then isn't a dead end.
@@ -28,6 +31,9 @@
 - The credit that's waiting for a section includes the pending parcels to it, and all that was dealt to it. If sections tie, the one with the lowest clips goes first.
 - A step sweeps its section's clips in ascending order, until at most an eighth of the credit that was waiting is still waiting there. What was dealt to the section counts as having been waiting, and what's handed back doesn't count as still waiting.
 - Clips with equal scores are listed by ascending id, and their order is never certain. With `--top`, the last line is still compared with the clip after it.
+- An adjusted order is certain if the adjusted gap exceeds the unsettled credit, and the next clip would still be lower if it kept all of that credit. The label is only about those two, so a promoted clip further down may yet pass both.
+- A clip whose adjusted score rounds down to 0 is still ranked. An adjusted score above 2^63 - 1 is refused even with `--top 0`, and a bad line even if its clip is listed again or isn't in the job.
+- `rank` reads all of its adjustments before it looks at the job's files, so a slow pipe doesn't hold up a run.
 - ranking.tsv is as of the step that it names. A killed run leaves the earlier one.
 - A file from another `init` is damage, even if that had the same links and options. A copy of a job's whole folder is the same job. Jobs from the first release have no id, so two of those with the same links can't be told apart.
 - An old copy of a section's file is damage, unless it leaves all the files just as they were after some earlier step. The job then goes on from that step. A job from the first release gets this check once it has taken a step.
