@@ -12,6 +12,9 @@ pub type SeedWeight = Int where it >= 0
 // At 0% no credit would ever settle.
 pub type KeepPercent = Int where 1 <= it <= 100
 
+// The part of its score that a clip is ranked by. At 0% it's left out.
+pub type Percent = Int where 0 <= it <= 1000
+
 // What a clip with no links does with the credit that's left after its percentage.
 pub type DeadEnds = return | keep
 

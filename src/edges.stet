@@ -1,10 +1,12 @@
 // The text that a graph is imported from. Each line is `CLIP NEXT`, `CLIP NEXT TIMES` or just
-// `CLIP`. Each line of its seeds is `CLIP WEIGHT` or just `CLIP`.
-import ./credit { ClipId, SeedWeight, Weight }
+// `CLIP`. Each line of its seeds is `CLIP WEIGHT` or just `CLIP`, and each line of a ranking's
+// adjustments is `CLIP PERCENT`.
+import ./credit { ClipId, Percent, SeedWeight, Weight }
 
 pub data Link { to: ClipId, weight: Weight }
 pub data Line { clip: ClipId, link: Link? }
 pub data Seed { clip: ClipId, weight: SeedWeight }
+pub data Adjustment { clip: ClipId, percent: Percent }
 
 pub table Mistake | message: LogLine {
   bad_clip        | "a clip must be a whole number from 0 to 9223372036854775807"
@@ -12,6 +14,8 @@ pub table Mistake | message: LogLine {
   too_many_words  | "expected CLIP, CLIP NEXT or CLIP NEXT TIMES"
   bad_weight      | "WEIGHT must be a whole number from 0 to 9223372036854775807"
   long_seed       | "expected CLIP or CLIP WEIGHT"
+  bad_percent     | "PERCENT must be a whole number from 0 to 1000"
+  not_two_words   | "expected CLIP PERCENT"
   bare_cr         | "a line must end with LF or CR LF, and not with CR alone"
 }
 
@@ -34,6 +38,17 @@ pub fn parse_seed(text: [u8]) -> Seed? {
   weight = second.parse_digits(10) else fail Mistake.bad_weight
   if words.next() is not none { fail Mistake.long_seed }
   Seed { clip, weight }
+}
+
+// Returns none for a blank line or a comment.
+pub fn parse_adjustment(text: [u8]) -> Adjustment? {
+  var words = text.words()
+  clip = try parse_start(text, words.next())
+  second = words.next() else fail Mistake.not_two_words
+  number = second.parse_digits(10) else fail Mistake.bad_percent
+  percent = Percent.of(number) else fail Mistake.bad_percent
+  if words.next() is not none { fail Mistake.not_two_words }
+  Adjustment { clip, percent }
 }
 
 // Returns the clip that a line starts with, or none if the line is to be skipped.
@@ -69,3 +84,14 @@ expect parse_seed("7 -1") fails :bad_weight
 expect parse_seed("7 9223372036854775808") fails :bad_weight
 expect parse_seed("7 8 9") fails :long_seed
 expect parse_seed("# old\r7 8") fails :bare_cr
+
+expect parse_adjustment(" 7\t0 ") == Adjustment { clip: 7, percent: 0 }
+expect parse_adjustment("7 1000") == Adjustment { clip: 7, percent: 1000 }
+expect parse_adjustment("# 7 8") is none and parse_adjustment(" ") is none
+expect parse_adjustment("x 8") fails :bad_clip
+expect parse_adjustment("7 1001") fails :bad_percent
+expect parse_adjustment("7 -1") fails :bad_percent
+expect parse_adjustment("7 1.5") fails :bad_percent
+expect parse_adjustment("7") fails :not_two_words
+expect parse_adjustment("7 8 9") fails :not_two_words
+expect parse_adjustment("# old\r7 8") fails :bare_cr

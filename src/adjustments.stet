@@ -1,0 +1,46 @@
+// The percentages by which one ranking promotes, demotes or leaves out clips. They're never saved.
+import error
+import io
+import ./credit { ClipId, Credit, Percent }
+import ./edges
+
+pub data Adjustments { percents: Map<ClipId, Percent> = Map() }
+
+pub fn Adjustments.percent_for(self, clip: ClipId) -> Percent {
+  claim result == if @percents.has(clip) { @percents[clip] } else { 100 }
+
+  @percents.get(clip) else 100
+}
+
+// If a clip is listed twice, the later line wins.
+pub fn read_all(take input: io.Reader) -> Adjustments {
+  var percents = Map<ClipId, Percent>(), line_number = 0
+  input.each_line(text => {
+    line_number += 1
+    parsed = edges.parse_adjustment(text) catch e {
+      fail error.other("line {line_number} of the adjustments: {e.message}")
+    }
+
+    if parsed is some(line) { percents[line.clip] = line.percent }
+  })
+
+  Adjustments { percents }
+}
+
+// Rounds down. Returns none if the adjusted score is too large.
+pub fn adjust(score: Credit, percent: Percent) -> Credit? {
+  claim (result is none) == (score * percent / 100 > Int.max_value())
+  claim if result is some(shown) { shown == score * percent / 100 }
+
+  Credit.of(i128(score) * percent / 100)
+}
+
+test adjust {
+  1458, 33             => 481
+  150, 360             => 540
+  99, 1                => 0
+  Int.max_value(), 100 => 0x7fff_ffff_ffff_ffff
+  Int.max_value(), 101 => none
+  (1 << 62) - 1, 200   => 0x7fff_ffff_ffff_fffe
+  1 << 62, 200         => none
+}
