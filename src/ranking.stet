@@ -1,6 +1,7 @@
 // Orders the clips by the credit that they've kept, and says which of those orders are certain.
 import io
-import ./credit { ClipId, Credit }
+import ./adjustments
+import ./credit { ClipId, Credit, Percent }
 import ./ledger { Ledger }
 import ./section { Bundle }
 import ./sorter { Sorted }
@@ -91,11 +92,21 @@ fn line(entry: Entry, next_score: Credit?, unsettled: Credit) -> Text {
   "{entry.rank}\t{entry.clip}\t{entry.score}\t{order_label(entry.score, next_score, unsettled)}\n"
 }
 
-pub fn order_label(score: Credit, next_score: Credit?, unsettled: Credit) -> Str {
-  claim (result == "certain") == (next_score is some(next) and score - next > unsettled)
+// The scores are adjusted ones, and `next_percent` is what the next one was adjusted by.
+pub fn order_label(
+  score: Credit,
+  next_score: Credit?,
+  unsettled: Credit,
+  next_percent: Percent = 100,
+) -> Str {
+  claim if next_percent <= 100 {
+    (result == "certain") == (next_score is some(next) and score - next > unsettled)
+  }
 
   next = next_score else return "-"
-  if score - next > unsettled { "certain" } else { "uncertain" }
+  is_safe = score - next > unsettled
+    and (next_percent <= 100 or score > adjustments.best_case(next, next_percent, unsettled))
+  if is_safe { "certain" } else { "uncertain" }
 }
 
 test order_label {
@@ -105,6 +116,13 @@ test order_label {
   10, 10, 0   => "uncertain"
   10, none, 0 => "-"
 }
+
+// A score of 7 shows as 10 at 150%, and as 15 once it has gained 3.
+expect order_label(15, 10, 3, 150) == "uncertain" and order_label(16, 10, 3, 150) == "certain"
+
+// A demoted clip gains less, but the gap still has to exceed all the unsettled credit.
+expect order_label(13, 10, 3, 50) == "uncertain" and order_label(14, 10, 3, 50) == "certain"
+expect order_label(Int.max_value(), 0, 1 << 62, 1000) == "uncertain"
 
 // However the unsettled credit ends up, a clip never catches one that's certainly above it.
 pub proof fn certain_order_lasts(
