@@ -12,6 +12,10 @@ pub fn Adjustments.percent_for(self, clip: ClipId) -> Percent {
   @percents.get(clip) else 100
 }
 
+pub spec fn Adjustments.count_remaining(self, clips: [ClipId]) -> Int {
+  clips.count(clip => @percent_for(clip) > 0)
+}
+
 // If a clip is listed twice, the later line wins.
 pub fn read_all(take input: io.Reader) -> Adjustments {
   var percents = Map<ClipId, Percent>(), line_number = 0

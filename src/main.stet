@@ -2,6 +2,7 @@
 import cli
 import error
 import io
+import ./adjustments { Adjustments }
 import ./blocks { Damaged }
 import ./credit { Credit, DeadEnds, KeepPercent }
 import ./importer
@@ -46,7 +47,8 @@ data Run {
 }
 
 data Rank {
-  top: Size?,  // print only this many clips
+  top: Size?,               // print only this many clips
+  adjust: cli.FileOrDash?,  // a file of percentages, to promote, demote or leave out clips
 }
 
 type Positive = Int where it >= 1
@@ -56,6 +58,8 @@ Options is cli.Cli { command as "COMMAND" }
 Init is cli.Cli {
   keep as "--keep PERCENT", seeds as "--seeds FILE", dead_ends as "--dead-ends"
 }
+
+Rank is cli.Cli { adjust as "--adjust FILE" }
 
 fn reads_stdin_twice(command: Command) -> Bool {
   command is :init(_, links, init)
@@ -82,16 +86,26 @@ fn perform(command: Command) {
       received = runner.run(folder, runner.Goal { until: run.until, steps: run.steps })
       if received is some(signal) { Signals.exit_with_signal(signal) }
     }
-    :rank(job, rank) => {
-      folder = store.open_folder(job.path())
-      var ranked = inspect(folder, (_, books, held) => ranking.gather(folder, books, held))
-      io.with_stdout(add => ranked.write(rank.top, add))
-    }
+    :rank(job, rank) => print_ranking(store.open_folder(job.path()), rank)
     :status(job) => {
       folder = store.open_folder(job.path())
       io.write_stdout(inspect(folder, (plan, books, _) => status_text(plan, books)))
     }
   }
+}
+
+fn print_ranking(folder: io.Folder, rank: Rank) {
+  // These are read first, so that a slow pipe can't keep the snapshot.
+  var adjusted_by = match rank.adjust {
+    some(file) => adjustments.read_all(io.reader_or_stdin(file.path()))
+    none => Adjustments {}
+  }
+
+  var ranked = inspect(folder, (_, books, held) => {
+    ranking.gather(folder, books, held, replace(edit adjusted_by, Adjustments {}))
+  })
+
+  io.with_stdout(add => ranked.write(rank.top, add))
 }
 
 // Looks at a job that may be running. Print afterward, so that a slow pipe can't keep the snapshot.

@@ -905,3 +905,97 @@ test "the largest weights and starting amount work together" with scenarios {
     expect run_command("status job").stdout.contains("start {most}\nkept {most}\n")
   })
 }
+
+// README.md's first job.
+fn with_example(scene: fn()) {
+  with_tool(() => {
+    options = "--credit 1000 --section-size 4"
+    expect run_command("init job - {options}", input: "1 2 3\n1 3\n2 1\n3 1\n4 2\n")
+      == CommandResult {}
+    scene()
+  })
+}
+
+// What `rank` prints for that job. The lines are given with spaces for their tabs.
+fn example_ranking(step: Int, unsettled: Int, lines: [Str]) -> CommandResult {
+  heading =
+    "# step {step}\n# start 4000\n# unsettled {unsettled}\n# rank\tclip\tscore\tabove-next\n"
+  CommandResult { stdout: heading + lines.map(line => line.replace(" ", "\t") + "\n").join("") }
+}
+
+test "adjustments promote, demote and leave out clips" with scenarios {
+  with_example(() => {
+    write_file("adjust.txt", "# today\n1 50\n2 0\n4 360\n\n9 200\n2 33\r\n")
+    expect run_command("run job --steps 6") == CommandResult {}
+    expect run_command("rank job --adjust -", input: "2 0\n")
+      == example_ranking(6, 494, ["1 1 1584 certain", "2 3 485 uncertain", "3 4 150 -"])
+
+    expect run_command("run job") == CommandResult {}
+    expect run_command("rank job --adjust adjust.txt") == example_ranking(17, 0, [
+      "1 1 926 certain", "2 3 540 uncertain", "3 4 540 certain", "4 2 481 -",
+    ])
+    expect run_command("rank job --top 2 --adjust -", input: "4 1000\n3 0\n2 0\n")
+      == example_ranking(17, 0, ["1 1 1852 certain", "2 4 1500 -"])
+    expect run_command("rank job --adjust -", input: "1 50\n2 1001\n")
+      == refusal("line 2 of the adjustments: PERCENT must be a whole number from 0 to 1000")
+    expect run_command("rank job") == example_ranking(17, 0, [
+      "1 1 1852 certain", "2 2 1458 certain", "3 3 540 certain", "4 4 150 -",
+    ])
+  })
+}
+
+// At step 7 the gap of 267 exceeds the unsettled credit, and yet the order ends up reversed.
+test "an order isn't certain while a promoted clip could still catch up" with scenarios {
+  input = "1 0\n2 370\n3 1000\n"
+  with_example(() => {
+    expect run_command("run job --steps 7") == CommandResult {}
+    expect run_command("rank job --adjust -", input: input)
+      == example_ranking(7, 248, ["1 2 5117 uncertain", "2 3 4850 certain", "3 4 150 -"])
+    expect run_command("rank job --adjust - --top 1", input: input)
+      == example_ranking(7, 248, ["1 2 5117 uncertain"])
+
+    expect run_command("run job") == CommandResult {}
+    expect run_command("rank job --adjust -", input: input)
+      == example_ranking(17, 0, ["1 3 5400 certain", "2 2 5394 certain", "3 4 150 -"])
+  })
+}
+
+test "a clip that scores 0 is ranked, and the heading is printed with no clips" with scenarios {
+  with_example(() => {
+    expect run_command("rank job --adjust -", input: "1 0\n2 1\n3 0\n4 0\n")
+      == example_ranking(0, 4000, ["1 2 0 -"])
+    expect run_command("rank job --adjust -", input: "1 0\n2 0\n3 0\n4 0\n")
+      == example_ranking(0, 4000, [])
+  })
+}
+
+test "bad adjustments are refused, and nothing is printed" with scenarios {
+  most = Int.max_value()
+  (line, message) = each<(Text, Text)>(
+    ("1", "expected CLIP PERCENT"),
+    ("1 50 # why", "expected CLIP PERCENT"),
+    ("99 +5", "PERCENT must be a whole number from 0 to 1000"),
+    ("{most}0 50", "a clip must be a whole number from 0 to {most}"),
+    ("1\r50", "a line must end with LF or CR LF, and not with CR alone"),
+  )
+  with_example(() => {
+    expect run_command("rank job --adjust -", input: "# note\n\n{line}\n1 100\n")
+      == refusal("line 3 of the adjustments: {message}")
+    expect run_command("rank job --adjust nothing")
+      == refusal("\"nothing\": no such file or folder")
+  })
+}
+
+// Each clip scores a seventh of the largest Int.
+test "an adjusted score can be the largest Int, and no more" with scenarios {
+  most = Int.max_value()
+  with_tool(() => {
+    expect run_command("init job - --credit {most / 7} --keep 100", input: "1\n2\n")
+      == CommandResult {}
+    expect run_command("run job") == CommandResult {}
+    expect run_command("rank job --adjust -", input: "2 701\n2 700\n").stdout
+      .ends_with("\n1\t2\t{most}\tcertain\n2\t1\t{most / 7}\t-\n")
+    expect run_command("rank job --adjust -{each("", " --top 0")}", input: "2 701\n")
+      == refusal("the adjusted score of clip 2 is more than {most}")
+  })
+}

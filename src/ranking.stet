@@ -1,42 +1,64 @@
 // Orders the clips by the credit that they've kept, and says which of those orders are certain.
+import error
 import io
-import ./adjustments
+import ./adjustments { Adjustments }
 import ./credit { ClipId, Credit, Percent }
 import ./ledger { Ledger }
 import ./section { Bundle }
 import ./sorter { Sorted }
 import ./store
 
-// Each row's key is its clip's score, negated so that the highest comes first.
-pub type Ranking { step: Size, start: Credit, unsettled: Credit, rows: Sorted<ClipId> }
+// Each row's key is its clip's adjusted score, negated so that the highest comes first.
+pub type Ranking {
+  step: Size,
+  start: Credit,
+  unsettled: Credit,
+  rows: Sorted<ClipId>,
+  adjusted_by: Adjustments,
+}
 
 data Entry { rank: Size, clip: ClipId, score: Credit }
 
 // Reads all the scores. After this, the ranking doesn't need the sections' files.
-pub fn gather(folder: io.Folder, books: Ledger, held: [io.File] = []) -> Ranking {
+pub fn gather(
+  folder: io.Folder,
+  books: Ledger,
+  held: [io.File] = [],
+  take adjusted_by: Adjustments = Adjustments {},
+) -> Ranking {
   claim if succeeds { result.unsettled == ledger.pending_in(books.summaries) }
+  claim if succeeds { identical(result.adjusted_by, old adjusted_by) }
   claim never uses files except [files.read, sorter.Sorter.spill]
 
-  // The rows are the scores that this ledger lists.
+  // The rows are the scores that this ledger lists, adjusted, and without the clips at 0.
   claim before store.read_scores(_, summary) {
     books.summaries.get(store.read_scores.calls.size) == summary
   }
 
   claim if succeeds { store.read_scores.calls.size == books.summaries.size }
   claim before sorter.Sorter<ClipId>.add(_, key, clip) {
-    last store.read_scores returned scores
-      and any i in 0..scores.clips.size { scores.clips[i] == clip and scores.credits[i] == -key }
+    percent = (old adjusted_by).percent_for(clip)
+    percent > 0 and last store.read_scores returned scores and any i in 0..scores.clips.size {
+      scores.clips[i] == clip and scores.credits[i] * percent / 100 == -key
+    }
   }
 
   claim if succeeds {
-    sorter.Sorter<ClipId>.add.calls.size
-      == store.read_scores.calls.sum(call => call.result?.clips.size else 0)
+    sorter.Sorter<ClipId>.add.calls.size == store.read_scores.calls.sum(call => {
+      if call.result is some(scores) { (old adjusted_by).count_remaining(scores.clips) } else { 0 }
+    })
   }
 
   var rows = sorter.new<ClipId>(folder)
   for summary in books.summaries {
     scores = store.read_scores(folder, summary, held)
-    for index, clip in scores.clips { rows.add(-scores.credits[index], clip) }
+    for index, clip in scores.clips {
+      percent = adjusted_by.percent_for(clip)
+      if percent == 0 { continue }
+      shown = adjustments.adjust(scores.credits[index], percent)
+        else fail error.other("the adjusted score of clip {clip} is more than {Int.max_value()}")
+      rows.add(-shown, clip)
+    }
   }
 
   Ranking {
@@ -44,14 +66,15 @@ pub fn gather(folder: io.Folder, books: Ledger, held: [io.File] = []) -> Ranking
     start: books.start,
     unsettled: books.unsettled(),
     rows: rows.finish(),
+    adjusted_by,
   }
 }
 
 // Writes the first `top` clips, or all of them.
 pub fn Ranking.write(edit self, top: Int?, add: fn([u8]) fails io.Error) {
-  // Each row gets one line, in order. It's labeled by the very next row's score, even if `top`
-  // leaves that one out, and by all the unsettled credit.
-  claim before line(entry, next_score, unsettled) {
+  // Each row gets one line, in order. It's labeled by the very next row's score and percentage,
+  // even if `top` leaves that one out, and by all the unsettled credit.
+  claim before line(entry, next_score, unsettled, next_percent) {
     rows = Sorted<ClipId>.next.calls
     done = line.calls.size
     unsettled == old @unsettled
@@ -62,6 +85,7 @@ pub fn Ranking.write(edit self, top: Int?, add: fn([u8]) fails io.Error) {
       and entry.score == -row.key
       and rows[done + 1].result is some(next)
       and next_score == next.map(below => -below.key)
+      and if next is some(below) { next_percent == (old @adjusted_by).percent_for(below.value) }
   }
 
   claim if succeeds {
@@ -80,16 +104,18 @@ pub fn Ranking.write(edit self, top: Int?, add: fn([u8]) fails io.Error) {
     rank += 1
     entry = Entry { rank, clip: row.value, score: -row.key }
     upcoming = @rows.next()
-    add(line(entry, upcoming.map(next => -next.key), unsettled))
+    next_percent = if upcoming is some(next) { @adjusted_by.percent_for(next.value) } else { 100 }
+    add(line(entry, upcoming.map(next => -next.key), unsettled, next_percent))
   }
 }
 
-fn line(entry: Entry, next_score: Credit?, unsettled: Credit) -> Text {
+fn line(entry: Entry, next_score: Credit?, unsettled: Credit, next_percent: Percent) -> Text {
   claim result.starts_with("{entry.rank}\t{entry.clip}\t{entry.score}\t")
   claim result.ends_with("\tcertain\n")
-    == (next_score is some(next) and entry.score - next > unsettled)
+    == (order_label(entry.score, next_score, unsettled, next_percent) == "certain")
 
-  "{entry.rank}\t{entry.clip}\t{entry.score}\t{order_label(entry.score, next_score, unsettled)}\n"
+  label = order_label(entry.score, next_score, unsettled, next_percent)
+  "{entry.rank}\t{entry.clip}\t{entry.score}\t{label}\n"
 }
 
 // The scores are adjusted ones, and `next_percent` is what the next one was adjusted by.
