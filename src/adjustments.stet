@@ -3,17 +3,15 @@ import error
 import io
 import ./credit { ClipId, Credit, Percent }
 import ./edges
+import ./section { Bundle }
 
 pub data Adjustments { percents: Map<ClipId, Percent> = Map() }
 
-pub fn Adjustments.percent_for(self, clip: ClipId) -> Percent {
+pub inline fn Adjustments.percent_for(self, clip: ClipId) -> Percent {
   claim result == if @percents.has(clip) { @percents[clip] } else { 100 }
 
+  if @percents.is_empty() { return 100 }  // A plain ranking needn't hash its clips.
   @percents.get(clip) else 100
-}
-
-pub spec fn Adjustments.count_remaining(self, clips: [ClipId]) -> Int {
-  clips.count(clip => @percent_for(clip) > 0)
 }
 
 // If a clip is listed twice, the later line wins.
@@ -31,8 +29,25 @@ pub fn read_all(take input: io.Reader) -> Adjustments {
   Adjustments { percents }
 }
 
+// Returns the clips that remain, with their adjusted scores.
+pub fn Adjustments.apply(self, take scores: Bundle) -> Bundle {
+  if @percents.is_empty() { return scores }
+
+  var clips = List<ClipId>(), credits = List<Credit>()
+  for index, clip in scores.clips {
+    percent = @percent_for(clip)
+    if percent == 0 { continue }
+    shown = adjust(scores.credits[index], percent)
+      else fail error.other("the adjusted score of clip {clip} is more than {Int.max_value()}")
+    clips.push(clip)
+    credits.push(shown)
+  }
+
+  Bundle { clips, credits }
+}
+
 // Rounds down. Returns none if the adjusted score is too large.
-pub fn adjust(score: Credit, percent: Percent) -> Credit? {
+fn adjust(score: Credit, percent: Percent) -> Credit? {
   claim (result is none) == (score * percent / 100 > Int.max_value())
   claim if result is some(shown) { shown == score * percent / 100 }
 

@@ -1,5 +1,4 @@
 // Orders the clips by the credit that they've kept, and says which of those orders are certain.
-import error
 import io
 import ./adjustments { Adjustments }
 import ./credit { ClipId, Credit, Percent }
@@ -30,35 +29,34 @@ pub fn gather(
   claim if succeeds { identical(result.adjusted_by, old adjusted_by) }
   claim never uses files except [files.read, sorter.Sorter.spill]
 
-  // The rows are the scores that this ledger lists, adjusted, and without the clips at 0.
+  // The rows are the scores that this ledger lists, each section's adjusted once.
   claim before store.read_scores(_, summary) {
     books.summaries.get(store.read_scores.calls.size) == summary
   }
 
   claim if succeeds { store.read_scores.calls.size == books.summaries.size }
+  claim before Adjustments.apply(by, scores) {
+    identical(by, old adjusted_by)
+      and store.read_scores.calls.size == Adjustments.apply.calls.size + 1
+      and last store.read_scores returned saved
+      and scores == saved
+  }
+
+  claim if succeeds { Adjustments.apply.calls.size == books.summaries.size }
   claim before sorter.Sorter<ClipId>.add(_, key, clip) {
-    percent = (old adjusted_by).percent_for(clip)
-    percent > 0 and last store.read_scores returned scores and any i in 0..scores.clips.size {
-      scores.clips[i] == clip and scores.credits[i] * percent / 100 == -key
-    }
+    last Adjustments.apply returned scores
+      and any i in 0..scores.clips.size { scores.clips[i] == clip and scores.credits[i] == -key }
   }
 
   claim if succeeds {
-    sorter.Sorter<ClipId>.add.calls.size == store.read_scores.calls.sum(call => {
-      if call.result is some(scores) { (old adjusted_by).count_remaining(scores.clips) } else { 0 }
-    })
+    sorter.Sorter<ClipId>.add.calls.size
+      == Adjustments.apply.calls.sum(call => call.result?.clips.size else 0)
   }
 
   var rows = sorter.new<ClipId>(folder)
   for summary in books.summaries {
-    scores = store.read_scores(folder, summary, held)
-    for index, clip in scores.clips {
-      percent = adjusted_by.percent_for(clip)
-      if percent == 0 { continue }
-      shown = adjustments.adjust(scores.credits[index], percent)
-        else fail error.other("the adjusted score of clip {clip} is more than {Int.max_value()}")
-      rows.add(-shown, clip)
-    }
+    scores = adjusted_by.apply(store.read_scores(folder, summary, held))
+    for index, clip in scores.clips { rows.add(-scores.credits[index], clip) }
   }
 
   Ranking {
