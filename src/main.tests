@@ -15,7 +15,11 @@ fn with_tool(scene: fn()) {
   scenarios.run(
     main,
     autostart: false,
-    files: [("links", links.bytes), ("seeds", "1 2\n5\n6 4\n".bytes)],
+    files: [
+      ("links", links.bytes),
+      ("seeds", "1 2\n5\n6 4\n".bytes),
+      ("adjust", "1 0\n3 50\n5 250\n".bytes),
+    ],
     scene,
   )
 }
@@ -249,6 +253,7 @@ table Concurrent | arguments: Str {
   step           | "run job --steps 1"
   rank           | "rank job"
   status         | "status job"
+  adjusted_rank  | "rank job --adjust adjust"
 }
 
 test "two commands at once act as if one ran after the other" with scenarios {
@@ -465,7 +470,10 @@ test "a changed byte in a job that's under way never changes its ranking" with s
 data Ranked { clip: Text, score: Int, label: Text }
 
 fn saved_ranking() -> List<Ranked> {
-  text = read_file("job/ranking.tsv") else panic("a run saves its ranking")
+  rows_of(read_file("job/ranking.tsv") else panic("a run saves its ranking"))
+}
+
+fn rows_of(text: Str) -> List<Ranked> {
   text.lines()[4..].map(line => {
     [_, clip, score, label] = line.split('\t').list() else panic("a line has four columns")
     Ranked { clip, score: score.to_int() else panic("a score is a number"), label }
@@ -997,5 +1005,98 @@ test "an adjusted score can be the largest Int, and no more" with scenarios {
       .ends_with("\n1\t2\t{most}\tcertain\n2\t1\t{most / 7}\t-\n")
     expect run_command("rank job --adjust -{each("", " --top 0")}", input: "2 701\n")
       == refusal("the adjusted score of clip 2 is more than {most}")
+  })
+}
+
+// Some of these clips aren't in the job, and some are listed twice.
+type AdjustLines = List<(Digit, credit.Percent)> where it.size <= 12
+
+fn rank_adjusted(lines: [(Int, Int)], options: Str = "") -> CommandResult {
+  input = lines.map(((clip, percent)) => "{clip} {percent}").join("\n")
+  run_command("rank job --adjust -{options}", input: input)
+}
+
+test "an adjusted ranking agrees with a plain model, and changes nothing in the job" (
+  lines: Watches,
+  keep: KeepPercent,
+  credit: SomeCredit,
+  section_size: Small,
+  adjust_lines: AdjustLines,
+  top: Digit,
+  runs: [Small; 3],
+) with scenarios {
+  watches = lines.map(((clip, next, times)) => Watch { clip, next, times })
+  input = lines.map(((clip, next, times)) => "{clip} {next} {times}").join("\n")
+  adjusted_by = adjust_lines.map(((clip, percent)) => (Int(clip), Int(percent)))
+  with_tool(() => {
+    var model = Model(watches, keep, credit, section_size, "return")
+    options = "--keep {keep} --credit {credit} --section-size {section_size}"
+    expect run_command("init job - {options}", input: input) == CommandResult {}
+    for steps in runs {
+      expect run_command("run job --steps {steps}") == CommandResult {}
+      for _ in 0..steps { model.step() }
+      untouched = files_in("job")
+      expected = model.ranking(adjusted_by)
+      expect rank_adjusted(adjusted_by) == CommandResult { stdout: expected }
+      expect rank_adjusted(adjusted_by, " --top {top}").stdout.lines()
+        == expected.lines().first_items(4 + top)
+      expect rank_adjusted(adjusted_by.map(line => (line.0, 100))).stdout
+        == read_file("job/ranking.tsv")
+      expect files_in("job") == untouched
+    }
+  })
+}
+
+// This doesn't use the model. Each of the eight clips has its own percentage.
+test "an adjusted ranking has each clip that remains, and no certain order is reversed" (
+  lines: Watches,
+  keep: KeepPercent,
+  credit: SomeCredit,
+  section_size: Small,
+  percents: [credit.Percent; 8],
+) with scenarios {
+  input = lines.map(((clip, next, times)) => "{clip} {next} {times}").join("\n")
+  adjusted_by = List.filled_by(8, clip => (Int(clip), Int(percents[clip])))
+  clips = Set.of(lines.map(line => line.0) + lines.map(line => line.1)).keys()
+  remaining = clips.filter(clip => percents[clip] > 0).map(clip => "{clip}").sorted()
+  with_tool(() => {
+    options = "--keep {keep} --credit {credit} --section-size {section_size}"
+    expect run_command("init job - {options}", input: input) == CommandResult {}
+    var earlier = List<List<Ranked>>()
+    for _ in 0..6 {
+      expect run_command("run job --steps 1") == CommandResult {}
+      earlier.push(rows_of(rank_adjusted(adjusted_by).stdout))
+    }
+
+    expect run_command("run job") == CommandResult {}
+    final = Map.of(rows_of(rank_adjusted(adjusted_by).stdout), row => (row.clip, row.score))
+    for rows in earlier {
+      expect rows.map(row => row.clip).sorted() == remaining
+      for at, row in rows {
+        if row.label == "certain" { expect final[row.clip] > final[rows[at + 1].clip] }
+      }
+    }
+  })
+}
+
+test "an adjusted ranking during a run is of a whole step" with scenarios {
+  with_job(() => {
+    commands: [Str] = ["run job", "rank job --adjust adjust", "rank job"]
+    results = simulate(only: [], () => tasks.map(commands, command => run_command(command)))
+    expect history().any(model => results[1].stdout == model.ranking([(1, 0), (3, 50), (5, 250)]))
+    expect history().any(model => results[2].stdout == model.ranking())
+    expect read_file("job/ranking.tsv") == history().last()?.ranking()
+  })
+}
+
+test "a run goes on while rank waits for its adjustments" with scenarios {
+  with_job(() => {
+    process = start_command("rank job --adjust -")
+    process.type_text("1 0\n")
+    wait(1s)
+    expect_to_finish()
+    process.close_input()
+    expect process.wait_for_exit(1m) == 0
+    expect process.stdout() == history().last()?.ranking([(1, 0)])
   })
 }

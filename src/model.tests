@@ -149,18 +149,27 @@ pub fn Model.balance(self) -> Text {
     + "waiting {@all_waiting()}\nparceled {@all_parceled()}\n"
 }
 
-pub fn Model.ranking(self) -> Text {
+// Each of `adjustments` is a line of `--adjust`, with a clip and its percentage.
+pub fn Model.ranking(self, adjustments: [(Int, Int)] = []) -> Text {
   var text = "# step {@steps}\n# start {@start}\n# unsettled {@unsettled()}\n"
   text.add("# rank\tclip\tscore\tabove-next\n")
-  clips = @kept.keys().sorted_by(clip => (-@kept[clip], clip))
+  percents = Map.of(@kept.keys(), clip => {
+    (clip, adjustments.last_where(line => line.0 == clip)?.1 else 100)
+  })
+
+  shown = Map.of(@kept.keys(), clip => (clip, @kept[clip] * percents[clip] / 100))
+  remaining = @kept.keys().filter(clip => percents[clip] > 0)
+  clips = remaining.sorted_by(clip => (-shown[clip], clip))
   for index, clip in clips {
     label = match clips.get(index + 1) {
-      some(next) if @kept[clip] > @kept[next] + @unsettled() => "certain"
+      some(next) if (@kept[next] + @unsettled()) * percents[next] / 100 >= shown[clip] =>
+        "uncertain"
+      some(next) if shown[clip] > shown[next] + @unsettled() => "certain"
       some(_) => "uncertain"
       none => "-"
     }
 
-    text.add("{index + 1}\t{clip}\t{@kept[clip]}\t{label}\n")
+    text.add("{index + 1}\t{clip}\t{shown[clip]}\t{label}\n")
   }
 
   text
