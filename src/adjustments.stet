@@ -31,10 +31,22 @@ pub fn read_all(take input: io.Reader) -> Adjustments {
 
 // Returns the clips that remain, with their adjusted scores.
 pub fn Adjustments.apply(self, take scores: Bundle) -> Bundle {
+  spec given = old scores
+  claim fails == any i, clip in given.clips {
+    given.credits[i] * @percent_for(clip) / 100 > Int.max_value()
+  }
+
+  claim if succeeds { result.clips == @remaining(given.clips) }
+  claim if succeeds { result.credits == @remaining_scores(given, given.clips.size) }
+
+  claim if given.clips.all(clip => @percent_for(clip) == 100) { succeeds and result == given }
+
   if @percents.is_empty() { return scores }
 
   var clips = List<ClipId>(), credits = List<Credit>()
   for index, clip in scores.clips {
+    invariant credits == @remaining_scores(scores, index)
+
     percent = @percent_for(clip)
     if percent == 0 { continue }
     shown = adjust(scores.credits[index], percent)
@@ -44,6 +56,17 @@ pub fn Adjustments.apply(self, take scores: Bundle) -> Bundle {
   }
 
   Bundle { clips, credits }
+}
+
+spec fn Adjustments.remaining(self, clips: [ClipId]) -> [ClipId] {
+  clips.filter(clip => @percent_for(clip) > 0)
+}
+
+// The adjusted scores of those that remain of the first `count` clips.
+spec fn Adjustments.remaining_scores(self, scores: Bundle, count: Int) -> [Int] {
+  range_list(0, min(count, scores.clips.size))
+    .filter(i => @percent_for(scores.clips[i]) > 0)
+    .map(i => scores.credits[i] * @percent_for(scores.clips[i]) / 100)
 }
 
 // Rounds down. Returns none if the adjusted score is too large.

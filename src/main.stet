@@ -95,6 +95,21 @@ fn perform(command: Command) {
 }
 
 fn print_ranking(folder: io.Folder, rank: Rank) {
+  // Besides reading and locking the job, this only uses the sort's unnamed file.
+  claim never uses files except [files.read, store.take_snapshot, ranking.gather]
+
+  // It ranks by the adjustments that it read, and by none without the option.
+  claim before ranking.gather(_, _, _, given) {
+    if rank.adjust is none {
+      given.percents.is_empty()
+    } else {
+      last adjustments.read_all returned listed and identical(given, listed)
+    }
+  }
+
+  // Nothing is printed until every adjusted score is known to fit.
+  claim before io.with_stdout(_) { ranking.gather returned _ }
+
   // These are read first, so that a slow pipe can't keep the snapshot.
   var adjusted_by = match rank.adjust {
     some(file) => adjustments.read_all(io.reader_or_stdin(file.path()))

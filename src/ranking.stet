@@ -127,6 +127,15 @@ pub fn order_label(
     (result == "certain") == (next_score is some(next) and score - next > unsettled)
   }
 
+  // Whatever the next clip has kept, it would still be lower with all the unsettled credit too.
+  claim if next_score is none { result == "-" }
+  claim every kept: Credit {
+    if next_score is some(next) and next == kept * next_percent / 100 {
+      (result == "certain")
+        == (score - next > unsettled and score > (kept + unsettled) * next_percent / 100)
+    }
+  }
+
   next = next_score else return "-"
   is_safe = score - next > unsettled
     and (next_percent <= 100 or score > adjustments.best_case(next, next_percent, unsettled))
@@ -190,6 +199,28 @@ pub proof fn certain_order_outlasts_steps(
     <= ledger.kept_in(later.summaries) - ledger.kept_in(now.summaries)
   prove scores_later[lower].credits[b] - scores_now[lower].credits[b]
     <= later.summaries[lower].kept - now.summaries[lower].kept
+}
+
+// Nor does a clip catch up once both are adjusted, whatever their percentages.
+pub proof fn adjusted_order_lasts(
+  now: [Credit],
+  later: [Credit],
+  unsettled: Credit,
+  percents: [Percent],
+  shown: [Credit],
+  a: Size,
+  b: Size,
+) {
+  require later.size == now.size, percents.size == now.size, shown.size == now.size
+  require a < now.size, b < now.size
+  require every i in 0..now.size {
+    later[i] >= now[i] and shown[i] == now[i] * percents[i] / 100
+  }
+
+  require later.sum() <= now.sum() + unsettled
+  claim if order_label(shown[a], shown[b], unsettled, percents[b]) == "certain" {
+    later[a] * percents[a] / 100 > later[b] * percents[b] / 100
+  }
 }
 
 pub spec fn are_scores_of(books: Ledger, scores: [Bundle]) -> Bool {

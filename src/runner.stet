@@ -31,6 +31,9 @@ pub fn run(folder: io.Folder, goal: Goal) -> unix.SignalKind? {
     save_ranking,
   ]
 
+  // The saved ranking is never an adjusted one.
+  claim before ranking.gather(_, _, _, adjusted_by) { adjusted_by.percents.is_empty() }
+
   sockets.receive_signals([:int, :term], signals => {
     plan = store.read_plan(folder)
     _lock = store.lock_job(folder)
