@@ -44,16 +44,35 @@ prints
 
 Clip 4 scores 0, since it has no weight and no link leads to it.
 
+To promote, demote or leave out clips in one ranking, give them percentages. That changes nothing in the job. This leaves out the topic's own seeds, halves clip 2 and promotes clip 5:
+
+    printf '1 0\n3 0\n2 50\n5 250\n' > adjust.txt
+    scores rank topic --adjust adjust.txt
+
+prints
+
+    # step 7
+    # start 5000
+    # unsettled 0
+    # rank	clip	score	above-next
+    1	5	835	certain
+    2	2	759	certain
+    3	4	0	-
+
+The order, `--top` and the last column go by the adjusted scores of the clips that remain, and the heading stays as it was. A promoted clip can gain more than the unsettled credit, so the order just above one is only `certain` if it would still be lower after keeping all of that credit. The label is about those two clips, and a promoted one further down may yet pass both.
+
 | Command | What it does |
 |-|-|
 | `init JOB LINKS` | Makes a job in a new or empty folder. `--credit` is the starting credit for each clip (1000000000), `--keep` the percentage that a clip keeps (15), and `--section-size` the number of clips and links to load at a time (1000000). `--seeds FILE` deals the starting credit by weight. With `--dead-ends return`, the default, a dead end keeps its percentage and the rest is dealt by weight too. With `keep`, it keeps all that reaches it, as in jobs from earlier releases. |
 | `run JOB` | Starts or resumes the job, and saves JOB/ranking.tsv when it stops. That's when all credit has settled, when at most `--until N` is unsettled, after `--steps N`, or at SIGINT or SIGTERM. |
-| `rank JOB` | Prints the ranking so far, or its `--top N`, even during a run. |
+| `rank JOB` | Prints the ranking so far, or its `--top N`, even during a run. `--adjust FILE` promotes, demotes or leaves out clips. |
 | `status JOB` | Prints the credit that's kept, waiting and parceled, even during a run. |
 
 LINKS is a file, or `-` for standard input. Each line is `CLIP NEXT TIMES`, `CLIP NEXT` (once) or just `CLIP`, in any order. Clips are numbers from 0 to 2^63 - 1. Repeated links add up, and blank lines and those that start with `#` are skipped.
 
 The seeds are a file too, or `-` if LINKS isn't, and only `init` reads them. Each line is `CLIP WEIGHT` or just `CLIP` (weight 1), with order, repeats and comments as in LINKS. The weights have to add up to between 1 and 2^63 - 1. An unlisted clip weighs 0, and a clip that's only in the seeds joins the job. Without seeds, every clip weighs 1.
+
+The adjustments are a file or `-`. Each line is `CLIP PERCENT`, with PERCENT from 0 to 1000, and comments as in LINKS. A clip's score is shown as score × PERCENT ÷ 100, rounded down, and one above 2^63 - 1 is refused. A clip at 0 is left out, and an unlisted one is at 100. If a clip is listed twice, the later line wins, and one that isn't in the job is ignored.
 
 The exit code is 1 for a failure, 2 for a wrong command line, and 3 for a damaged job.
 
@@ -65,7 +84,7 @@ With 10 million clips and 100 million links, `init` took 38 s and 120 MB of memo
 
 Besides one section, a run holds about 70 bytes for each pair of sections that a parcel joins, and each step looks through them. Under `return`, every section with a dead end sends a parcel to every section with weight, so 1,000 sections can take 76 MB, and 24 ms a step. Raise `--section-size` if there would be more than that. Small sections are slow in any case: under `keep`, 3 million links settle in 6 s as 4 sections, and in a minute as 330.
 
-The links and the seeds may be larger than memory, but one clip's links have to fit (12 million take 600 MB), and so does one line of either file.
+The links and the seeds may be larger than memory, but one clip's links have to fit (12 million take 600 MB), and so does one line of either file. The adjustments have to fit too. Ranking 10 million clips took 1 s and 50 MB, and 9 s and 420 MB with an adjustment for every one.
 
 ## What's proved
 The numbers are those of the rules in NOTES.md.
@@ -75,7 +94,8 @@ The numbers are those of the rules in NOTES.md.
 - **Unreached clips (9).** Within a step, clips that have no credit, and that the section's links lead to only from one another, gain no credit and no score.
 - **Settling (8).** If any credit is waiting at a section's clips, its sweeps raise their total score.
 - **Parcels (2).** A step reads each of its section's pending parcels once, and the commit ends just those. A delivered parcel never becomes pending again.
-- **Certain orders (3).** A step never saves a lower score for a clip than the one that it read. Each line of a ranking is labeled `certain` exactly when its gap to the next row exceeds the ledger's unsettled credit, even with `--top`. If no score falls, no later ledger of the job reverses or ties such an order.
+- **Certain orders (3).** A step never saves a lower score for a clip than the one that it read. Each line of a ranking is labeled `certain` exactly when its gap to the next row exceeds the ledger's unsettled credit, and that row would still be lower if it kept it all, even with `--top`. If no score falls, no later ledger of the job reverses or ties such an order, with or without adjustments, so long as those stay the same.
+- **Adjusting (11, 12, 13).** Adjusting a section's scores drops just the clips at 0, and gives each of the others its percentage, rounded down. It fails just when a score is too large, and changes nothing if every clip is at 100. `rank` prints nothing until every section is adjusted, and writes no file but its sort's. A run's saved ranking has no adjustments.
 - **Saving (4).** A step changes the disk by one durable save of its own section's file, and in no other way. Only a step and the import save a section.
 - **The next section (5).** No section has more credit waiting than the one that a step works on, and no earlier one has as much.
 - **Files (6).** The bytes that a step saves hold its summary, scores and parcels, and a block that's unchanged reads back as it was written, unless the read fails. A job doesn't open if a section's file has another job's id, or if one is older than it was when the newest was saved.
@@ -94,6 +114,7 @@ Every block that's read has to match its checksum, which is a CRC-32C, so it cat
 
 ## What's only tested
 - That the import, with its seeds, and the ranking's order and text are right, and that a job ends. These are compared with a plain model, and the final scores with a floating-point one.
+- That the adjustments' file is read as written, that an adjusted ranking has each remaining clip once, and that the job's files are the same afterward.
 - That over a whole job, a clip that no weight reaches scores 0.
 - That a save is atomic, and that a job resumes from it. Kills, power cuts and disk faults are simulated at each file operation, and the built program is killed at random times.
 - That each import gets its own id, and that jobs from earlier releases resume, with the same answers.

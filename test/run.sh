@@ -32,3 +32,13 @@ END
 "$PROGRAM" rank topic > ranked
 grep -qx '# step 7' ranked
 grep -v '^#' ranked | diff expected -
+
+printf '1 0\n3 0\n2 50\n5 250\n' > adjust.txt
+"$PROGRAM" rank topic --adjust adjust.txt > adjusted
+head -n 4 ranked > expected
+tr ' ' '\t' >> expected <<END
+1 5 835 certain
+2 2 759 certain
+3 4 0 -
+END
+diff expected adjusted
