@@ -87,34 +87,34 @@ Besides one section, a run holds about 70 bytes for each pair of sections that a
 The links and the seeds may be larger than memory, but one clip's links have to fit (12 million take 600 MB), and so does one line of either file. The adjustments have to fit too. Ranking 10 million clips took 1 s and 50 MB, and 9 s and 420 MB with an adjustment for every one.
 
 ## What's proved
-The numbers are those of the rules in NOTES.md.
-- **Credit (1).** A step gives out exactly the credit that it took in, division remainders and what's handed back included. So in the job's ledger, kept, waiting and parceled credit always add up to the starting amount.
-- **Each clip's credit (1, 2).** In a step, each clip gets just what the parcels have for it, and its part of what was dealt to its section. It keeps its percentage, and each link takes its exact share to its own target. A dead end hands back the rest, or keeps that too under `keep` (src/flow.stet has the rule). What's left is saved under the same clip, in a parcel to the section whose range has that clip. Passing credit along gives nothing to a clip that none of the section's links leads to.
-- **Dealing (1, 2, 9).** In a deal, the first k receivers get their weight's part, rounded down. Nothing is left over, and one that weighs 0 gets nothing. A step saves for each section just its part of what was handed back, and any part that the step's section had sent it and that's still pending.
-- **Unreached clips (9).** Within a step, clips that have no credit, and that the section's links lead to only from one another, gain no credit and no score.
-- **Settling (8).** If any credit is waiting at a section's clips, its sweeps raise their total score.
-- **Parcels (2).** A step reads each of its section's pending parcels once, and the commit ends just those. A delivered parcel never becomes pending again.
-- **Certain orders (3).** A step never saves a lower score for a clip than the one that it read. Each line of a ranking is labeled `certain` exactly when its gap to the next row exceeds the ledger's unsettled credit, and that row would still be lower if it kept it all, even with `--top`. If no score falls, no later ledger of the job reverses or ties such an order, with or without adjustments, so long as those stay the same.
-- **Adjusting (11, 12, 13).** Adjusting a section's scores drops just the clips at 0, and gives each of the others its percentage, rounded down. It fails just when a score is too large, and changes nothing if every clip is at 100. `rank` prints nothing until every section is adjusted, and writes no file but its sort's. A run's saved ranking has no adjustments.
-- **Saving (4).** A step changes the disk by one durable save of its own section's file, and in no other way. Only a step and the import save a section.
-- **The next section (5).** No section has more credit waiting than the one that a step works on, and no earlier one has as much.
-- **Files (6).** The bytes that a step saves hold its summary, scores and parcels, and a block that's unchanged reads back as it was written, unless the read fails. A job doesn't open if a section's file has another job's id, or if one is older than it was when the newest was saved.
-- **Memory (7).** While rows are added to a sort, it holds at most one batch of them.
+Each item is the proved part of the rules in NOTES.md that have those numbers. The *ledger* is the job's account of where its credit is. In a *sweep*, each of a section's clips takes a turn at passing credit on.
+- **Credit (1).** A step gives out exactly the credit that it took in, including division remainders and what dead ends hand back. So the ledger's kept, waiting and parceled credit always add up to the starting amount.
+- **Parcels (2).** A step reads each of its section's pending parcels once, and its commit ends just those. A delivered parcel never becomes pending again.
+- **Each clip's credit (1, 2).** A clip gets just what the parcels have for it, and its part of what was dealt to its section. At its turn, it keeps its percentage, and each link takes its exact share to its own target. A dead end hands back the rest, or keeps that too under `keep`. Credit that hasn't settled at a clip is saved for that same clip, in a parcel to its section. src/flow.stet has the rule.
+- **Dealing (1, 2, 9).** When credit is dealt by weight, the first k receivers together get their weight's part, rounded down. Nothing is left over, and one that weighs 0 gets nothing. A step sends each section just its part of what was handed back, plus any earlier part from the same sender that hasn't arrived yet.
+- **Unreached clips (9).** Sweeps give nothing to a group of clips that have no credit, if no other clip in the section links to them.
+- **Settling (8).** If credit is waiting at a section's clips, sweeping them raises their total score. That a step does sweep them, and for how long, is only tested.
+- **Certain orders (3).** A step never lowers a clip's score. A line is labeled `certain` exactly when its gap to the next clip exceeds the unsettled credit, and that clip would still be lower if it kept all of that credit. This holds with `--top` too. No later step reverses or ties those two clips, so long as any adjustments stay the same.
+- **Adjusting (11, 12, 13).** Adjusting a section's scores drops just the clips at 0, and gives each of the others its percentage, rounded down. It fails just when a score is too large, and changes nothing if every clip is at 100. A run's saved ranking has no adjustments.
+- **Saving (4).** A step changes the disk by one durable save of its own section's file, and in no other way.
+- **The next section (5).** A step works on the section with the most credit waiting, or on the first of those that tie.
+- **Files (6).** The bytes that a step saves hold its scores, its parcels and their summary. If they're unchanged and can be read, they read back as written. A job doesn't open if a section's file has another job's id. Nor does it if a section's file has been swapped for an older copy, so long as the latest step's file is still there.
+- **Memory (7).** While a sort takes in rows, it holds at most one batch of them. That a batch, or anything else, fits in memory is only tested.
 
 ### Where the proofs stop
 - They're about one step at a time. That the next step or command finds the file that this one saved rests on the file system, and is only tested.
-- They start from the graph, the sections' ranges, the weights and the starting credit that the import saved. Of the import, only the arithmetic of a deal is proved, and that the numbering of a section's clips keeps each link's target and weight.
-- They say where credit goes in each sweep, and that at most an eighth is left waiting, but not that the sweeps stop as soon as that's so.
-- They cover the scores that go into the ranking's sort, and the lines that are made from the rows that come out. The sort itself, the heading and the writing of those lines are only tested.
-- They don't cover how long a lock is held, or the syncing and tidying with which a run resumes.
-- They don't rule out a panic, or a step that refuses a sound job.
+- They start from what the import saved: the graph, its sections, the weights, the options and the starting credit. Of the import, only two things are proved: the arithmetic of dealing, and that numbering a section's clips keeps each link's target and weight.
+- They cover the scores that go into a ranking and each line's label, but not the ranking as a whole. That it shows every remaining clip once, with its score, in order and under the right heading, is only tested. So is all else that `rank` and `status` print.
+- They don't cover opening, locking or tidying a job, the sort's file, or saving ranking.tsv. So it's only tested that those leave the sections alone, and that `rank` and `status` change nothing in the job.
+- They don't rule out a panic, a long wait for a lock, or a step that refuses a sound job.
 
 ## What's checked at run time
 Every block that's read has to match its checksum, which is a CRC-32C, so it catches accidents and not forgery. Each parcel has to hold the amount that its sender listed, and name only clips that its section knows. A section's scores have to be for its own clips, and its clips in order. A section that's dealt credit has to have some weight. Whenever a job is opened, its sections have to be its own, be from one moment, and add up to the starting amount. Overflows and indexes are guarded.
 
 ## What's only tested
+Besides what's named above:
 - That the import, with its seeds, and the ranking's order and text are right, and that a job ends. These are compared with a plain model, and the final scores with a floating-point one.
-- That the adjustments' file is read as written, that an adjusted ranking has each remaining clip once, and that the job's files are the same afterward.
+- That the adjustments' file is read as written, and that nothing goes to standard output if it's refused or a score is too large.
 - That over a whole job, a clip that no weight reaches scores 0.
 - That a save is atomic, and that a job resumes from it. Kills, power cuts and disk faults are simulated at each file operation, and the built program is killed at random times.
 - That each import gets its own id, and that jobs from earlier releases resume, with the same answers.
