@@ -1100,3 +1100,38 @@ test "a run goes on while rank waits for its adjustments" with scenarios {
     expect process.stdout() == history().last()?.ranking([(1, 0)])
   })
 }
+
+test "a second file of adjustments or seeds is refused, and doesn't replace the first"
+    with scenarios {
+  with_example(() => {
+    write_file("down.txt", "1 0\n")
+    write_file("demote.txt", "2 50\n")
+    expect run_command("rank job --adjust down.txt --adjust demote.txt") == given_twice("--adjust")
+
+    write_file("a.txt", "1\n")
+    write_file("b.txt", "2\n")
+    expect run_command("init other links --seeds a.txt --seeds b.txt") == given_twice("--seeds")
+    expect run_command("status other") == refusal("there's no job in other")
+  })
+}
+
+fn given_twice(option: Str) -> CommandResult { refusal("{option} was given twice (see --help)", 2) }
+
+// The options come from the help, so this covers those that are added later.
+test "any option that's given twice is refused, and nothing changes" with scenarios {
+  command = each("init other links", "run job", "rank job")
+  joint = each(" ", "=")
+  with_job(() => {
+    write_file("1", "1 50\n")
+    untouched = files_in("job")
+    listed = run_command("{command} --help").stdout.lines().filter(line => line.starts_with("  --"))
+    expect not listed.is_empty()
+    for line in listed {
+      option = line.trim().cut(' ').0
+      value = if option == "--dead-ends" { "keep" } else { "1" }
+      expect run_command("{command} {option} {value} {option}{joint}{value}") == given_twice(option)
+    }
+
+    expect files_in("job") == untouched and not main_host().run_function(() => io.exists("other"))
+  })
+}
