@@ -17,6 +17,7 @@
 11. Adjusting changes nothing in the job: not its scores, its saved ranking or its later runs.
 12. A clip at 0 percent never appears in a ranking, and every other clip appears once, unless `--top` cuts it off.
 13. Without `--adjust`, or with every clip at 100, the ranking is the plain one. Without it, `rank` is as fast as it was before there were adjustments.
+14. No file that the command line names is ignored without a word.
 
 ## Other rules
 - A clip's kept part rounds up, and each link's share, which is in proportion to its TIMES, rounds down. What's left over waits at the clip. A clip may link to itself, and then isn't a dead end.

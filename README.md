@@ -74,7 +74,7 @@ The seeds are a file too, or `-` if LINKS isn't, and only `init` reads them. Eac
 
 The adjustments are a file or `-`. Each line is `CLIP PERCENT`, with PERCENT from 0 to 1000, and comments as in LINKS. A clip's score is shown as score × PERCENT ÷ 100, rounded down, and one above 2^63 - 1 is refused. A clip at 0 is left out, and an unlisted one is at 100. If a clip is listed twice, the later line wins, and one that isn't in the job is ignored.
 
-The exit code is 1 for a failure, 2 for a wrong command line, and 3 for a damaged job.
+The exit code is 1 for a failure, 2 for a wrong command line, and 3 for a damaged job. A command line is wrong if it gives any option twice.
 
 ## How it survives a kill
 A step loads the section with the most credit waiting, absorbs its parcels, and passes credit along. It commits by atomically replacing that section's one file, which has its scores, its outgoing parcels and the step's number. That number is the receipt: a parcel has been delivered if its receiver has had a later step than the one that sent it. So there's no log to replay, and nothing to delete. If a section runs again while a parcel of its own is still pending, that credit moves into the new parcel in the same commit. What dead ends hand back travels in the same parcels, as one amount for each section, which that section deals among its clips when it next runs.

@@ -148,7 +148,7 @@ fn status_text(plan: Plan, books: Ledger) -> Text {
 }
 
 fn main() -> u8 {
-  options = cli.read<Options>("scores") catch e { return cli.report(e) }
+  options = cli.read<Options>("scores", reject_repeats: true) catch e { return cli.report(e) }
   if reads_stdin_twice(options.command) {
     return cli.report(cli.invalid("scores", "LINKS and --seeds can't both be standard input"))
   }
