@@ -1135,3 +1135,19 @@ test "any option that's given twice is refused, and nothing changes" with scenar
     expect files_in("job") == untouched and not main_host().run_function(() => io.exists("other"))
   })
 }
+
+// Clips 1 and 2 have kept 1000 each, and clip 3 is about to.
+test "a first place isn't certain while a promoted clip further down could take it" with scenarios {
+  heading = "# step 2\n# start 3000\n# unsettled 1000\n# rank\tclip\tscore\tabove-next\n"
+  rest = "2\t2\t1000\tuncertain\n3\t3\t0\t-\n"
+  with_tool(() => {
+    options = "--credit 1000 --section-size 1 --dead-ends keep"
+    expect run_command("init job - {options}", input: "1\n2\n3\n") == CommandResult {}
+    expect run_command("run job --steps 2") == CommandResult {}
+    expect rank_adjusted([(1, 300), (3, 1000)], " --top 1").stdout
+      == "{heading}1\t1\t3000\tuncertain\n"
+    expect rank_adjusted([(1, 300), (3, 300)]).stdout == "{heading}1\t1\t3000\tuncertain\n{rest}"
+    expect rank_adjusted([(1, 300), (3, 299)]).stdout == "{heading}1\t1\t3000\tcertain\n{rest}"
+    expect rank_adjusted([(1, 300), (3, 0)], " --top 1").stdout == "{heading}1\t1\t3000\tcertain\n"
+  })
+}
