@@ -1073,7 +1073,9 @@ test "an adjusted ranking has each clip that remains, and no certain order is re
     for rows in earlier {
       expect rows.map(row => row.clip).sorted() == remaining
       for at, row in rows {
-        if row.label == "certain" { expect final[row.clip] > final[rows[at + 1].clip] }
+        if row.label == "certain" {
+          expect rows[at + 1..].all(below => final[row.clip] > final[below.clip])
+        }
       }
     }
   })
@@ -1149,5 +1151,36 @@ test "a first place isn't certain while a promoted clip further down could take 
     expect rank_adjusted([(1, 300), (3, 300)]).stdout == "{heading}1\t1\t3000\tuncertain\n{rest}"
     expect rank_adjusted([(1, 300), (3, 299)]).stdout == "{heading}1\t1\t3000\tcertain\n{rest}"
     expect rank_adjusted([(1, 300), (3, 0)], " --top 1").stdout == "{heading}1\t1\t3000\tcertain\n"
+  })
+}
+
+// This doesn't use the model. Credit that settles a whole clip's worth at a time makes for the
+// largest upsets, so these jobs have few links, and a section for each clip.
+test "if line N is certain, no later step changes which clips are the top N" (
+  targets: [FewClips?; 4],
+  weights: [Small; 4],
+  percents: [[credit.Percent; 4]; 4],
+) with scenarios {
+  input = List.filled_by(4, clip => {
+    if targets[clip] is some(next) { "{clip} {next}\n" } else { "{clip}\n" }
+  })
+
+  seeds = List.filled_by(4, clip => Seed { clip, weight: weights[clip] })
+  with_tool(() => {
+    options = "--credit 1000 --keep 80 --section-size 1 --dead-ends keep{seeds_option(seeds)}"
+    expect run_command("init job - {options}", input: input.join("")) == CommandResult {}
+    var promised = List.filled(percents.size, List<Set<Text>>())
+    for steps in [1, 1, 1, 1, 1, 1000] {
+      expect run_command("run job --steps {steps}") == CommandResult {}
+      for which, percent in percents {
+        adjusted_by = List.filled_by(4, clip => (Int(clip), Int(percent[clip])))
+        rows = rows_of(rank_adjusted(adjusted_by).stdout)
+        clips = rows.map(row => row.clip)
+        for top in promised[which] { expect Set.of(clips[..top.size]) == top }
+        for at, row in rows {
+          if row.label == "certain" { promised[which].push(Set.of(clips[..at + 1])) }
+        }
+      }
+    }
   })
 }

@@ -161,10 +161,12 @@ pub fn Model.ranking(self, adjustments: [(Int, Int)] = []) -> Text {
   remaining = @kept.keys().filter(clip => percents[clip] > 0)
   clips = remaining.sorted_by(clip => (-shown[clip], clip))
   for index, clip in clips {
+    stays_above = clips[index + 1..].all(below => {
+      (@kept[below] + @unsettled()) * percents[below] / 100 < shown[clip]
+    })
+
     label = match clips.get(index + 1) {
-      some(next) if (@kept[next] + @unsettled()) * percents[next] / 100 >= shown[clip] =>
-        "uncertain"
-      some(next) if shown[clip] > shown[next] + @unsettled() => "certain"
+      some(next) if shown[clip] > shown[next] + @unsettled() and stays_above => "certain"
       some(_) => "uncertain"
       none => "-"
     }

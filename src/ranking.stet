@@ -201,7 +201,8 @@ pub proof fn certain_order_outlasts_steps(
     <= later.summaries[lower].kept - now.summaries[lower].kept
 }
 
-// Nor does a clip catch up once both are adjusted, whatever their percentages.
+// Whatever the percentages, if clip `a` is certainly above the next one, `b`, then the clips down
+// to `a` all stay above all the others.
 pub proof fn adjusted_order_lasts(
   now: [Credit],
   later: [Credit],
@@ -210,6 +211,8 @@ pub proof fn adjusted_order_lasts(
   shown: [Credit],
   a: Size,
   b: Size,
+  upper: Size,
+  lower: Size,
 ) {
   require later.size == now.size, percents.size == now.size, shown.size == now.size
   require a < now.size, b < now.size
@@ -218,8 +221,10 @@ pub proof fn adjusted_order_lasts(
   }
 
   require later.sum() <= now.sum() + unsettled
+  require every score in shown { score >= shown[a] or score <= shown[b] }
+  require upper < now.size, shown[upper] >= shown[a], lower < now.size, shown[lower] <= shown[b]
   claim if order_label(shown[a], shown[b], unsettled, percents[b]) == "certain" {
-    later[a] * percents[a] / 100 > later[b] * percents[b] / 100
+    later[upper] * percents[upper] / 100 > later[lower] * percents[lower] / 100
   }
 }
 
