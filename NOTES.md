@@ -1,12 +1,12 @@
 # Notes
 
 ## Open questions
-- **Should an order be `certain` if a promoted clip could still reverse it?** The ticket for `--adjust` has the last column go by the adjusted scores. But a clip at 1000 can gain ten times the unsettled credit. In README.md's first job, `2 370` and `3 1000` show 5117 above 4850 at step 7, with 248 unsettled, and end as 5394 below 5400. So rule 3 is kept, and such an order is `uncertain`. That differs from the ticket only while credit is unsettled, and only just above a promoted clip.
+None.
 
 ## Rules that must always hold
 1. No credit is ever created or lost. Kept, waiting and parceled credit add up to exactly the starting amount, division remainders and what dead ends hand back included.
 2. Each parcel is absorbed once, and so is the handed-back credit that travels in it, whatever kills the job.
-3. An order is labeled certain only if the gap exceeds all the unsettled credit, so no later step reverses it. That goes for an adjusted ranking too, under the same adjustments.
+3. If line N is `certain`, no later step changes which clips are the top N, under the same adjustments. A line is `certain` exactly when its gap to the next clip exceeds the unsettled credit, and every clip ranked below it would still show a strictly lower score if it kept all of that credit. Clips that `--top` cuts off count, and those at 0 percent don't.
 4. A kill, a power cut or a full disk costs at most the step in progress. The job goes on to the same ranking as if nothing had happened.
 5. Each step works on the section with the most credit waiting.
 6. Damage to a job's files is reported when they're read, and never turns into a wrong ranking.
@@ -32,7 +32,6 @@
 - The credit that's waiting for a section includes the pending parcels to it, and all that was dealt to it. If sections tie, the one with the lowest clips goes first.
 - A step sweeps its section's clips in ascending order, until at most an eighth of the credit that was waiting is still waiting there. What was dealt to the section counts as having been waiting, and what's handed back doesn't count as still waiting.
 - Clips with equal scores are listed by ascending id, and their order is never certain. With `--top`, the last line is still compared with the clip after it.
-- An adjusted order is certain if the adjusted gap exceeds the unsettled credit, and the next clip would still be lower if it kept all of that credit. The label is only about those two, so a promoted clip further down may yet pass both.
 - A clip whose adjusted score rounds down to 0 is still ranked. An adjusted score above 2^63 - 1 is refused even with `--top 0`, and a bad line even if its clip is listed again or isn't in the job.
 - `rank` reads all of its adjustments before it looks at the job's files, so a slow pipe doesn't hold up a run.
 - ranking.tsv is as of the step that it names. A killed run leaves the earlier one.

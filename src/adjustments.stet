@@ -88,7 +88,7 @@ test adjust {
 }
 
 // Returns what a promoted clip's adjusted score would be if it kept all the unsettled credit.
-// Promoting never makes two scores equal, so the sort's rows needn't carry the original one.
+// Promoting never makes two scores equal, so the original one can be worked out.
 pub fn best_case(shown: Credit, percent: Percent, unsettled: Credit) -> i128 {
   require percent > 100
   claim every score: Credit {

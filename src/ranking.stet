@@ -1,8 +1,9 @@
 // Orders the clips by the credit that they've kept, and says which of those orders are certain.
 import io
 import ./adjustments { Adjustments }
-import ./credit { ClipId, Credit, Percent }
+import ./credit { ClipId, Credit }
 import ./ledger { Ledger }
+import ./rivals { Rival, Rivals }
 import ./section { Bundle }
 import ./sorter { Sorted }
 import ./store
@@ -13,7 +14,7 @@ pub type Ranking {
   start: Credit,
   unsettled: Credit,
   rows: Sorted<ClipId>,
-  adjusted_by: Adjustments,
+  rivals: Rivals,
 }
 
 data Entry { rank: Size, clip: ClipId, score: Credit }
@@ -26,7 +27,6 @@ pub fn gather(
   take adjusted_by: Adjustments = Adjustments {},
 ) -> Ranking {
   claim if succeeds { result.unsettled == ledger.pending_in(books.summaries) }
-  claim if succeeds { identical(result.adjusted_by, old adjusted_by) }
   claim never uses files except [files.read, sorter.Sorter.spill]
 
   // The rows are the scores that this ledger lists, each section's adjusted once.
@@ -53,26 +53,39 @@ pub fn gather(
       == Adjustments.apply.calls.sum(call => call.result?.clips.size else 0)
   }
 
-  var rows = sorter.new<ClipId>(folder)
+  // The rivals are the promoted clips of every section, with all the unsettled credit to gain.
+  claim if succeeds {
+    every score: Credit {
+      rivals.any_contests(result.rivals.ascending, score)
+        == any Adjustments.apply returned scores {
+          rivals.section_contests(scores, old adjusted_by, result.unsettled, score)
+        }
+    }
+  }
+
+  unsettled = books.unsettled()
+  var rows = sorter.new<ClipId>(folder), promoted = List<Rival>()
   for summary in books.summaries {
     scores = adjusted_by.apply(store.read_scores(folder, summary, held))
     for index, clip in scores.clips { rows.add(-scores.credits[index], clip) }
+    promoted.append(rivals.find(scores, adjusted_by, unsettled))
   }
 
+  _ = take adjusted_by  // This makes room to sort the rivals.
   Ranking {
     step: books.step,
     start: books.start,
-    unsettled: books.unsettled(),
+    unsettled,
     rows: rows.finish(),
-    adjusted_by,
+    rivals: Rivals(promoted),
   }
 }
 
 // Writes the first `top` clips, or all of them.
 pub fn Ranking.write(edit self, top: Int?, add: fn([u8]) fails io.Error) {
-  // Each row gets one line, in order. It's labeled by the very next row's score and percentage,
-  // even if `top` leaves that one out, and by all the unsettled credit.
-  claim before line(entry, next_score, unsettled, next_percent) {
+  // Each row gets one line, in order. It's labeled by the very next row's score, even if `top`
+  // leaves that one out, by all the unsettled credit, and by all the rivals.
+  claim before line(entry, next_score, unsettled, is_contested) {
     rows = Sorted<ClipId>.next.calls
     done = line.calls.size
     unsettled == old @unsettled
@@ -83,7 +96,7 @@ pub fn Ranking.write(edit self, top: Int?, add: fn([u8]) fails io.Error) {
       and entry.score == -row.key
       and rows[done + 1].result is some(next)
       and next_score == next.map(below => -below.key)
-      and if next is some(below) { next_percent == (old @adjusted_by).percent_for(below.value) }
+      and is_contested == rivals.any_contests((old @rivals).ascending, entry.score)
   }
 
   claim if succeeds {
@@ -98,48 +111,37 @@ pub fn Ranking.write(edit self, top: Int?, add: fn([u8]) fails io.Error) {
   while upcoming is some(row) and rank != top {
     invariant line.calls.size == rank and Sorted<ClipId>.next.calls.size == rank + 1
     invariant Sorted<ClipId>.next.calls[rank].result == some(upcoming)
+    invariant if upcoming is none { last Sorted<ClipId>.next returned none }
 
     rank += 1
     entry = Entry { rank, clip: row.value, score: -row.key }
     upcoming = @rows.next()
-    next_percent = if upcoming is some(next) { @adjusted_by.percent_for(next.value) } else { 100 }
-    add(line(entry, upcoming.map(next => -next.key), unsettled, next_percent))
+    add(line(entry, upcoming.map(next => -next.key), unsettled, @rivals.contest(entry.score)))
   }
 }
 
-fn line(entry: Entry, next_score: Credit?, unsettled: Credit, next_percent: Percent) -> Text {
+fn line(entry: Entry, next_score: Credit?, unsettled: Credit, is_contested: Bool) -> Text {
   claim result.starts_with("{entry.rank}\t{entry.clip}\t{entry.score}\t")
   claim result.ends_with("\tcertain\n")
-    == (order_label(entry.score, next_score, unsettled, next_percent) == "certain")
+    == (order_label(entry.score, next_score, unsettled, is_contested) == "certain")
 
-  label = order_label(entry.score, next_score, unsettled, next_percent)
+  label = order_label(entry.score, next_score, unsettled, is_contested)
   "{entry.rank}\t{entry.clip}\t{entry.score}\t{label}\n"
 }
 
-// The scores are adjusted ones, and `next_percent` is what the next one was adjusted by.
+// The scores are adjusted ones. A score is contested if a promoted clip below it could reach it.
 pub fn order_label(
   score: Credit,
   next_score: Credit?,
   unsettled: Credit,
-  next_percent: Percent = 100,
+  is_contested: Bool = false,
 ) -> Str {
-  claim if next_percent <= 100 {
-    (result == "certain") == (next_score is some(next) and score - next > unsettled)
-  }
-
-  // Whatever the next clip has kept, it would still be lower with all the unsettled credit too.
   claim if next_score is none { result == "-" }
-  claim every kept: Credit {
-    if next_score is some(next) and next == kept * next_percent / 100 {
-      (result == "certain")
-        == (score - next > unsettled and score > (kept + unsettled) * next_percent / 100)
-    }
-  }
+  claim (result == "certain")
+    == (next_score is some(next) and score - next > unsettled and not is_contested)
 
   next = next_score else return "-"
-  is_safe = score - next > unsettled
-    and (next_percent <= 100 or score > adjustments.best_case(next, next_percent, unsettled))
-  if is_safe { "certain" } else { "uncertain" }
+  if score - next > unsettled and not is_contested { "certain" } else { "uncertain" }
 }
 
 test order_label {
@@ -150,12 +152,7 @@ test order_label {
   10, none, 0 => "-"
 }
 
-// A score of 7 shows as 10 at 150%, and as 15 once it has gained 3.
-expect order_label(15, 10, 3, 150) == "uncertain" and order_label(16, 10, 3, 150) == "certain"
-
-// A demoted clip gains less, but the gap still has to exceed all the unsettled credit.
-expect order_label(13, 10, 3, 50) == "uncertain" and order_label(14, 10, 3, 50) == "certain"
-expect order_label(Int.max_value(), 0, 1 << 62, 1000) == "uncertain"
+expect order_label(15, 10, 3, is_contested: true) == "uncertain"
 
 // However the unsettled credit ends up, a clip never catches one that's certainly above it.
 pub proof fn certain_order_lasts(
@@ -201,31 +198,60 @@ pub proof fn certain_order_outlasts_steps(
     <= later.summaries[lower].kept - now.summaries[lower].kept
 }
 
-// Whatever the percentages, if clip `a` is certainly above the next one, `b`, then the clips down
-// to `a` all stay above all the others.
+// Whether `scores` are what a ranking shows of clips that have kept these amounts.
+spec fn are_adjusted(kept: [Credit], by: Adjustments, scores: Bundle) -> Bool {
+  kept.size == scores.clips.size and every i in 0..kept.size {
+    scores.credits[i] == kept[i] * by.percent_for(scores.clips[i]) / 100
+  }
+}
+
+// The label's rule, with no mention of rivals. `next` is the highest score below `score`.
+pub proof fn certain_means_out_of_reach(
+  now: [Credit],
+  unsettled: Credit,
+  by: Adjustments,
+  scores: Bundle,
+  score: Credit,
+  next: Credit,
+) {
+  require are_adjusted(now, by, scores)
+  require every other in scores.credits { other >= score or other <= next }
+
+  spec is_contested = rivals.section_contests(scores, by, unsettled, score)
+  claim (order_label(score, next, unsettled, is_contested) == "certain")
+    == (score - next > unsettled and every i in 0..now.size {
+      if scores.credits[i] < score {
+        (now[i] + unsettled) * by.percent_for(scores.clips[i]) / 100 < score
+      }
+    })
+}
+
+// Whatever the percentages, the clips down to a certain line all stay above all the others.
 pub proof fn adjusted_order_lasts(
   now: [Credit],
   later: [Credit],
   unsettled: Credit,
-  percents: [Percent],
-  shown: [Credit],
-  a: Size,
-  b: Size,
+  by: Adjustments,
+  scores: Bundle,
+  score: Credit,
+  next: Credit,
   upper: Size,
   lower: Size,
 ) {
-  require later.size == now.size, percents.size == now.size, shown.size == now.size
-  require a < now.size, b < now.size
-  require every i in 0..now.size {
-    later[i] >= now[i] and shown[i] == now[i] * percents[i] / 100
+  require are_adjusted(now, by, scores)
+  require every other in scores.credits { other >= score or other <= next }
+  require later.size == now.size, every i in 0..now.size { later[i] >= now[i] }
+  require later.sum() <= now.sum() + unsettled
+  require upper < now.size, scores.credits[upper] >= score
+  require lower < now.size, scores.credits[lower] <= next
+
+  spec is_contested = rivals.section_contests(scores, by, unsettled, score)
+  claim if order_label(score, next, unsettled, is_contested) == "certain" {
+    later[upper] * by.percent_for(scores.clips[upper]) / 100
+      > later[lower] * by.percent_for(scores.clips[lower]) / 100
   }
 
-  require later.sum() <= now.sum() + unsettled
-  require every score in shown { score >= shown[a] or score <= shown[b] }
-  require upper < now.size, shown[upper] >= shown[a], lower < now.size, shown[lower] <= shown[b]
-  claim if order_label(shown[a], shown[b], unsettled, percents[b]) == "certain" {
-    later[upper] * percents[upper] / 100 > later[lower] * percents[lower] / 100
-  }
+  certain_means_out_of_reach(now, unsettled, by, scores, score, next)
 }
 
 pub spec fn are_scores_of(books: Ledger, scores: [Bundle]) -> Bool {
