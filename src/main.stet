@@ -8,6 +8,7 @@ import ./credit { Credit, DeadEnds, KeepPercent }
 import ./importer
 import ./ledger { Ledger }
 import ./runner
+import ./sorter
 import ./store { Plan }
 import ./ranking
 
@@ -97,6 +98,9 @@ fn perform(command: Command) {
 fn print_ranking(folder: io.Folder, rank: Rank) {
   // Besides reading and locking the job, this only uses the sort's unnamed file.
   claim never uses files except [files.read, store.take_snapshot, ranking.gather]
+
+  // The top of a ranking doesn't need that file, however large the job.
+  claim if rank.top is some(top) and top <= 100_000 { sorter.Sorter.spill never called }
 
   // It ranks by the adjustments that it read, and by none without the option.
   claim before ranking.gather(_, _, _, given) {

@@ -77,6 +77,8 @@ pub fn lock_job(folder: io.Folder) -> io.Lock {
 pub type Snapshot { pub readonly files: List<io.File> = [], lock: io.Lock? = none }
 
 pub fn take_snapshot(folder: io.Folder, plan: Plan) -> Snapshot {
+  claim never uses files except [files.read, io.Folder.subfolder, io.Folder.lock]
+
   lock = folder.subfolder(sections_name).lock(shared: true)
   files = open_sections(folder, plan.starts.size) catch io.Error { reason: :too_many, .. } {
     return Snapshot { lock }
