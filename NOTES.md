@@ -18,6 +18,7 @@ None.
 12. A clip at 0 percent never appears in a ranking, and every other clip appears once, unless `--top` cuts it off.
 13. Without `--adjust`, or with every clip at 100, the ranking is the plain one. Without it, `rank` is as fast as it was before there were adjustments.
 14. No file that the command line names is ignored without a word.
+15. With `--top` up to 100,000, adjusted or not, `rank` needs no room or permission to write, however large the job. It prints the start of the whole ranking, and its memory doesn't grow with the number of clips.
 
 ## Other rules
 - A clip's kept part rounds up, and each link's share, which is in proportion to its TIMES, rounds down. What's left over waits at the clip. A clip may link to itself, and then isn't a dead end.
@@ -41,6 +42,6 @@ None.
 - An interrupted `init` starts over. `init` never replaces a job, even a damaged one. A folder with no graph is a damaged job if it has a ranking or a section that has had a step, and otherwise an interrupted `init`.
 - A command stays with the folder that it opened, even if that's moved or another job takes its path. JOB may be a symbolic link, but the job's own files and sections/ may not.
 - A second `run` or `init` on a busy job fails at once. `rank` and `status` make a run's next commit wait only while they open the sections' files, and the files that it replaces take up room until they've been read. If the limit on open files is too low for that, it waits for the whole reading.
-- `init`, and a ranking of over 2^20 clips, sort through an unnamed file in the job's folder, so they need room and permission to write there.
+- `init` sorts through an unnamed file in the job's folder. So does a ranking of over 2^20 clips, unless `--top` is at most 100,000. If `rank` can't write that file, it exits with 1, prints nothing on standard output, and says that `--top` would work.
 - After SIGINT or SIGTERM, a run finishes its step, saves the ranking, and ends by that signal. More of them don't hurry it, but SIGKILL is always safe.
 - In `status`, `delivered-parcels` counts only those that are still in their senders' files.

@@ -65,7 +65,7 @@ The order, `--top` and the last column go by the adjusted scores of the clips th
 |-|-|
 | `init JOB LINKS` | Makes a job in a new or empty folder. `--credit` is the starting credit for each clip (1000000000), `--keep` the percentage that a clip keeps (15), and `--section-size` the number of clips and links to load at a time (1000000). `--seeds FILE` deals the starting credit by weight. With `--dead-ends return`, the default, a dead end keeps its percentage and the rest is dealt by weight too. With `keep`, it keeps all that reaches it, as in jobs from earlier releases. |
 | `run JOB` | Starts or resumes the job, and saves JOB/ranking.tsv when it stops. That's when all credit has settled, when at most `--until N` is unsettled, after `--steps N`, or at SIGINT or SIGTERM. |
-| `rank JOB` | Prints the ranking so far, or its `--top N`, even during a run. `--adjust FILE` promotes, demotes or leaves out clips. |
+| `rank JOB` | Prints the ranking so far, or its `--top N`, even during a run. `--adjust FILE` promotes, demotes or leaves out clips. With `--top` up to 100,000, it needs no room or permission to write. A longer ranking of over 2^20 clips sorts through a file in JOB, and fails if it can't. |
 | `status JOB` | Prints the credit that's kept, waiting and parceled, even during a run. |
 
 LINKS is a file, or `-` for standard input. Each line is `CLIP NEXT TIMES`, `CLIP NEXT` (once) or just `CLIP`, in any order. Clips are numbers from 0 to 2^63 - 1. Repeated links add up, and blank lines and those that start with `#` are skipped.
@@ -84,7 +84,7 @@ With 10 million clips and 100 million links, `init` took 38 s and 120 MB of memo
 
 Besides one section, a run holds about 70 bytes for each pair of sections that a parcel joins, and each step looks through them. Under `return`, every section with a dead end sends a parcel to every section with weight, so 1,000 sections can take 76 MB, and 24 ms a step. Raise `--section-size` if there would be more than that. Small sections are slow in any case: under `keep`, 3 million links settle in 6 s as 4 sections, and in a minute as 330.
 
-The links and the seeds may be larger than memory, but one clip's links have to fit (12 million take 600 MB), and so does one line of either file. The adjustments have to fit too. Ranking 10 million clips took 1 s and 50 MB, and 7 s and 550 MB with an adjustment for every one.
+The links and the seeds may be larger than memory, but one clip's links have to fit (12 million take 600 MB), and so does one line of either file. The adjustments have to fit too. Ranking 10 million clips took 1 s and 50 MB, and 7 s and 550 MB with an adjustment for every one. With `--top 100000`, it took 0.4 s and 22 MB. That memory depends on the sections, as above, and on the adjustments, but not on the number of clips.
 
 ## What's proved
 Each item is the proved part of the rules in NOTES.md that have those numbers. The *ledger* is the job's account of where its credit is. In a *sweep*, each of a section's clips takes a turn at passing credit on.
@@ -96,6 +96,7 @@ Each item is the proved part of the rules in NOTES.md that have those numbers. T
 - **Settling (8).** If credit is waiting at a section's clips, sweeping them raises their total score. That a step does sweep them, and for how long, is only tested.
 - **Certain orders (3).** A step never lowers a clip's score. A line is labeled `certain` exactly when its gap to the next clip exceeds the unsettled credit, and every clip with a lower score would still be lower if it kept all of that credit. This holds with `--top` too. After any later step, the clips down to that line are all still above all the others, so long as any adjustments stay the same. Both rest on the lines being in order, which is only tested.
 - **Adjusting (11, 12, 13).** Adjusting a section's scores drops just the clips at 0, and gives each of the others its percentage, rounded down. It fails just when a score is too large, and changes nothing if every clip is at 100. A run's saved ranking has no adjustments.
+- **The top of a ranking (15).** With `--top` up to 100,000, `rank` only opens, locks and reads files, once it has opened the job's folder.
 - **Saving (4).** A step changes the disk by one durable save of its own section's file, and in no other way.
 - **The next section (5).** A step works on the section with the most credit waiting, or on the first of those that tie.
 - **Files (6).** The bytes that a step saves hold its scores, its parcels and their summary. If they're unchanged and can be read, they read back as written. A job doesn't open if a section's file has another job's id. Nor does it if a section's file has been swapped for an older copy, so long as the latest step's file is still there.
@@ -118,5 +119,6 @@ Besides what's named above:
 - That over a whole job, a clip that no weight reaches scores 0.
 - That a save is atomic, and that a job resumes from it. Kills, power cuts and disk faults are simulated at each file operation, and the built program is killed at random times.
 - That each import gets its own id, and that jobs from earlier releases resume, with the same answers.
+- That `--top` gives the start of the whole ranking, in memory that doesn't grow with the clips, and what a longer ranking says if it can't write.
 - That a command stays with its job if the folder is moved, and that `rank` doesn't hold up a run.
 - Commands that run at once, signals, the reports of damaged or lost files, and memory on 20 million links and on 15 million lines of seeds.

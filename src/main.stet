@@ -103,7 +103,7 @@ fn print_ranking(folder: io.Folder, rank: Rank) {
   claim if rank.top is some(top) and top <= 100_000 { sorter.Sorter.spill never called }
 
   // It ranks by the adjustments that it read, and by none without the option.
-  claim before ranking.gather(_, _, _, given) {
+  claim before ranking.gather(_, _, _, given, _) {
     if rank.adjust is none {
       given.percents.is_empty()
     } else {
@@ -121,10 +121,13 @@ fn print_ranking(folder: io.Folder, rank: Rank) {
   }
 
   var ranked = inspect(folder, (_, books, held) => {
-    ranking.gather(folder, books, held, replace(edit adjusted_by, Adjustments {}))
-  })
+    ranking.gather(folder, books, held, replace(edit adjusted_by, Adjustments {}), rank.top)
+  }) catch ranking.SortFailed(e) {
+    advice: LogLine = "--top {ranking.max_top_in_memory} or less would work"
+    fail error.other("{e.cause}. A ranking this long has to write there, but {advice}")
+  }
 
-  io.with_stdout(add => ranked.write(rank.top, add))
+  io.with_stdout(add => ranked.write(add))
 }
 
 // Looks at a job that may be running. Print afterward, so that a slow pipe can't keep the snapshot.
@@ -161,6 +164,7 @@ fn main() -> u8 {
     return match failure {
       io.Error(e) => io.report(1, "scores: {e}")
       error.Error(e) => io.report(1, "scores: {e}")
+      ranking.SortFailed(e) => io.report(1, "scores: {e.cause}")
       Damaged(e) => io.report(3, "scores: the job is damaged: {e.problem}")
     }
   }

@@ -8,26 +8,38 @@ import ./section { Bundle }
 import ./sorter { Sorted }
 import ./store
 
-// Each row's key is its clip's adjusted score, negated so that the highest comes first.
+// A ranking of at most this many clips is sorted in memory, however large the job.
+pub const max_top_in_memory = 100_000
+
+// Each row's key is its clip's adjusted score, negated so that the highest comes first. If there's
+// a `top`, the rows go at least one past it, where there's a clip to compare its last line with.
 pub type Ranking {
   step: Size,
   start: Credit,
   unsettled: Credit,
+  top: Size?,
   rows: Sorted<ClipId>,
   rivals: Rivals,
 }
 
 data Entry { rank: Size, clip: ClipId, score: Credit }
 
-// Reads all the scores. After this, the ranking doesn't need the sections' files.
+// The sort couldn't use its file.
+pub data SortFailed { cause: io.Error }
+
+// Reads all the scores, to rank the first `top` clips or all of them. After this, the ranking
+// doesn't need the sections' files, and doesn't write to the job's folder.
 pub fn gather(
   folder: io.Folder,
   books: Ledger,
   held: [io.File] = [],
   take adjusted_by: Adjustments = Adjustments {},
+  top: Size? = none,
 ) -> Ranking {
+  claim if succeeds { result.top == top }
   claim if succeeds { result.unsettled == ledger.pending_in(books.summaries) }
   claim never uses files except [files.read, sorter.Sorter.spill]
+  claim if top is some(count) and count <= max_top_in_memory { sorter.Sorter.spill never called }
 
   // The rows are the scores that this ledger lists, each section's adjusted once.
   claim before store.read_scores(_, summary) {
@@ -64,10 +76,18 @@ pub fn gather(
   }
 
   unsettled = books.unsettled()
-  var rows = sorter.new<ClipId>(folder), promoted = List<Rival>()
+  var rows = match top {
+    some(count) if count <= max_top_in_memory => sorter.first<ClipId>(folder, count + 1)
+    else => sorter.new<ClipId>(folder)
+  }
+
+  var promoted = List<Rival>()
   for summary in books.summaries {
     scores = adjusted_by.apply(store.read_scores(folder, summary, held))
-    for index, clip in scores.clips { rows.add(-scores.credits[index], clip) }
+    for index, clip in scores.clips {
+      rows.add(-scores.credits[index], clip) catch cause { fail SortFailed { cause } }
+    }
+
     promoted.append(rivals.find(scores, adjusted_by, unsettled))
   }
 
@@ -76,13 +96,13 @@ pub fn gather(
     step: books.step,
     start: books.start,
     unsettled,
-    rows: rows.finish(),
+    top,
+    rows: rows.finish() catch io.Error(cause) { fail SortFailed { cause } },
     rivals: Rivals(promoted),
   }
 }
 
-// Writes the first `top` clips, or all of them.
-pub fn Ranking.write(edit self, top: Int?, add: fn([u8]) fails io.Error) {
+pub fn Ranking.write(edit self, add: fn([u8]) fails io.Error) {
   // Each row gets one line, in order. It's labeled by the very next row's score, even if `top`
   // leaves that one out, by all the unsettled credit, and by all the rivals.
   claim before line(entry, next_score, unsettled, is_contested) {
@@ -100,7 +120,7 @@ pub fn Ranking.write(edit self, top: Int?, add: fn([u8]) fails io.Error) {
   }
 
   claim if succeeds {
-    line.calls.size == top or last Sorted<ClipId>.next returned none
+    line.calls.size == old @top or last Sorted<ClipId>.next returned none
   }
 
   unsettled = @unsettled
@@ -108,7 +128,7 @@ pub fn Ranking.write(edit self, top: Int?, add: fn([u8]) fails io.Error) {
   add("# rank\tclip\tscore\tabove-next\n")
 
   var upcoming = @rows.next(), rank = 0
-  while upcoming is some(row) and rank != top {
+  while upcoming is some(row) and rank != @top {
     invariant line.calls.size == rank and Sorted<ClipId>.next.calls.size == rank + 1
     invariant Sorted<ClipId>.next.calls[rank].result == some(upcoming)
     invariant if upcoming is none { last Sorted<ClipId>.next returned none }

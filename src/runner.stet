@@ -31,8 +31,10 @@ pub fn run(folder: io.Folder, goal: Goal) -> unix.SignalKind? {
     save_ranking,
   ]
 
-  // The saved ranking is never an adjusted one.
-  claim before ranking.gather(_, _, _, adjusted_by) { adjusted_by.percents.is_empty() }
+  // The saved ranking is never adjusted or cut off.
+  claim before ranking.gather(_, _, _, adjusted_by, top) {
+    adjusted_by.percents.is_empty() and top is none
+  }
 
   sockets.receive_signals([:int, :term], signals => {
     plan = store.read_plan(folder)
@@ -52,7 +54,7 @@ pub fn run(folder: io.Folder, goal: Goal) -> unix.SignalKind? {
 }
 
 fn save_ranking(folder: io.Folder, take ranked: ranking.Ranking) {
-  folder.save_with(store.ranking_name, add => ranked.write(none, add))
+  folder.save_with(store.ranking_name, add => ranked.write(add))
 }
 
 fn step(folder: io.Folder, plan: Plan, edit books: Ledger, index: Size) {

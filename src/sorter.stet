@@ -1,5 +1,6 @@
 // Sorts more rows than fit in memory. Each full batch is sorted and written to a file as one run,
 // and the runs are merged at the end. The file has no name, so a kill doesn't leave it behind.
+// If only the first few rows are wanted, a full batch is cut down to those, and there's no file.
 import bytes { Bytes }
 import clock { random_id }
 import io
@@ -21,6 +22,7 @@ type Run<T> { unread: List<Place>, rows: List<Row<T>> = [] }
 pub type Sorter<T> {
   folder: read io.Folder,
   batch_size: Size,
+  pub readonly wanted: Size? = none,
   batch: List<Row<T>> = [],
   file: io.File? = none,
   writer: blocks.Writer,
@@ -29,6 +31,7 @@ pub type Sorter<T> {
   // However many rows are added, at most one batch of them is in memory.
   claim 0 < @batch_size and @batch.size <= @batch_size
   claim @writer.output.is_empty() and every run in @runs { run.rows.is_empty() }
+  claim if @wanted is some(count) { count < @batch_size and @file is none }
 
 // The file is made in `folder`, and only if there are more than `batch_size` rows.
 pub fn new<T>(folder: io.Folder, batch_size: Size = 1 << 20) -> Sorter<T> {
@@ -37,12 +40,30 @@ pub fn new<T>(folder: io.Folder, batch_size: Size = 1 << 20) -> Sorter<T> {
   Sorter { folder, batch_size, writer: blocks.Writer() }
 }
 
+// Gives out only the first `count` rows, and never writes. It holds `spare` more between two cuts.
+pub fn first<T>(folder: io.Folder, count: Size, spare: Size = 1 << 17) -> Sorter<T> {
+  require spare > 0
+
+  Sorter { folder, batch_size: count + spare, wanted: count, writer: blocks.Writer() }
+}
+
 pub fn Sorter.add<T: Bytes<bytes.Anywhere> + Plain>(edit self, key: Int, take value: T) {
-  if @batch.size == @batch_size { @spill() }
+  if @batch.size == @batch_size {
+    if @wanted is none { @spill() } else { @sort_batch() }
+  }
+
   @batch.push(Row { key, value })
 }
 
+// Also drops the rows that aren't wanted.
+fn Sorter.sort_batch<T: Plain>(edit self) {
+  @batch.sort_by_int(row => row.key)
+  if @wanted is some(count) { @batch.truncate(count) }
+}
+
 fn Sorter.spill<T: Bytes<bytes.Anywhere> + Plain>(edit self) {
+  require @wanted is none
+
   if @file is none { @file = create_unnamed(@folder) }
   file = @file else panic("the file was just made")
 
@@ -67,7 +88,7 @@ pub type Sorted<T> { file: io.File?, runs: List<Run<T>>, heads: Heap<(Int, Int)>
 
 pub fn Sorter.finish<T: Bytes<bytes.Anywhere> + Plain>(take self) -> Sorted<T> {
   if @file is none {
-    @batch.sort_by_int(row => row.key)
+    @sort_batch()
     @batch.reverse()
     @runs.push(Run { unread: [], rows: replace(edit @batch, []) })
   } else {

@@ -40,3 +40,26 @@ test "whatever the disk does, the rows are all sorted or a failure is reported" 
   keys: List<Int> = [5, 3, 8, 3, 1, 9, 2]
   simulate(() => check_sorts(keys, 2) catch io.Error(_) {})
 }
+
+type Count = Size where it <= 6
+
+test "the first rows are those of a whole sort, and need no room on the disk" (
+  keys: List<Int>,
+  count: Count,
+  spare: BatchSize,
+  has_ties: Bool,
+) {
+  Fs.free_bytes = 0
+  folder = io.Folder.open_to_edit(".")
+  var sorter = first<Int>(folder, count, spare), rows = List<Row<Int>>(), found = List<Row<Int>>()
+  for value, drawn in keys {
+    key = if has_ties { drawn % 3 } else { drawn }
+    sorter.add(key, value)
+    rows.push(Row { key, value })
+  }
+
+  var sorted = sorter.finish()
+  while sorted.next() is some(row) { found.push(row) }
+  expect found == rows.sorted_by(row => (row.key, row.value)).first_items(count)
+  expect Fs.changes_tried == 0
+}

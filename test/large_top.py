@@ -3,6 +3,7 @@
 import os
 import resource
 import subprocess
+import sys
 from pathlib import Path
 
 PROGRAM = os.environ["PROGRAM"]
@@ -38,12 +39,46 @@ def check_tops(*options):
     return whole
 
 
-# A few clips stand out, and very many tie.
-links = "".join(f"{clip} {CLIPS // (clip + 1) * 7919 % CLIPS}\n" for clip in range(CLIPS))
-command = [PROGRAM, "init", "job", "-", "--section-size", "50000", "--dead-ends", "keep"]
-subprocess.run([*command, "--keep", "90"], input=links, text=True, check=True)
-subprocess.run([PROGRAM, "run", "job", "--until", str(CLIPS * 10**7)], check=True)
-Path("adjust").write_text("".join(f"{clip} {percent}\n" for clip, percent in PERCENTS.items()))
+def check_labels(plain, adjusted):
+    """Works out each label from the clips below it. Some have to turn on more than the gap."""
+    unsettled = int(plain[2].split()[-1])
+    kept = {int(clip): int(score) for _, clip, score, _ in map(str.split, plain[4:])}
+    next_score, best_below, kinds = None, 0, set()
+    for _, clip, score, label in map(str.split, reversed(adjusted[4:])):
+        clip, score = int(clip), int(score)
+        if next_score is not None:
+            kind = (score - next_score > unsettled, score > best_below)
+            assert label == ("certain" if all(kind) else "uncertain")
+            kinds.add(kind)
+        next_score = score
+        best_below = max(best_below, (kept[clip] + unsettled) * PERCENTS.get(clip, 100) // 100)
+    assert {(True, True), (True, False)} <= kinds
 
-plain = check_tops()
-adjusted = check_tops("--adjust", "adjust")
+
+def megabytes_for_top(job):
+    """A child's peak includes its parent's, so this asks a new and small Python to start it."""
+    measure = (
+        "import resource, subprocess, sys;"
+        "subprocess.run(sys.argv[1:], stdout=subprocess.DEVNULL, check=True);"
+        "print(resource.getrusage(resource.RUSAGE_CHILDREN).ru_maxrss // 1024)"
+    )
+    command = [PROGRAM, "rank", job, "--top", str(LONGEST), "--adjust", "adjust"]
+    return int(subprocess.check_output([sys.executable, "-c", measure, *command]))
+
+
+def make_job(job, clips):
+    """A few clips stand out, and very many tie."""
+    links = "".join(f"{clip} {clips // (clip + 1) * 7919 % clips}\n" for clip in range(clips))
+    options = ["--section-size", "50000", "--keep", "90"]
+    subprocess.run([PROGRAM, "init", job, "-", *options], input=links, text=True, check=True)
+    subprocess.run([PROGRAM, "run", job, "--until", str(clips * 10**5)], check=True)
+
+
+Path("adjust").write_text("".join(f"{clip} {percent}\n" for clip, percent in PERCENTS.items()))
+make_job("job", CLIPS)
+check_labels(check_tops(), check_tops("--adjust", "adjust"))
+
+make_job("quarter", CLIPS // 4)
+large, small = megabytes_for_top("job"), megabytes_for_top("quarter")
+print(f"peak memory: {large} MB, and {small} MB for a quarter of the clips")
+assert large <= small + 4
