@@ -1,5 +1,5 @@
 #!/bin/sh
-# Runs the built program, $PROGRAM, on README.md's examples. It starts in an empty folder.
+# Runs the built program, $PROGRAM, on README.md's examples and a pipe. It starts in an empty folder.
 set -eu
 
 printf '1 2 3\n1 3\n2 1\n3 1\n4 2\n' > links.txt
@@ -42,3 +42,11 @@ tr ' ' '\t' >> expected <<END
 3 4 0 -
 END
 diff expected adjusted
+
+# One pipe can't give both the links and the seeds.
+for inputs in '- --seeds /dev/stdin' '/dev/stdin --seeds -'; do
+  code=0
+  printf '1 2\n2 1\n' | "$PROGRAM" init piped $inputs || code=$?
+  test "$code" = 2
+  test ! -e piped
+done
