@@ -70,11 +70,11 @@ The order, `--top` and the last column go by the adjusted scores of the clips th
 
 LINKS is a file, or `-` for standard input. Each line is `CLIP NEXT TIMES`, `CLIP NEXT` (once) or just `CLIP`, in any order. Clips are numbers from 0 to 2^63 - 1. Repeated links add up, and blank lines and those that start with `#` are skipped.
 
-The seeds are a file too, or `-` if LINKS isn't, and only `init` reads them. Each line is `CLIP WEIGHT` or just `CLIP` (weight 1), with order, repeats and comments as in LINKS. The weights have to add up to between 1 and 2^63 - 1. An unlisted clip weighs 0, and a clip that's only in the seeds joins the job. Without seeds, every clip weighs 1.
+The seeds are a file too, or `-` if LINKS isn't, and only `init` reads them. One ordinary file can be both, but one pipe can't, under any names. Each line is `CLIP WEIGHT` or just `CLIP` (weight 1), with order, repeats and comments as in LINKS. The weights have to add up to between 1 and 2^63 - 1. An unlisted clip weighs 0, and a clip that's only in the seeds joins the job. Without seeds, every clip weighs 1.
 
 The adjustments are a file or `-`. Each line is `CLIP PERCENT`, with PERCENT from 0 to 1000, and comments as in LINKS. A clip's score is shown as score × PERCENT ÷ 100, rounded down, and one above 2^63 - 1 is refused. A clip at 0 is left out, and an unlisted one is at 100. If a clip is listed twice, the later line wins, and one that isn't in the job is ignored.
 
-The exit code is 1 for a failure, 2 for a wrong command line, and 3 for a damaged job. A command line is wrong if it gives any option twice.
+The exit code is 1 for a failure, 2 for a wrong command line, and 3 for a damaged job. A command line is wrong if it gives any option twice, or one pipe as both LINKS and the seeds.
 
 ## How it survives a kill
 A step loads the section with the most credit waiting, absorbs its parcels, and passes credit along. It commits by atomically replacing that section's one file, which has its scores, its outgoing parcels and the step's number. That number is the receipt: a parcel has been delivered if its receiver has had a later step than the one that sent it. So there's no log to replay, and nothing to delete. If a section runs again while a parcel of its own is still pending, that credit moves into the new parcel in the same commit. What dead ends hand back travels in the same parcels, as one amount for each section, which that section deals among its clips when it next runs.
@@ -120,5 +120,6 @@ Besides what's named above:
 - That a save is atomic, and that a job resumes from it. Kills, power cuts and disk faults are simulated at each file operation, and the built program is killed at random times.
 - That each import gets its own id, and that jobs from earlier releases resume, with the same answers.
 - That `--top` gives the start of the whole ranking, in memory that doesn't grow with the clips, and what a longer ranking says if it can't write.
+- That a repeated option is refused, and so is one pipe for both of `init`'s inputs.
 - That a command stays with its job if the folder is moved, and that `rank` doesn't hold up a run.
 - Commands that run at once, signals, the reports of damaged or lost files, and memory on 20 million links and on 15 million lines of seeds.

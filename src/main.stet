@@ -62,26 +62,40 @@ Init is cli.Cli {
 
 Rank is cli.Cli { adjust as "--adjust FILE" }
 
-fn reads_stdin_twice(command: Command) -> Bool {
-  command is :init(_, links, init)
-    and links.file() is none
-    and init.seeds is some(seeds)
-    and seeds.file() is none
+// The seeds are read first, and would leave nothing of a shared stream for the links. A path is
+// none for `-`.
+fn refuse_shared_stream(links: Path?, seeds: Path?) {
+  is_shared = match (links, seeds) {
+    (none, none) => fail cli.invalid("scores", "LINKS and --seeds can't both be standard input")
+    (some(named), none) | (none, some(named)) => is_same_pipe(named, "/dev/stdin")
+    (some(first), some(second)) => is_same_pipe(first, second)
+  }
+
+  if is_shared {
+    fail cli.invalid("scores", "LINKS and --seeds can't be the same pipe")
+  }
+}
+
+fn is_same_pipe(first: Path, second: Path) -> Bool {
+  io.stat(first)?.kind == :pipe and io.is_same_file(first, second)
 }
 
 fn perform(command: Command) {
   match command {
-    :init(job, links, init) => importer.create_job(
-      job.path(),
-      io.reader_or_stdin(links.path()),
-      importer.Settings {
-        credit_per_clip: init.credit,
-        keep_percent: init.keep,
-        section_size: init.section_size,
-        dead_ends: init.dead_ends,
-      },
-      if init.seeds is some(seeds) { io.reader_or_stdin(seeds.path()) } else { none },
-    )
+    :init(job, links, init) => {
+      if init.seeds is some(seeds) { refuse_shared_stream(links.path(), seeds.path()) }
+      importer.create_job(
+        job.path(),
+        io.reader_or_stdin(links.path()),
+        importer.Settings {
+          credit_per_clip: init.credit,
+          keep_percent: init.keep,
+          section_size: init.section_size,
+          dead_ends: init.dead_ends,
+        },
+        if init.seeds is some(seeds) { io.reader_or_stdin(seeds.path()) } else { none },
+      )
+    }
     :run(job, run) => {
       folder = store.open_folder(job.path())
       received = runner.run(folder, runner.Goal { until: run.until, steps: run.steps })
@@ -156,12 +170,9 @@ fn status_text(plan: Plan, books: Ledger) -> Text {
 
 fn main() -> u8 {
   options = cli.read<Options>("scores", reject_repeats: true) catch e { return cli.report(e) }
-  if reads_stdin_twice(options.command) {
-    return cli.report(cli.invalid("scores", "LINKS and --seeds can't both be standard input"))
-  }
-
   perform(options.command) catch failure {
     return match failure {
+      cli.Error(e) => cli.report(e)
       io.Error(e) => io.report(1, "scores: {e}")
       error.Error(e) => io.report(1, "scores: {e}")
       ranking.SortFailed(e) => io.report(1, "scores: {e.cause}")
