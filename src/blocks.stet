@@ -7,6 +7,9 @@ import io
 
 const trailer_size = 12
 
+// The most that's read at once on the word of a size that may be damaged.
+const max_unchecked_size = 1 << 16
+
 // Where a block is in its file.
 pub data Place is Bytes { at: Size, size: Size, checksum: u32 }
 
@@ -94,6 +97,18 @@ pub fn read_index<T: Bytes<bytes.Anywhere> + Owned>(file: io.File) -> T {
     every index: T {
       if bytes.is_lossless<T>() and io.holds(file.name, contents) and has_index(contents, index) {
         fails io.Error or (succeeds and bytes.is_copy(some(result), index))
+      }
+    }
+  }
+
+  // Nothing vouches for the trailer. So a large read is only of bytes that have its checksum.
+  claim never uses files except [io.File.size, io.File.read_exact]
+  claim before io.File.read_exact(_, at, size) {
+    every contents: List<u8> {
+      if size > max_unchecked_size and io.holds(file.name, contents) {
+        0 <= at
+          and at + size == contents.size - trailer_size
+          and crc.crc32c_of(0, contents[at..at + size]) == contents.load_le32(contents.size - 4)
       }
     }
   }

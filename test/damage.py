@@ -1,11 +1,13 @@
 #!/usr/bin/env python3
 """Checks that reporting damage takes no more memory than the command does on the sound job."""
+import glob
 import os
 import subprocess
 
 PROGRAM = os.environ["PROGRAM"]
 CLIPS = 100_000
 SLACK_MEGABYTES = 2
+TAIL = 16  # Bytes, of which the last 12 are the trailer.
 
 
 def measure(command):
@@ -17,10 +19,26 @@ def measure(command):
     return process.returncode, usage.ru_maxrss / 1024
 
 
-def flip(path, from_end, bit):
-    with open(path, "r+b") as file:
-        at = file.seek(bit // 8 - from_end, os.SEEK_END)
-        os.pwrite(file.fileno(), bytes([os.pread(file.fileno(), 1, at)[0] ^ 1 << bit % 8]), at)
+def check_file(path, commands):
+    """All other sizes in a file have a checksum, so this damages its end, which has the first."""
+    sound = [measure(command)[1] for command in commands]
+    with open(path, "r+b", buffering=0) as file:
+        start = file.seek(-TAIL, os.SEEK_END)
+        tail = file.read()
+        number = int.from_bytes(tail, "little")
+        flipped = [(number ^ 1 << bit).to_bytes(TAIL, "little") for bit in range(TAIL * 8)]
+        cut = [tail[:size] for size in range(TAIL)]
+        padded = [tail + bytes(size) for size in range(1, TAIL)]
+        whole_file = tail[:-12] + (start + TAIL - 12).to_bytes(8, "little") + tail[-4:]
+        for damaged in [*flipped, *cut, *padded, whole_file]:
+            file.truncate(start)
+            os.pwrite(file.fileno(), damaged, start)
+            for command, usual in zip(commands, sound):
+                code, megabytes = measure(command)
+                assert code == 3, (path, damaged, command, code)
+                assert megabytes < usual + SLACK_MEGABYTES, (path, command, usual, megabytes)
+        file.truncate(start)
+        os.pwrite(file.fileno(), tail, start)
 
 
 # Each clip links to 30 that no other does, so the graph's file has over 2^26 bytes.
@@ -29,8 +47,6 @@ with subprocess.Popen([PROGRAM, "init", "job", "-"], stdin=subprocess.PIPE, text
         process.stdin.write("".join([f"{clip} {(clip * 30 + n + 1) << 40}\n" for n in range(30)]))
 assert process.returncode == 0 and os.path.getsize("job/graph") > 1 << 26
 
-code, sound = measure(["status", "job"])
-assert code == 0
-flip("job/graph", 12, 26)
-code, damaged = measure(["status", "job"])
-assert code == 3 and damaged < sound + SLACK_MEGABYTES, (code, sound, damaged)
+readers = [["status", "job"], ["rank", "job", "--top", "1"], ["run", "job", "--steps", "0"]]
+check_file("job/graph", [*readers, ["init", "job", os.devnull]])
+check_file(max(glob.glob("job/sections/*"), key=os.path.getsize), readers)
