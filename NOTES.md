@@ -9,7 +9,7 @@ None.
 3. If line N is `certain`, no later step changes which clips are the top N, under the same adjustments. A line is `certain` exactly when its gap to the next clip exceeds the unsettled credit, and every clip ranked below it would still show a strictly lower score if it kept all of that credit. Clips that `--top` cuts off count, and those at 0 percent don't.
 4. A kill, a power cut or a full disk costs at most the step in progress. The job goes on to the same ranking as if nothing had happened.
 5. Each step works on the section with the most credit waiting.
-6. Damage to a job's files is reported when they're read, and never turns into a wrong ranking.
+6. Damage to a job's files is reported with 3 by each command that reads it, in about the memory that the command needs on the sound job, and never turns into a wrong ranking.
 7. Neither the graph nor the seeds have to fit in memory, whether they're being imported, run or ranked. No step takes work for every clip in the job.
 8. Every job settles completely.
 9. A clip that weighs 0, and that no chain of links reaches from a clip with weight, always scores 0.

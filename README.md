@@ -100,7 +100,7 @@ Each item is the proved part of the rules in NOTES.md that have those numbers. T
 - **Saving (4).** A step changes the disk by one durable save of its own section's file, and in no other way.
 - **The next section (5).** A step works on the section with the most credit waiting, or on the first of those that tie.
 - **Files (6).** The bytes that a step saves hold its scores, its parcels and their summary. If they're unchanged and can be read, they read back as written. A job doesn't open if a section's file has another job's id. Nor does it if a section's file has been swapped for an older copy, so long as the latest step's file is still there.
-- **Memory (7).** While a sort takes in rows, it holds at most one batch of them. That a batch, or anything else, fits in memory is only tested.
+- **Memory (7).** While a sort takes in rows, it holds at most one batch of them. The size at the end of a file may be damaged, so no more than 64 KB is read at once on its word until those bytes have matched their checksum. That a batch, or anything else, fits in memory is only tested.
 
 ### Where the proofs stop
 - They're about one step at a time. That the next step or command finds the file that this one saved rests on the file system, and is only tested.
@@ -122,4 +122,4 @@ Besides what's named above:
 - That `--top` gives the start of the whole ranking, in memory that doesn't grow with the clips, and what a longer ranking says if it can't write.
 - That a repeated option is refused, and so is one pipe for both of `init`'s inputs.
 - That a command stays with its job if the folder is moved, and that `rank` doesn't hold up a run.
-- Commands that run at once, signals, the reports of damaged or lost files, and memory on 20 million links and on 15 million lines of seeds.
+- Commands that run at once, signals, the reports of damaged or lost files and the memory that they take, and memory on 20 million links and on 15 million lines of seeds.

@@ -117,11 +117,41 @@ pub fn read_index<T: Bytes<bytes.Anywhere> + Owned>(file: io.File) -> T {
   trailer = file.read_exact(end, trailer_size) else fail damaged(file, "is cut short")
   size = trailer.load_le64(0)
   if size > u64(end) { fail damaged(file, "has a wrong trailer") }
-  read_block<T>(file, Place {
-    at: end - Int(size),
-    size: Int(size),
-    checksum: trailer.load_le32(8),
-  })
+  place = Place { at: end - Int(size), size: Int(size), checksum: trailer.load_le32(8) }
+  if place.size > max_unchecked_size and checksum_in_pieces(file, place) != place.checksum {
+    fail damaged(file, "has a wrong checksum")
+  }
+
+  read_block<T>(file, place)
+}
+
+// Works out the checksum of the bytes at that place, without holding them all.
+fn checksum_in_pieces(file: io.File, place: Place) -> u32 {
+  claim never uses files except [io.File.read_exact]
+  claim before io.File.read_exact(_, _, size) { size <= max_unchecked_size }
+  claim every contents: List<u8> {
+    if io.holds(file.name, contents) and place.at + place.size <= contents.size {
+      fails io.Error
+        or (succeeds and result == crc.crc32c_of(0, contents[place.at..place.at + place.size]))
+    }
+  }
+
+  var checksum: u32 = 0, done: Size = 0
+  while done < place.size {
+    invariant done <= place.size
+    invariant every contents: List<u8> {
+      if io.holds(file.name, contents) and place.at + place.size <= contents.size {
+        checksum == crc.crc32c_of(0, contents[place.at..place.at + done])
+      }
+    }
+
+    size = min(place.size - done, max_unchecked_size)
+    piece = file.read_exact(place.at + done, size) else fail damaged(file, "is cut short")
+    checksum = crc.crc32c(checksum, piece)
+    done += size
+  }
+
+  checksum
 }
 
 pub fn damaged(file: io.File, problem: LogLine) -> Damaged {

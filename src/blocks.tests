@@ -35,3 +35,16 @@ test "a file that's cut short or zeroed is noticed" {
     expect texts_in(List.filled(size, u8(0))) fails Damaged { .. }
   }
 }
+
+test "an index that's checked in pieces reads back, and a change in any piece is noticed" {
+  size = max_unchecked_size * each(1, 2) + each(-8..=1)
+  index = Text("x").repeat(size)
+  var writer = Writer()
+  var contents = writer.finish(index)
+  io.save("file", contents)
+  expect read_index<Text>(io.open("file")) == index
+
+  contents[each(0, size / 2, contents.size - trailer_size - 1)] ^= 1
+  io.save("file", contents)
+  expect read_index<Text>(io.open("file")) fails Damaged { .. }
+}
