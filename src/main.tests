@@ -1184,3 +1184,19 @@ test "if line N is certain, no later step changes which clips are the top N" (
     }
   })
 }
+
+// Only init reads this file.
+test "a changed byte in the job's marker is damage, but someone's own folder isn't" with scenarios {
+  with_job(() => {
+    var contents = contents_of("job/scores-job")
+    contents[each(0, contents.size - 1)] ^= 1
+    write_file("job/scores-job", contents)
+    untouched = files_in("job")
+    expect run_command("init job links")
+      == refusal("the job is damaged: \"job/scores-job\" has been changed", 3)
+    expect files_in("job") == untouched
+
+    write_file("mine/scores-job", "my notes")
+    expect run_command("init mine links") == refusal("\"mine\": the folder isn't empty")
+  })
+}
