@@ -38,6 +38,7 @@ None.
 - `rank` reads all of its adjustments before it looks at the job's files, so a slow pipe doesn't hold up a run.
 - ranking.tsv is as of the step that it names. A killed run leaves the earlier one.
 - A file from another `init` is damage, even if that had the same links and options. A copy of a job's whole folder is the same job. Jobs from the first release have no id, so two of those with the same links can't be told apart.
+- Only `init` reads JOB/scores-job, so only it reports a change there as damage. A folder or a pipe in place of one of the job's files is a failure (1), and not damage.
 - An old copy of a section's file is damage, unless it leaves all the files just as they were after some earlier step. The job then goes on from that step. A job from the first release gets this check once it has taken a step.
 - A job from an earlier release resumes under `keep`, with equal weights. An earlier release can't read a job that this one has imported or run.
 - An interrupted `init` starts over. `init` never replaces a job, even a damaged one. A folder with no graph is a damaged job if it has a ranking or a section that has had a step, and otherwise an interrupted `init`.

@@ -55,7 +55,13 @@ pub fn open_folder(path: Path) -> io.Folder {
 // Opens a folder for an import. It has to be new, empty or this program's already.
 pub fn claim_folder(path: Path) -> io.Folder {
   folder = io.Folder.open_or_create(path)
-  file_changes.claim_folder(path, marker_name, "This folder holds a ranking job.")
+  file_changes.claim_folder(path, marker_name, "This folder holds a ranking job.") catch e {
+    if e.reason == :not_empty and folder.exists(marker_name) and has_job(folder) {
+      fail damaged(folder, marker_name, "has been changed")
+    }
+
+    fail e
+  }
 
   // The claim goes by the path, which may have led to another folder by then.
   if not folder.exists(marker_name) { fail folder.error("", :changed) }
