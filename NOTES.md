@@ -13,7 +13,7 @@ None.
 7. Neither the graph nor the seeds have to fit in memory, whether they're being imported, run or ranked. No step takes work for every clip in the job.
 8. Every job settles completely.
 9. A clip that weighs 0, and that no chain of links reaches from a clip with weight, always scores 0.
-10. A job from before there were seeds, or one with `--dead-ends keep` and no seeds, gives the answers that it always has, as fast.
+10. A job from before there were seeds, or one with `--dead-ends keep` and no seeds, gives the answers that it always has, about as fast.
 11. Adjusting changes nothing in the job: not its scores, its saved ranking or its later runs.
 12. A clip at 0 percent never appears in a ranking, and every other clip appears once, unless `--top` cuts it off.
 13. Without `--adjust`, or with every clip at 100, the ranking is the plain one. Without it, `rank` is as fast as it was before there were adjustments.
