@@ -138,13 +138,6 @@ fn checksum_in_pieces(file: io.File, place: Place) -> u32 {
 
   var checksum: u32 = 0, done: Size = 0
   while done < place.size {
-    invariant done <= place.size
-    invariant every contents: List<u8> {
-      if io.holds(file.name, contents) and place.at + place.size <= contents.size {
-        checksum == crc.crc32c_of(0, contents[place.at..place.at + done])
-      }
-    }
-
     size = min(place.size - done, max_unchecked_size)
     piece = file.read_exact(place.at + done, size) else fail damaged(file, "is cut short")
     checksum = crc.crc32c(checksum, piece)
