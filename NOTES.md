@@ -18,7 +18,7 @@ None.
 12. A clip at 0 percent never appears in a ranking, and every other clip appears once, unless `--top` cuts it off.
 13. Without `--adjust`, or with every clip at 100, the ranking is the plain one. Without it, `rank` is as fast as it was before there were adjustments.
 14. No file that the command line names is ignored without a word.
-15. With `--top` up to 100,000, adjusted or not, `rank` needs no room or permission to write, however large the job. It prints the start of the whole ranking, and its memory doesn't grow with the number of clips.
+15. With `--top` up to 100,000, adjusted or not, `rank` needs no room or permission to write, however large the job. It prints the start of the whole ranking, and its memory doesn't grow with the number of clips, apart from the account of sections and parcels that every command holds.
 
 ## Other rules
 - A clip's kept part rounds up, and each link's share, which is in proportion to its TIMES, rounds down. What's left over waits at the clip. A clip may link to itself, and then isn't a dead end.
@@ -29,7 +29,7 @@ None.
 - A step begins by adding up all that was dealt to its section, and dealing that sum among its clips.
 - The starting amount, and one clip's TIMES, can each add up to at most 2^63 - 1. An import with more, with a bad line or with no clips is refused. A CR in the middle of a line, even a comment, makes it bad.
 - Seeds with a bad line, or whose weights add up to 0 or to more than 2^63 - 1, are refused. They're read before LINKS, which may be empty if they name a clip.
-- Standard input is recognized as a pipe that has another name by looking up /dev/stdin, so that check needs /proc. A terminal may be both LINKS and the seeds, under two names, since it can be read again after it ends.
+- Telling that `-` and a named pipe are the same pipe needs /dev/stdin to exist. A terminal may be both LINKS and the seeds, under two names, since it can be read again after it ends.
 - A section is a range of clip ids. A clip's links are never split, so the last clip can take a section past `--section-size`. A clip that's only in the seeds counts like any other.
 - The credit that's waiting for a section includes the pending parcels to it, and all that was dealt to it. If sections tie, the one with the lowest clips goes first.
 - A step sweeps its section's clips in ascending order, until at most an eighth of the credit that was waiting is still waiting there. What was dealt to the section counts as having been waiting, and what's handed back doesn't count as still waiting.

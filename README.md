@@ -84,7 +84,7 @@ With 10 million clips and 100 million links, `init` took 38 s and 120 MB of memo
 
 Besides one section, a run holds about 70 bytes for each pair of sections that a parcel joins, and each step looks through them. Under `return`, every section with a dead end sends a parcel to every section with weight, so 1,000 sections can take 76 MB, and 24 ms a step. Raise `--section-size` if there would be more than that. Small sections are slow in any case: under `keep`, 3 million links settle in 6 s as 4 sections, and in a minute as 330.
 
-The links and the seeds may be larger than memory, but one clip's links have to fit (12 million take 600 MB), and so does one line of either file. The adjustments have to fit too. Ranking 10 million clips took 1 s and 50 MB, and 7 s and 550 MB with an adjustment for every one. With `--top 100000`, it took 0.4 s and 22 MB. That memory depends on the sections, as above, and on the adjustments, but not on the number of clips.
+The links and the seeds may be larger than memory, but one clip's links have to fit (12 million take 600 MB), and so does one line of either file. The adjustments have to fit too. Ranking 10 million clips took 1 s and 50 MB, and 7 s and 550 MB with an adjustment for every one. A plain `--top 100000` took 0.4 s and 22 MB. Up to that limit, `rank` holds nothing for each of the job's clips: its memory goes by the adjustments, one section's scores, and the pairs of sections, as a run's does.
 
 ## What's proved
 Each item is the proved part of the rules in NOTES.md that have those numbers. The *ledger* is the job's account of where its credit is. In a *sweep*, each of a section's clips takes a turn at passing credit on.
@@ -94,7 +94,7 @@ Each item is the proved part of the rules in NOTES.md that have those numbers. T
 - **Dealing (1, 2, 9).** When credit is dealt by weight, the first k receivers together get their weight's part, rounded down. Nothing is left over, and one that weighs 0 gets nothing. A step sends each section just its part of what was handed back, plus any earlier part from the same sender that hasn't arrived yet.
 - **Unreached clips (9).** Sweeps give nothing to a group of clips that have no credit, if no other clip in the section links to them.
 - **Settling (8).** If credit is waiting at a section's clips, sweeping them raises their total score. That a step does sweep them, and for how long, is only tested.
-- **Certain orders (3).** A step never lowers a clip's score. A line is labeled `certain` exactly when its gap to the next clip exceeds the unsettled credit, and every clip with a lower score would still be lower if it kept all of that credit. This holds with `--top` too. After any later step, the clips down to that line are all still above all the others, so long as any adjustments stay the same. Both rest on the lines being in order, which is only tested.
+- **Certain orders (3).** A step never lowers a clip's score. A line is labeled `certain` exactly when its gap to the next clip exceeds the unsettled credit, and every clip with a lower score would still be lower if it kept all of that credit. This holds with `--top` too. After any later step, the clips down to that line are all still above all the others, so long as any adjustments stay the same. Both rest on the sort, and it's only tested that it puts the lines in order and finds the clip after the last one.
 - **Adjusting (11, 12, 13).** Adjusting a section's scores drops just the clips at 0, and gives each of the others its percentage, rounded down. It fails just when a score is too large, and changes nothing if every clip is at 100. A run's saved ranking has no adjustments.
 - **The top of a ranking (15).** With `--top` up to 100,000, `rank` only opens, locks and reads files, once it has opened the job's folder.
 - **Saving (4).** A step changes the disk by one durable save of its own section's file, and in no other way.

@@ -2,7 +2,6 @@
 
 The owner has since decided these. The first review's points 1 to 3, and the second's 1 and 8, were faults, and are fixed. The others stay as built.
 
-
 ## 2027-01-09, at commit 3845013
 **No bug was found.**
 

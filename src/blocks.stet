@@ -105,7 +105,7 @@ pub fn read_index<T: Bytes<bytes.Anywhere> + Owned>(file: io.File) -> T {
   claim never uses files except [io.File.size, io.File.read_exact]
   claim before io.File.read_exact(_, at, size) {
     every contents: List<u8> {
-      if size > max_unchecked_size and io.holds(file.name, contents) {
+      if size > 64 * 1024 and io.holds(file.name, contents) {
         0 <= at
           and at + size == contents.size - trailer_size
           and crc.crc32c_of(0, contents[at..at + size]) == contents.load_le32(contents.size - 4)
