@@ -95,8 +95,8 @@ Each item is the proved part of the rules in NOTES.md that have those numbers. T
 - **Unreached clips (9).** Sweeps give nothing to a group of clips that have no credit, if no other clip in the section links to them.
 - **Settling (8).** If credit is waiting at a section's clips, sweeping them raises their total score. That a step does sweep them, and for how long, is only tested.
 - **Certain orders (3).** A step never lowers a clip's score. A line is labeled `certain` exactly when its gap to the next clip exceeds the unsettled credit, and every clip with a lower score would still be lower if it kept all of that credit. This holds with `--top` too. After any later step, the clips down to that line are all still above all the others, so long as any adjustments stay the same. Both rest on the sort, and it's only tested that it puts the lines in order and finds the clip after the last one.
-- **Adjusting (11, 12, 13).** Adjusting a section's scores drops just the clips at 0, and gives each of the others its percentage, rounded down. It fails just when a score is too large, and changes nothing if every clip is at 100. A run's saved ranking has no adjustments.
-- **The top of a ranking (15).** With `--top` up to 100,000, `rank` only opens, locks and reads files, once it has opened the job's folder.
+- **Adjusting (11, 12).** Adjusting a section's scores drops just the clips at 0, and gives each of the others its percentage, rounded down. It fails just when a score is too large, and changes nothing if every clip is at 100. A run's saved ranking has no adjustments.
+- **The top of a ranking (14).** With `--top` up to 100,000, `rank` only opens, locks and reads files, once it has opened the job's folder.
 - **Saving (4).** A step changes the disk by one durable save of its own section's file, and in no other way.
 - **The next section (5).** A step works on the section with the most credit waiting, or on the first of those that tie.
 - **Files (6).** The bytes that a step saves hold its scores, its parcels and their summary. If they're unchanged and can be read, they read back as written. A job doesn't open if a section's file has another job's id. Nor does it if a section's file has been swapped for an older copy, so long as the latest step's file is still there.
