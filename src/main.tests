@@ -229,23 +229,28 @@ fn expect_to_finish(setup: Setup = :plain) {
 }
 
 test "whatever fails during a run, the job goes on to the same ranking" with scenarios {
-  with_job(() => {
+  setup = each(Setup.all)
+  with_job(setup: setup, () => {
     outcome = simulate(() => run_command("run job"))
-    steps = steps_committed()
-    if outcome.exit_code == 0 { expect steps == history().size - 1 }
-    expect_to_finish()
+    steps = steps_committed(setup)
+    if outcome.exit_code == 0 { expect steps == history(setup).size - 1 }
+    expect_to_finish(setup)
   })
 }
 
+// The seeded job's third step hands credit back.
 test "a step is all or nothing, even if its recovery is interrupted too" with scenarios {
-  with_job(() => {
-    expect run_command("run job --steps 1") == CommandResult {}
-    check_all_or_nothing("run job --until {history()[2].unsettled()}", reads: ["status job"])
+  (setup, done) = each((Setup.plain, 1), (Setup.seeded, 2))
+  with_job(setup: setup, () => {
+    expect run_command("run job --steps {done}") == CommandResult {}
+    until = history(setup)[done + 1].unsettled()
+    check_all_or_nothing("run job --until {until}", reads: ["status job", "rank job"])
   })
 }
 
 test "an import is all or nothing" with scenarios {
-  with_tool(() => check_all_or_nothing("init job links {small_options}", reads: ["status job"]))
+  setup = each(Setup.all)
+  with_tool(() => check_all_or_nothing("init job links {setup.options}", reads: ["status job"]))
 }
 
 // Commands that may run at the same time on a job.
@@ -273,14 +278,15 @@ test "two imports at once make one job" with scenarios {
 }
 
 test "readers see whole steps while two runs race" with scenarios {
-  with_job(() => {
+  setup = each(Setup.all)
+  with_job(setup: setup, () => {
     commands: [Str] = ["run job", "run job", "rank job", "status job"]
     results = simulate(only: [], () => tasks.map(commands, command => run_command(command)))
     busy = refusal("the job is busy with another command")
     expect results[..2].all(result => result == CommandResult {} or result == busy)
-    expect history().any(model => results[2].stdout == model.ranking())
-    expect history().any(model => results[3].stdout.contains(model.balance()))
-    expect read_file("job/ranking.tsv") == history().last()?.ranking()
+    expect history(setup).any(model => results[2].stdout == model.ranking())
+    expect history(setup).any(model => results[3].stdout.contains(model.balance()))
+    expect read_file("job/ranking.tsv") == history(setup).last()?.ranking()
   })
 }
 
@@ -371,23 +377,15 @@ test "another job's file is refused, even if the jobs have the same links" with 
   })
 }
 
-// The job of `with_job` after two steps, as the first release saved it.
+// The job of `with_job` after two steps, as the first release saved it, and as the last release
+// without seeds did.
 const first_layout = embed "golden/first-layout/"
-
-test "a job that the first release began can be finished" with scenarios {
-  with_tool(() => {
-    for (name, contents) in first_layout { write_file("job/{name}", contents) }
-    expect steps_committed() == 2
-    expect_to_finish()
-  })
-}
-
-// The same, as the last release without seeds saved it.
 const before_seeds = embed "golden/before-seeds/"
 
-test "a job from before there were seeds goes on under keep" with scenarios {
+test "a job that an earlier release began goes on under keep" with scenarios {
+  files = each(first_layout, before_seeds)
   with_tool(() => {
-    for (name, contents) in before_seeds { write_file("job/{name}", contents) }
+    for (name, contents) in files { write_file("job/{name}", contents) }
     expect steps_committed() == 2
     expect_to_finish()
   })
@@ -828,38 +826,6 @@ test "by default, dead ends hand credit back to every clip alike" with scenarios
       4\t4\t372\t-
 
       """
-  })
-}
-
-test "whatever fails during a run, what's handed back arrives once" with scenarios {
-  with_job(setup: :seeded, () => {
-    outcome = simulate(() => run_command("run job"))
-    steps = steps_committed(:seeded)
-    if outcome.exit_code == 0 { expect steps == history(:seeded).size - 1 }
-    expect_to_finish(:seeded)
-  })
-}
-
-test "a step that hands credit back is all or nothing" with scenarios {
-  with_job(setup: :seeded, () => {
-    expect run_command("run job --steps 2") == CommandResult {}
-    until = history(:seeded)[3].unsettled()
-    check_all_or_nothing("run job --until {until}", reads: ["status job", "rank job"])
-  })
-}
-
-test "an import with seeds is all or nothing" with scenarios {
-  with_tool(() => check_all_or_nothing("init job links {Setup.seeded.options}", reads: [
-    "status job",
-  ]))
-}
-
-test "readers see whole steps while two runs hand credit back" with scenarios {
-  with_job(setup: :seeded, () => {
-    commands: [Str] = ["run job", "run job", "status job"]
-    results = simulate(only: [], () => tasks.map(commands, command => run_command(command)))
-    expect history(:seeded).any(model => results[2].stdout.contains(model.balance()))
-    expect read_file("job/ranking.tsv") == history(:seeded).last()?.ranking()
   })
 }
 
