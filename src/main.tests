@@ -28,6 +28,12 @@ fn refusal(message: Str, exit_code: Int = 1) -> CommandResult {
   CommandResult { exit_code, stderr: "scores: {message}\n" }
 }
 
+// The lines are given with spaces for their tabs.
+fn ranking_text(step: Int, start: Int, unsettled: Int, lines: [Str]) -> Text {
+  "# step {step}\n# start {start}\n# unsettled {unsettled}\n# rank\tclip\tscore\tabove-next\n"
+    + lines.map(line => line.replace(" ", "\t") + "\n").join("")
+}
+
 test "init cuts the graph into sections" with scenarios {
   with_tool(() => {
     expect run_command("init job links --section-size 4") == CommandResult {}
@@ -102,29 +108,16 @@ test "an order becomes certain once its gap exceeds the unsettled credit" with s
     options = "--section-size 3 --credit 100 --keep 50 --dead-ends keep"
     expect run_command("init job - {options}", input: "1 2\n3\n4\n") == CommandResult {}
     expect run_command("run job --until 200") == CommandResult {}
-    expect read_file("job/ranking.tsv") == """
-      # step 1
-      # start 400
-      # unsettled 200
-      # rank\tclip\tscore\tabove-next
-      1\t2\t150\tuncertain
-      2\t1\t50\tuncertain
-      3\t3\t0\tuncertain
-      4\t4\t0\t-
-
-      """
+    expect read_file("job/ranking.tsv") == ranking_text(step: 1, start: 400, unsettled: 200, [
+      "1 2 150 uncertain", "2 1 50 uncertain", "3 3 0 uncertain", "4 4 0 -",
+    ])
 
     expect run_command("run job") == CommandResult {}
-    heading = "# step 2\n# start 400\n# unsettled 0\n# rank\tclip\tscore\tabove-next\n"
-    lines: [Str] = [
-      "1\t2\t150\tcertain\n",
-      "2\t3\t100\tuncertain\n",
-      "3\t4\t100\tcertain\n",
-      "4\t1\t50\t-\n",
-    ]
-    expect read_file("job/ranking.tsv") == heading + lines.join("")
+    lines: [Str] = ["1 2 150 certain", "2 3 100 uncertain", "3 4 100 certain", "4 1 50 -"]
+    expect read_file("job/ranking.tsv") == ranking_text(step: 2, start: 400, unsettled: 0, lines)
     for top in 0..=5 {
-      expect run_command("rank job --top {top}").stdout == heading + lines.first_items(top).join("")
+      expect run_command("rank job --top {top}").stdout
+        == ranking_text(step: 2, start: 400, unsettled: 0, lines.first_items(top))
     }
   })
 }
@@ -794,19 +787,10 @@ test "what dead ends hand back is waiting or parceled, and the seeds' file isn't
 
       """
 
-    expect run_command("rank job").stdout == """
-      # step 3
-      # start 600
-      # unsettled 106
-      # rank\tclip\tscore\tabove-next
-      1\t1\t204\tuncertain
-      2\t3\t111\tuncertain
-      3\t2\t76\tuncertain
-      4\t4\t56\tuncertain
-      5\t6\t47\tuncertain
-      6\t5\t0\t-
-
-      """
+    expect run_command("rank job").stdout == ranking_text(step: 3, start: 600, unsettled: 106, [
+      "1 1 204 uncertain", "2 3 111 uncertain", "3 2 76 uncertain", "4 4 56 uncertain",
+      "5 6 47 uncertain", "6 5 0 -",
+    ])
   })
 }
 
@@ -815,17 +799,9 @@ test "by default, dead ends hand credit back to every clip alike" with scenarios
     expect run_command("init job - --credit 1000", input: "1 2\n1 3\n2 1\n4 1\n")
       == CommandResult {}
     expect run_command("run job") == CommandResult {}
-    expect run_command("rank job").stdout == """
-      # step 13
-      # start 4000
-      # unsettled 0
-      # rank\tclip\tscore\tabove-next
-      1\t1\t1555\tcertain
-      2\t2\t1037\tcertain
-      3\t3\t1036\tcertain
-      4\t4\t372\t-
-
-      """
+    expect run_command("rank job").stdout == ranking_text(step: 13, start: 4000, unsettled: 0, [
+      "1 1 1555 certain", "2 2 1037 certain", "3 3 1036 certain", "4 4 372 -",
+    ])
   })
 }
 
@@ -890,11 +866,9 @@ fn with_example(scene: fn()) {
   })
 }
 
-// What `rank` prints for that job. The lines are given with spaces for their tabs.
+// What `rank` prints for that job.
 fn example_ranking(step: Int, unsettled: Int, lines: [Str]) -> CommandResult {
-  heading =
-    "# step {step}\n# start 4000\n# unsettled {unsettled}\n# rank\tclip\tscore\tabove-next\n"
-  CommandResult { stdout: heading + lines.map(line => line.replace(" ", "\t") + "\n").join("") }
+  CommandResult { stdout: ranking_text(step, start: 4000, unsettled, lines) }
 }
 
 test "adjustments promote, demote and leave out clips" with scenarios {
@@ -1106,17 +1080,18 @@ test "any option that's given twice is refused, and nothing changes" with scenar
 
 // Clips 1 and 2 have kept 1000 each, and clip 3 is about to.
 test "a first place isn't certain while a promoted clip further down could take it" with scenarios {
-  heading = "# step 2\n# start 3000\n# unsettled 1000\n# rank\tclip\tscore\tabove-next\n"
-  rest = "2\t2\t1000\tuncertain\n3\t3\t0\t-\n"
+  (percent, options, lines) = each<(Int, Str, List<Str>)>(
+    (1000, " --top 1", ["1 1 3000 uncertain"]),
+    (300, "", ["1 1 3000 uncertain", "2 2 1000 uncertain", "3 3 0 -"]),
+    (299, "", ["1 1 3000 certain", "2 2 1000 uncertain", "3 3 0 -"]),
+    (0, " --top 1", ["1 1 3000 certain"]),
+  )
   with_tool(() => {
-    options = "--credit 1000 --section-size 1 --dead-ends keep"
-    expect run_command("init job - {options}", input: "1\n2\n3\n") == CommandResult {}
+    settings = "--credit 1000 --section-size 1 --dead-ends keep"
+    expect run_command("init job - {settings}", input: "1\n2\n3\n") == CommandResult {}
     expect run_command("run job --steps 2") == CommandResult {}
-    expect rank_adjusted([(1, 300), (3, 1000)], " --top 1").stdout
-      == "{heading}1\t1\t3000\tuncertain\n"
-    expect rank_adjusted([(1, 300), (3, 300)]).stdout == "{heading}1\t1\t3000\tuncertain\n{rest}"
-    expect rank_adjusted([(1, 300), (3, 299)]).stdout == "{heading}1\t1\t3000\tcertain\n{rest}"
-    expect rank_adjusted([(1, 300), (3, 0)], " --top 1").stdout == "{heading}1\t1\t3000\tcertain\n"
+    expect rank_adjusted([(1, 300), (3, percent)], options).stdout
+      == ranking_text(step: 2, start: 3000, unsettled: 1000, lines)
   })
 }
 
