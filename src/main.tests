@@ -7,11 +7,14 @@ import server/scenarios {
   remove_file, run_command, set_disk_fault, start_command, wait, write_file,
 }
 import ./model { Model, Seed, Watch }
+import ./tests/drawn_jobs {
+  Digit, Drawn, FewClips, Job, SeedLines, Small, seeds_from, with_drawn_job,
+}
 
 // Clip 5 is only ever linked to, and clip 6 has no links at all.
 const links = "# clip next times\n3 1\n1 2 3\n2 3\n1 4\n4 5\n4 1\n6\n"
 
-fn with_tool(scene: fn()) {
+pub fn with_tool(scene: fn()) {
   scenarios.run(
     main,
     autostart: false,
@@ -122,47 +125,15 @@ test "an order becomes certain once its gap exceeds the unsettled credit" with s
   })
 }
 
-// With few clips there are many cycles, self-links, repeated links and ties.
-type FewClips = Int where 0 <= it <= 7
-type Small = Int where 1 <= it <= 9
-type Watches = List<(FewClips, FewClips, Small)> where 1 <= it.size <= 20
-type SomeCredit = Int where 1 <= it <= 100_000
-
-// Some of these clips aren't in any link.
-type Digit = Int where 0 <= it <= 9
-type SeedLines = List<(Digit, Digit)> where it.size <= 8
-
-// Writes the seeds' file, and returns the option that names it. No lines stand for no seeds.
-fn seeds_option(seeds: [Seed]) -> Text {
-  if seeds.is_empty() { return "" }
-  write_file("seeds", seeds.map(seed => "{seed.clip} {seed.weight}").join("\n"))
-  " --seeds seeds"
-}
-
-// Gives no seeds if the weights add up to 0, since `init` refuses that.
-fn seeds_from(lines: SeedLines, spacing: Int) -> List<Seed> {
-  if lines.all(line => line.1 == 0) { return [] }
-  lines.map(((clip, weight)) => Seed { clip: clip * spacing, weight })
-}
-
 test "a job that's stopped and resumed agrees with a plain model" (
-  lines: Watches,
-  keep: KeepPercent,
-  credit: SomeCredit,
-  section_size: Small,
+  drawn: Drawn,
   seed_lines: SeedLines,
   dead_ends: DeadEnds,
   runs: [Small; 3],
 ) with scenarios {
-  watches =
-    lines.map(((clip, next, times)) => Watch { clip: clip * 1000, next: next * 1000, times })
-  input = watches.map(watch => "{watch.clip} {watch.next} {watch.times}").join("\n")
-  seeds = seeds_from(seed_lines, 1000)
-  with_tool(() => {
-    var model = Model(watches, keep, credit, section_size, dead_ends.name, seeds: seeds)
-    options = "--keep {keep} --credit {credit} --section-size {section_size}{seeds_option(seeds)}"
-    expect run_command("init job - {options} --dead-ends {dead_ends.name}", input: input)
-      == CommandResult {}
+  job = Job { ..drawn.job(spacing: 1000), seeds: seeds_from(seed_lines, spacing: 1000), dead_ends }
+  with_drawn_job(job, () => {
+    var model = job.model()
     for steps in runs {
       expect run_command("run job --steps {steps}") == CommandResult {}
       for _ in 0..steps { model.step() }
@@ -473,19 +444,11 @@ fn rows_of(text: Str) -> List<Ranked> {
 
 // This doesn't use the model, so it would notice a mistake that the model shares.
 test "a job ends with all its credit kept, and no certain order is ever reversed" (
-  lines: Watches,
-  keep: KeepPercent,
-  credit: SomeCredit,
-  section_size: Small,
+  drawn: Drawn,
   seed_lines: SeedLines,
   dead_ends: DeadEnds,
 ) with scenarios {
-  seeds = seeds_from(seed_lines, 1)
-  input = lines.map(((clip, next, times)) => "{clip} {next} {times}").join("\n")
-  with_tool(() => {
-    options = "--keep {keep} --credit {credit} --section-size {section_size}{seeds_option(seeds)}"
-    expect run_command("init job - {options} --dead-ends {dead_ends.name}", input: input)
-      == CommandResult {}
+  with_drawn_job(Job { ..drawn.job(), seeds: seeds_from(seed_lines), dead_ends }, () => {
     var earlier = List<List<Ranked>>()
     for _ in 0..5 {
       expect run_command("run job --steps 2") == CommandResult {}
@@ -494,7 +457,7 @@ test "a job ends with all its credit kept, and no certain order is ever reversed
 
     expect run_command("run job") == CommandResult {}
     final = Map.of(saved_ranking(), row => (row.clip, row.score))
-    expect final.values().sum() == credit * final.size
+    expect final.values().sum() == drawn.credit * final.size
     for rows in earlier {
       for at, row in rows {
         expect final[row.clip] >= row.score
@@ -820,26 +783,20 @@ test "a part stays with its section when its sender runs again" with scenarios {
 
 // This doesn't use the model either.
 test "a clip that no weight reaches scores 0" (
-  lines: Watches,
+  drawn: Drawn,
   seed_lines: SeedLines,
   source: FewClips,
-  credit: SomeCredit,
-  section_size: Small,
   dead_ends: DeadEnds,
 ) with scenarios {
-  seeds = seeds_from(seed_lines, 1) + [Seed { clip: source, weight: 1 }]
+  seeds = seeds_from(seed_lines) + [Seed { clip: source, weight: 1 }]
   var reached = Set.of(seeds.filter(seed => seed.weight > 0).map(seed => seed.clip))
-  for _ in lines {
-    for (clip, next, _) in lines {
+  for _ in drawn.lines {
+    for (clip, next, _) in drawn.lines {
       if reached.has(clip) { reached.add(next) }
     }
   }
 
-  input = lines.map(((clip, next, times)) => "{clip} {next} {times}").join("\n")
-  with_tool(() => {
-    options = "--keep 50 --credit {credit} --section-size {section_size}{seeds_option(seeds)}"
-    expect run_command("init job - {options} --dead-ends {dead_ends.name}", input: input)
-      == CommandResult {}
+  with_drawn_job(Job { ..drawn.job(), keep: 50, seeds, dead_ends }, () => {
     expect run_command("run job") == CommandResult {}
     expect saved_ranking().all(row => row.score == 0 or reached.any(clip => "{clip}" == row.clip))
   })
@@ -957,21 +914,14 @@ fn rank_adjusted(lines: [(Int, Int)], options: Str = "") -> CommandResult {
 }
 
 test "an adjusted ranking agrees with a plain model, and changes nothing in the job" (
-  lines: Watches,
-  keep: KeepPercent,
-  credit: SomeCredit,
-  section_size: Small,
+  drawn: Drawn,
   adjust_lines: AdjustLines,
   top: Digit,
   runs: [Small; 3],
 ) with scenarios {
-  watches = lines.map(((clip, next, times)) => Watch { clip, next, times })
-  input = lines.map(((clip, next, times)) => "{clip} {next} {times}").join("\n")
   adjusted_by = adjust_lines.map(((clip, percent)) => (Int(clip), Int(percent)))
-  with_tool(() => {
-    var model = Model(watches, keep, credit, section_size, "return")
-    options = "--keep {keep} --credit {credit} --section-size {section_size}"
-    expect run_command("init job - {options}", input: input) == CommandResult {}
+  with_drawn_job(drawn.job(), () => {
+    var model = drawn.job().model()
     for steps in runs {
       expect run_command("run job --steps {steps}") == CommandResult {}
       for _ in 0..steps { model.step() }
@@ -989,19 +939,13 @@ test "an adjusted ranking agrees with a plain model, and changes nothing in the 
 
 // This doesn't use the model. Each of the eight clips has its own percentage.
 test "an adjusted ranking has each clip that remains, and no certain order is reversed" (
-  lines: Watches,
-  keep: KeepPercent,
-  credit: SomeCredit,
-  section_size: Small,
+  drawn: Drawn,
   percents: [credit.Percent; 8],
 ) with scenarios {
-  input = lines.map(((clip, next, times)) => "{clip} {next} {times}").join("\n")
   adjusted_by = List.filled_by(8, clip => (Int(clip), Int(percents[clip])))
-  clips = Set.of(lines.map(line => line.0) + lines.map(line => line.1)).keys()
+  clips = Set.of(drawn.lines.map(line => line.0) + drawn.lines.map(line => line.1)).keys()
   remaining = clips.filter(clip => percents[clip] > 0).map(clip => "{clip}").sorted()
-  with_tool(() => {
-    options = "--keep {keep} --credit {credit} --section-size {section_size}"
-    expect run_command("init job - {options}", input: input) == CommandResult {}
+  with_drawn_job(drawn.job(), () => {
     var earlier = List<List<Ranked>>()
     for _ in 0..6 {
       expect run_command("run job --steps 1") == CommandResult {}
@@ -1102,14 +1046,18 @@ test "if line N is certain, no later step changes which clips are the top N" (
   weights: [Small; 4],
   percents: [[credit.Percent; 4]; 4],
 ) with scenarios {
-  input = List.filled_by(4, clip => {
-    if targets[clip] is some(next) { "{clip} {next}\n" } else { "{clip}\n" }
-  })
+  own = [0, 1, 2, 3]
+  job = Job {
+    watches: own.filter_map(clip => Watch { clip, next: try targets[clip], times: 1 }),
+    lone_clips: own.filter(clip => targets[clip] is none),
+    seeds: own.map(clip => Seed { clip, weight: weights[clip] }),
+    keep: 80,
+    credit: 1000,
+    section_size: 1,
+    dead_ends: :keep,
+  }
 
-  seeds = List.filled_by(4, clip => Seed { clip, weight: weights[clip] })
-  with_tool(() => {
-    options = "--credit 1000 --keep 80 --section-size 1 --dead-ends keep{seeds_option(seeds)}"
-    expect run_command("init job - {options}", input: input.join("")) == CommandResult {}
+  with_drawn_job(job, () => {
     var promised = List.filled(percents.size, List<Set<Text>>())
     for steps in [1, 1, 1, 1, 1, 1000] {
       expect run_command("run job --steps {steps}") == CommandResult {}
