@@ -6,9 +6,15 @@ import server/scenarios {
   CommandResult, check_all_or_nothing, check_concurrent, main_host, read_file, read_file_bytes,
   remove_file, run_command, set_disk_fault, start_command, wait, write_file,
 }
-import ./model { Model, Seed, Watch }
+import ./model { Seed, Watch }
 import ./tests/drawn_jobs {
   Digit, Drawn, FewClips, Job, SeedLines, Small, seeds_from, with_drawn_job,
+}
+import ./tests/helpers {
+  Ranked, contents_of, files_in, rank_adjusted, ranking_text, refusal, rows_of, saved_ranking,
+}
+import ./tests/sample_jobs {
+  Setup, example_ranking, expect_to_finish, history, steps_committed, with_example, with_job,
 }
 
 // Clip 5 is only ever linked to, and clip 6 has no links at all.
@@ -25,16 +31,6 @@ pub fn with_tool(scene: fn()) {
     ],
     scene,
   )
-}
-
-fn refusal(message: Str, exit_code: Int = 1) -> CommandResult {
-  CommandResult { exit_code, stderr: "scores: {message}\n" }
-}
-
-// The lines are given with spaces for their tabs.
-fn ranking_text(step: Int, start: Int, unsettled: Int, lines: [Str]) -> Text {
-  "# step {step}\n# start {start}\n# unsettled {unsettled}\n# rank\tclip\tscore\tabove-next\n"
-    + lines.map(line => line.replace(" ", "\t") + "\n").join("")
 }
 
 test "init cuts the graph into sections" with scenarios {
@@ -143,55 +139,6 @@ test "a job that's stopped and resumed agrees with a plain model" (
   })
 }
 
-// A job of three sections that takes several steps, with parcels going both ways.
-const small_options = "--section-size 4 --credit 20 --keep 50 --dead-ends keep"
-
-// In the seeded job, the dead ends 5 and 6 hand credit back to their own section and to the first.
-// The second section weighs nothing.
-table Setup | options: Str {
-  plain     | small_options
-  seeded    | "--section-size 4 --credit 20 --keep 50 --seeds seeds"
-}
-
-fn with_job(scene: fn(), setup: Setup = :plain) {
-  with_tool(() => {
-    expect run_command("init job links {setup.options}") == CommandResult {}
-    scene()
-  })
-}
-
-// The model of that job at each of its steps, from the start to the end.
-fn history(setup: Setup = :plain) -> List<Model> {
-  lines = [(3, 1, 1), (1, 2, 3), (2, 3, 1), (1, 4, 1), (4, 5, 1), (4, 1, 1)]
-  watches = lines.map(((clip, next, times)) => Watch { clip, next, times })
-  seeds = [(1, 2), (5, 1), (6, 4)].map(((clip, weight)) => Seed { clip, weight })
-  var model = match setup {
-    :plain => Model(watches, 50, 20, 4, "keep", lone_clips: [6])
-    :seeded => Model(watches, 50, 20, 4, "return", seeds: seeds)
-  }
-
-  var states: List<Model> = [model]
-  while model.unsettled() > 0 {
-    model.step()
-    states.push(model)
-  }
-
-  states
-}
-
-// Expects the job to be just as it would be after some whole number of steps, and returns that.
-fn steps_committed(setup: Setup = :plain) -> Int {
-  status = run_command("status job").stdout
-  steps = history(setup).find_where(model => status.contains(model.balance()))
-  expect steps is not none
-  steps else panic("it was just expected")
-}
-
-fn expect_to_finish(setup: Setup = :plain) {
-  expect run_command("run job") == CommandResult {}
-  expect read_file("job/ranking.tsv") == history(setup).last()?.ranking()
-}
-
 test "whatever fails during a run, the job goes on to the same ranking" with scenarios {
   setup = each(Setup.all)
   with_job(setup: setup, () => {
@@ -233,7 +180,7 @@ test "two commands at once act as if one ran after the other" with scenarios {
 test "two imports at once make one job" with scenarios {
   with_tool(
     () => check_concurrent(
-      "init job links {small_options}",
+      "init job links {Setup.plain.options}",
       "init job links",
       reads: ["status job"],
       busy: ["the job is busy"],
@@ -269,8 +216,6 @@ test "a signal ends the run after its step, with a ranking" with scenarios {
     expect_to_finish()
   })
 }
-
-fn contents_of(path: Str) -> List<u8> { read_file_bytes(path) else panic("the file exists") }
 
 test "a run that meets a changed byte stops, and saves no ranking" with scenarios {
   path = each("job/graph", "job/sections/0", "job/sections/1", "job/sections/2")
@@ -322,7 +267,7 @@ test "the largest clip id, TIMES and starting amount all work" with scenarios {
 
 test "another job's section is refused, even if the credit adds up" with scenarios {
   with_job(() => {
-    expect run_command("init other - {small_options}", input: "8\n9\n") == CommandResult {}
+    expect run_command("init other - {Setup.plain.options}", input: "8\n9\n") == CommandResult {}
     write_file("job/sections/0", contents_of("other/sections/0"))
     expect run_command(each("run job", "rank job", "status job")) == refusal(misplaced, 3)
   })
@@ -429,19 +374,6 @@ test "a changed byte in a job that's under way never changes its ranking" with s
   })
 }
 
-data Ranked { clip: Text, score: Int, label: Text }
-
-fn saved_ranking() -> List<Ranked> {
-  rows_of(read_file("job/ranking.tsv") else panic("a run saves its ranking"))
-}
-
-fn rows_of(text: Str) -> List<Ranked> {
-  text.lines()[4..].map(line => {
-    [_, clip, score, label] = line.split('\t').list() else panic("a line has four columns")
-    Ranked { clip, score: score.to_int() else panic("a score is a number"), label }
-  })
-}
-
 // This doesn't use the model, so it would notice a mistake that the model shares.
 test "a job ends with all its credit kept, and no certain order is ever reversed" (
   drawn: Drawn,
@@ -501,20 +433,12 @@ test "a job's folder can be named with a dot at its end" with scenarios {
   })
 }
 
-// Every file in the folder, by its path there.
-fn files_in(folder: Str) -> List<(Text, List<u8>)> {
-  entries = main_host().run_function(() => io.walk("./{folder}", _ => true))
-  entries
-    .filter(entry => entry.stat.kind is :file)
-    .map(entry => (entry.name, contents_of("{folder}/{entry.name}")))
-}
-
 // Each sync takes 100 ms, so the swaps fall in every part of a command's work.
 test "a command that writes stays with its job, whenever another takes its place" with scenarios {
   is_import = each(true, false)
   delay = 50ms + 100ms * each(0..20)
   with_tool(() => {
-    import_command = "init job links {small_options}"
+    import_command = "init job links {Setup.plain.options}"
     if is_import {
       expect run_command("init job -") == refusal("the input has no clips")
     } else {
@@ -813,21 +737,6 @@ test "the largest weights and starting amount work together" with scenarios {
   })
 }
 
-// README.md's first job.
-fn with_example(scene: fn()) {
-  with_tool(() => {
-    options = "--credit 1000 --section-size 4"
-    expect run_command("init job - {options}", input: "1 2 3\n1 3\n2 1\n3 1\n4 2\n")
-      == CommandResult {}
-    scene()
-  })
-}
-
-// What `rank` prints for that job.
-fn example_ranking(step: Int, unsettled: Int, lines: [Str]) -> CommandResult {
-  CommandResult { stdout: ranking_text(step, start: 4000, unsettled, lines) }
-}
-
 test "adjustments promote, demote and leave out clips" with scenarios {
   with_example(() => {
     write_file("adjust.txt", "# today\n1 50\n2 0\n4 360\n\n9 200\n2 33\r\n")
@@ -907,11 +816,6 @@ test "an adjusted score can be the largest Int, and no more" with scenarios {
 
 // Some of these clips aren't in the job, and some are listed twice.
 type AdjustLines = List<(Digit, credit.Percent)> where it.size <= 12
-
-fn rank_adjusted(lines: [(Int, Int)], options: Str = "") -> CommandResult {
-  input = lines.map(((clip, percent)) => "{clip} {percent}").join("\n")
-  run_command("rank job --adjust -{options}", input: input)
-}
 
 test "an adjusted ranking agrees with a plain model, and changes nothing in the job" (
   drawn: Drawn,
