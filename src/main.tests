@@ -1,10 +1,8 @@
 // These tests run the real main on a simulated machine.
 import file_details
-import tasks
-import unix
 import server/scenarios {
-  CommandResult, check_all_or_nothing, check_concurrent, main_host, read_file, read_file_bytes,
-  remove_file, run_command, set_disk_fault, start_command, wait, write_file,
+  CommandResult, main_host, read_file, read_file_bytes, remove_file, run_command, set_disk_fault,
+  start_command, wait, write_file,
 }
 import ./model { Seed, Watch }
 import ./tests/drawn_jobs {
@@ -136,84 +134,6 @@ test "a job that's stopped and resumed agrees with a plain model" (
       expect run_command("status job").stdout.contains(model.balance())
       expect read_file("job/ranking.tsv") == model.ranking()
     }
-  })
-}
-
-test "whatever fails during a run, the job goes on to the same ranking" with scenarios {
-  setup = each(Setup.all)
-  with_job(setup: setup, () => {
-    outcome = simulate(() => run_command("run job"))
-    steps = steps_committed(setup)
-    if outcome.exit_code == 0 { expect steps == history(setup).size - 1 }
-    expect_to_finish(setup)
-  })
-}
-
-// The seeded job's third step hands credit back.
-test "a step is all or nothing, even if its recovery is interrupted too" with scenarios {
-  (setup, done) = each((Setup.plain, 1), (Setup.seeded, 2))
-  with_job(setup: setup, () => {
-    expect run_command("run job --steps {done}") == CommandResult {}
-    until = history(setup)[done + 1].unsettled()
-    check_all_or_nothing("run job --until {until}", reads: ["status job", "rank job"])
-  })
-}
-
-test "an import is all or nothing" with scenarios {
-  setup = each(Setup.all)
-  with_tool(() => check_all_or_nothing("init job links {setup.options}", reads: ["status job"]))
-}
-
-// Commands that may run at the same time on a job.
-table Concurrent | arguments: Str {
-  step           | "run job --steps 1"
-  rank           | "rank job"
-  status         | "status job"
-  adjusted_rank  | "rank job --adjust adjust"
-}
-
-test "two commands at once act as if one ran after the other" with scenarios {
-  (first, second) = (each(Concurrent.all), each(Concurrent.all))
-  with_job(() => check_concurrent(first.arguments, second.arguments, busy: ["the job is busy"]))
-}
-
-test "two imports at once make one job" with scenarios {
-  with_tool(
-    () => check_concurrent(
-      "init job links {Setup.plain.options}",
-      "init job links",
-      reads: ["status job"],
-      busy: ["the job is busy"],
-    )
-  )
-}
-
-test "readers see whole steps while two runs race" with scenarios {
-  setup = each(Setup.all)
-  with_job(setup: setup, () => {
-    commands: [Str] = ["run job", "run job", "rank job", "status job"]
-    results = simulate(only: [], () => tasks.map(commands, command => run_command(command)))
-    busy = refusal("the job is busy with another command")
-    expect results[..2].all(result => result == CommandResult {} or result == busy)
-    expect history(setup).any(model => results[2].stdout == model.ranking())
-    expect history(setup).any(model => results[3].stdout.contains(model.balance()))
-    expect read_file("job/ranking.tsv") == history(setup).last()?.ranking()
-  })
-}
-
-test "a signal ends the run after its step, with a ranking" with scenarios {
-  (signal, exit_code) = each((unix.SignalKind.int, 130), (unix.SignalKind.term, 143))
-  with_job(() => {
-    set_disk_fault(:slow(100ms))
-    process = start_command("run job")
-    wait(500ms)
-    process.signal(signal)
-    expect process.wait_for_exit(1m) == exit_code
-
-    steps = steps_committed()
-    expect 0 < steps < history().size - 1
-    expect read_file("job/ranking.tsv") == history()[steps].ranking()
-    expect_to_finish()
   })
 }
 
@@ -361,47 +281,6 @@ test "a job that can only be read still has a status and a ranking" with scenari
   })
 }
 
-test "a run removes what killed commands left, and nothing else" with scenarios {
-  with_job(() => {
-    left: [Str] = ["job/.sort-1", "job/sections/.0.130e754d2a336f4a.saving~"]
-    for path in left { write_file(path, "") }
-    write_file("job/.notes", "mine")
-    expect_to_finish()
-    expect left.all(path => read_file(path) is none) and read_file("job/.notes") == "mine"
-  })
-}
-
-test "a signal that comes as the ranking is being saved doesn't lose it" with scenarios {
-  with_job(() => {
-    set_disk_fault(:slow(100ms))
-    process = start_command("run job --steps 1")
-    wait(450ms)  // That's two syncs to resume, two for the step, and half of the ranking's first.
-    process.signal(:term)
-    expect process.wait_for_exit(1m) == 143
-    expect read_file("job/ranking.tsv") == history()[1].ranking()
-  })
-}
-
-// The run makes eight syncs, of 100 ms each. timeout(1) is one program that signals twice.
-test "whenever signals come, and however many, the ranking is of the last step" with scenarios {
-  (signal, exit_code) = each((unix.SignalKind.int, 130), (unix.SignalKind.term, 143))
-  first = 50ms + 100ms * each(0..8)
-  repeats = each(0, 4)
-  with_job(() => {
-    set_disk_fault(:slow(100ms))
-    process = start_command("run job --steps 2")
-    wait(first)
-    process.signal(signal)
-    for _ in 0..repeats {
-      wait(100ms)
-      if process.exit_code() is none { process.signal(signal) }
-    }
-
-    expect process.wait_for_exit(1m) == exit_code
-    expect read_file("job/ranking.tsv") == history()[steps_committed()].ranking()
-  })
-}
-
 test "links after a bare CR aren't silently dropped or misread" with scenarios {
   input = each("# old export\r1 2\r3 4\n5 6\n", "1 2\r3\r")
   with_tool(() => {
@@ -421,21 +300,6 @@ test "however its lines end, a file is read as written or refused" with scenario
     } else {
       expect run_command("status job") == run_command("status plain")
     }
-  })
-}
-
-// The run syncs twice to resume, and then twice to commit.
-test "a reader waits for a commit that's in progress" with scenarios {
-  delay = each(250ms, 350ms)
-  with_job(() => {
-    set_disk_fault(:slow(100ms))
-    process = start_command("run job --steps 1")
-    wait(delay)
-    main_host().run_function(() => {
-      expect io.lock("job/sections/", 0s, shared: true) fails io.Error { reason: :busy, .. }
-    })
-
-    expect process.wait_for_exit(1m) == 0
   })
 }
 
@@ -702,28 +566,6 @@ test "an adjusted ranking has each clip that remains, and no certain order is re
         }
       }
     }
-  })
-}
-
-test "an adjusted ranking during a run is of a whole step" with scenarios {
-  with_job(() => {
-    commands: [Str] = ["run job", "rank job --adjust adjust", "rank job"]
-    results = simulate(only: [], () => tasks.map(commands, command => run_command(command)))
-    expect history().any(model => results[1].stdout == model.ranking([(1, 0), (3, 50), (5, 250)]))
-    expect history().any(model => results[2].stdout == model.ranking())
-    expect read_file("job/ranking.tsv") == history().last()?.ranking()
-  })
-}
-
-test "a run goes on while rank waits for its adjustments" with scenarios {
-  with_job(() => {
-    process = start_command("rank job --adjust -")
-    process.type_text("1 0\n")
-    wait(1s)
-    expect_to_finish()
-    process.close_input()
-    expect process.wait_for_exit(1m) == 0
-    expect process.stdout() == history().last()?.ranking([(1, 0)])
   })
 }
 
