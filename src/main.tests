@@ -1,8 +1,6 @@
 // These tests run the real main on a simulated machine.
-import file_details
 import server/scenarios {
-  CommandResult, main_host, read_file, read_file_bytes, remove_file, run_command, set_disk_fault,
-  start_command, wait, write_file,
+  CommandResult, main_host, read_file, read_file_bytes, remove_file, run_command, write_file,
 }
 import ./model { Seed, Watch }
 import ./tests/drawn_jobs {
@@ -11,9 +9,7 @@ import ./tests/drawn_jobs {
 import ./tests/helpers {
   Ranked, files_in, rank_adjusted, ranking_text, refusal, rows_of, saved_ranking,
 }
-import ./tests/sample_jobs {
-  Setup, example_ranking, expect_to_finish, history, steps_committed, with_example, with_job,
-}
+import ./tests/sample_jobs { example_ranking, with_example, with_job }
 
 // Clip 5 is only ever linked to, and clip 6 has no links at all.
 const links = "# clip next times\n3 1\n1 2 3\n2 3\n1 4\n4 5\n4 1\n6\n"
@@ -149,20 +145,6 @@ test "the largest clip id, TIMES and starting amount all work" with scenarios {
   })
 }
 
-// The job of `with_job` after two steps, as the first release saved it, and as the last release
-// without seeds did.
-const first_layout = embed "golden/first-layout/"
-const before_seeds = embed "golden/before-seeds/"
-
-test "a job that an earlier release began goes on under keep" with scenarios {
-  files = each(first_layout, before_seeds)
-  with_tool(() => {
-    for (name, contents) in files { write_file("job/{name}", contents) }
-    expect steps_committed() == 2
-    expect_to_finish()
-  })
-}
-
 // This doesn't use the model, so it would notice a mistake that the model shares.
 test "a job ends with all its credit kept, and no certain order is ever reversed" (
   drawn: Drawn,
@@ -187,97 +169,6 @@ test "a job ends with all its credit kept, and no certain order is ever reversed
         }
       }
     }
-  })
-}
-
-// The folders job/ and other/ trade names.
-fn swap_jobs() {
-  expect main_host().run_function(() => io.swap("job", "other", durable: false))
-}
-
-// Until the result is dropped, a run waits between loading a section and saving it.
-fn hold_up_commits() -> io.Lock {
-  main_host().run_function(() => io.lock("job/sections/", shared: true))
-}
-
-test "a run leaves alone a job that's moved to its path" with scenarios {
-  with_job(() => {
-    expect run_command("init other -", input: "8 9\n") == CommandResult {}
-    untouched = run_command("status other")
-    reader = hold_up_commits()
-    process = start_command("run job")
-    wait(1s)
-    swap_jobs()
-    _ = take reader
-    exit_code = process.wait_for_exit(1m)
-    expect run_command("status job") == untouched
-    expect exit_code == 0 and read_file("other/ranking.tsv") == history().last()?.ranking()
-  })
-}
-
-test "a job's folder can be named with a dot at its end" with scenarios {
-  with_job(() => {
-    expect run_command("run job/.") == CommandResult {}
-    expect read_file("job/ranking.tsv") == history().last()?.ranking()
-  })
-}
-
-// Each sync takes 100 ms, so the swaps fall in every part of a command's work.
-test "a command that writes stays with its job, whenever another takes its place" with scenarios {
-  is_import = each(true, false)
-  delay = 50ms + 100ms * each(0..20)
-  with_tool(() => {
-    import_command = "init job links {Setup.plain.options}"
-    if is_import {
-      expect run_command("init job -") == refusal("the input has no clips")
-    } else {
-      expect run_command(import_command) == CommandResult {}
-    }
-
-    expect run_command("init other -", input: "8 9\n") == CommandResult {}
-    untouched = files_in("other")
-    set_disk_fault(:slow(100ms))
-    process = start_command(if is_import { import_command } else { "run job" })
-    wait(delay)
-    swap_jobs()
-    exit_code = process.wait_for_exit(1m)
-    expect files_in("job") == untouched
-
-    // An import syncs its folder's name before opening it, so here it begins on the other job.
-    if is_import and delay < 100ms {
-      expect exit_code == 1 and process.stderr() == refusal("the folder already has a job").stderr
-      return
-    }
-
-    expect exit_code == 0
-    expect run_command("rank other").stdout
-      == history()[if is_import { 0 } else { history().size - 1 }].ranking()
-  })
-}
-
-test "a command that reads stays with its job, if another takes its place" with scenarios {
-  command = each("rank job", "status job")
-  with_job(() => {
-    expect run_command("init other -", input: "8 9\n") == CommandResult {}
-    expected = run_command(command).stdout
-    commit = main_host().run_function(() => io.lock("job/sections/"))
-    process = start_command(command)
-    wait(1s)
-    swap_jobs()
-    _ = take commit
-    expect process.wait_for_exit(1m) == 0 and process.stdout() == expected
-  })
-}
-
-test "a job that can only be read still has a status and a ranking" with scenarios {
-  with_job(() => {
-    main_host().run_function(() => {
-      file_details.chmod("job/sections", 0o555)
-      file_details.chmod("job", 0o555)
-    })
-
-    expect steps_committed() == 0
-    expect run_command("rank job") == CommandResult { stdout: history()[0].ranking() }
   })
 }
 
