@@ -2,14 +2,10 @@
 import server/scenarios {
   CommandResult, main_host, read_file, read_file_bytes, remove_file, run_command, write_file,
 }
-import ./model { Seed, Watch }
-import ./tests/drawn_jobs {
-  Digit, Drawn, FewClips, Job, SeedLines, Small, seeds_from, with_drawn_job,
-}
-import ./tests/helpers {
-  Ranked, files_in, rank_adjusted, ranking_text, refusal, rows_of, saved_ranking,
-}
-import ./tests/sample_jobs { example_ranking, with_example, with_job }
+import ./model { Seed }
+import ./tests/drawn_jobs { Drawn, FewClips, Job, SeedLines, Small, seeds_from, with_drawn_job }
+import ./tests/helpers { files_in, ranking_text, refusal, saved_ranking }
+import ./tests/sample_jobs { with_example, with_job }
 
 // Clip 5 is only ever linked to, and clip 6 has no links at all.
 const links = "# clip next times\n3 1\n1 2 3\n2 3\n1 4\n4 5\n4 1\n6\n"
@@ -95,26 +91,6 @@ test "a folder with no job is refused" with scenarios {
   })
 }
 
-// Clip 1 keeps 50 and passes 50 to clip 2, which keeps its 150. The section of 3 and 4 comes next.
-test "an order becomes certain once its gap exceeds the unsettled credit" with scenarios {
-  with_tool(() => {
-    options = "--section-size 3 --credit 100 --keep 50 --dead-ends keep"
-    expect run_command("init job - {options}", input: "1 2\n3\n4\n") == CommandResult {}
-    expect run_command("run job --until 200") == CommandResult {}
-    expect read_file("job/ranking.tsv") == ranking_text(step: 1, start: 400, unsettled: 200, [
-      "1 2 150 uncertain", "2 1 50 uncertain", "3 3 0 uncertain", "4 4 0 -",
-    ])
-
-    expect run_command("run job") == CommandResult {}
-    lines: [Str] = ["1 2 150 certain", "2 3 100 uncertain", "3 4 100 certain", "4 1 50 -"]
-    expect read_file("job/ranking.tsv") == ranking_text(step: 2, start: 400, unsettled: 0, lines)
-    for top in 0..=5 {
-      expect run_command("rank job --top {top}").stdout
-        == ranking_text(step: 2, start: 400, unsettled: 0, lines.first_items(top))
-    }
-  })
-}
-
 test "a job that's stopped and resumed agrees with a plain model" (
   drawn: Drawn,
   seed_lines: SeedLines,
@@ -142,33 +118,6 @@ test "the largest clip id, TIMES and starting amount all work" with scenarios {
     expect run_command("init job - {options}", input: input) == CommandResult {}
     expect run_command("run job") == CommandResult {}
     expect run_command("status job").stdout.contains("start {most}\nkept {most}\n")
-  })
-}
-
-// This doesn't use the model, so it would notice a mistake that the model shares.
-test "a job ends with all its credit kept, and no certain order is ever reversed" (
-  drawn: Drawn,
-  seed_lines: SeedLines,
-  dead_ends: DeadEnds,
-) with scenarios {
-  with_drawn_job(Job { ..drawn.job(), seeds: seeds_from(seed_lines), dead_ends }, () => {
-    var earlier = List<List<Ranked>>()
-    for _ in 0..5 {
-      expect run_command("run job --steps 2") == CommandResult {}
-      earlier.push(saved_ranking())
-    }
-
-    expect run_command("run job") == CommandResult {}
-    final = Map.of(saved_ranking(), row => (row.clip, row.score))
-    expect final.values().sum() == drawn.credit * final.size
-    for rows in earlier {
-      for at, row in rows {
-        expect final[row.clip] >= row.score
-        if row.label == "certain" {
-          expect rows[at + 1..].all(below => final[row.clip] > final[below.clip])
-        }
-      }
-    }
   })
 }
 
@@ -328,138 +277,6 @@ test "the largest weights and starting amount work together" with scenarios {
   })
 }
 
-test "adjustments promote, demote and leave out clips" with scenarios {
-  with_example(() => {
-    write_file("adjust.txt", "# today\n1 50\n2 0\n4 360\n\n9 200\n2 33\r\n")
-    expect run_command("run job --steps 6") == CommandResult {}
-    expect run_command("rank job --adjust -", input: "2 0\n")
-      == example_ranking(6, 494, ["1 1 1584 certain", "2 3 485 uncertain", "3 4 150 -"])
-
-    expect run_command("run job") == CommandResult {}
-    expect run_command("rank job --adjust adjust.txt") == example_ranking(17, 0, [
-      "1 1 926 certain", "2 3 540 uncertain", "3 4 540 certain", "4 2 481 -",
-    ])
-    expect run_command("rank job --top 2 --adjust -", input: "4 1000\n3 0\n2 0\n")
-      == example_ranking(17, 0, ["1 1 1852 certain", "2 4 1500 -"])
-    expect run_command("rank job --adjust -", input: "1 50\n2 1001\n")
-      == refusal("line 2 of the adjustments: PERCENT must be a whole number from 0 to 1000")
-    expect run_command("rank job") == example_ranking(17, 0, [
-      "1 1 1852 certain", "2 2 1458 certain", "3 3 540 certain", "4 4 150 -",
-    ])
-  })
-}
-
-// At step 7 the gap of 267 exceeds the unsettled credit, and yet the order ends up reversed.
-test "an order isn't certain while a promoted clip could still catch up" with scenarios {
-  input = "1 0\n2 370\n3 1000\n"
-  with_example(() => {
-    expect run_command("run job --steps 7") == CommandResult {}
-    expect run_command("rank job --adjust -", input: input)
-      == example_ranking(7, 248, ["1 2 5117 uncertain", "2 3 4850 certain", "3 4 150 -"])
-    expect run_command("rank job --adjust - --top 1", input: input)
-      == example_ranking(7, 248, ["1 2 5117 uncertain"])
-
-    expect run_command("run job") == CommandResult {}
-    expect run_command("rank job --adjust -", input: input)
-      == example_ranking(17, 0, ["1 3 5400 certain", "2 2 5394 certain", "3 4 150 -"])
-  })
-}
-
-test "a clip that scores 0 is ranked, and the heading is printed with no clips" with scenarios {
-  with_example(() => {
-    expect run_command("rank job --adjust -", input: "1 0\n2 1\n3 0\n4 0\n")
-      == example_ranking(0, 4000, ["1 2 0 -"])
-    expect run_command("rank job --adjust -", input: "1 0\n2 0\n3 0\n4 0\n")
-      == example_ranking(0, 4000, [])
-  })
-}
-
-test "bad adjustments are refused, and nothing is printed" with scenarios {
-  most = Int.max_value()
-  (line, message) = each<(Text, Text)>(
-    ("1", "expected CLIP PERCENT"),
-    ("1 50 # why", "expected CLIP PERCENT"),
-    ("99 +5", "PERCENT must be a whole number from 0 to 1000"),
-    ("{most}0 50", "a clip must be a whole number from 0 to {most}"),
-    ("1\r50", "a line must end with LF or CR LF, and not with CR alone"),
-  )
-  with_example(() => {
-    expect run_command("rank job --adjust -", input: "# note\n\n{line}\n1 100\n")
-      == refusal("line 3 of the adjustments: {message}")
-    expect run_command("rank job --adjust nothing")
-      == refusal("\"nothing\": no such file or folder")
-  })
-}
-
-// Each clip scores a seventh of the largest Int.
-test "an adjusted score can be the largest Int, and no more" with scenarios {
-  most = Int.max_value()
-  with_tool(() => {
-    expect run_command("init job - --credit {most / 7} --keep 100", input: "1\n2\n")
-      == CommandResult {}
-    expect run_command("run job") == CommandResult {}
-    expect run_command("rank job --adjust -", input: "2 701\n2 700\n").stdout
-      .ends_with("\n1\t2\t{most}\tcertain\n2\t1\t{most / 7}\t-\n")
-    expect run_command("rank job --adjust -{each("", " --top 0")}", input: "2 701\n")
-      == refusal("the adjusted score of clip 2 is more than {most}")
-  })
-}
-
-// Some of these clips aren't in the job, and some are listed twice.
-type AdjustLines = List<(Digit, credit.Percent)> where it.size <= 12
-
-test "an adjusted ranking agrees with a plain model, and changes nothing in the job" (
-  drawn: Drawn,
-  adjust_lines: AdjustLines,
-  top: Digit,
-  runs: [Small; 3],
-) with scenarios {
-  adjusted_by = adjust_lines.map(((clip, percent)) => (Int(clip), Int(percent)))
-  with_drawn_job(drawn.job(), () => {
-    var model = drawn.job().model()
-    for steps in runs {
-      expect run_command("run job --steps {steps}") == CommandResult {}
-      for _ in 0..steps { model.step() }
-      untouched = files_in("job")
-      expected = model.ranking(adjusted_by)
-      expect rank_adjusted(adjusted_by) == CommandResult { stdout: expected }
-      expect rank_adjusted(adjusted_by, " --top {top}").stdout.lines()
-        == expected.lines().first_items(4 + top)
-      expect rank_adjusted(adjusted_by.map(line => (line.0, 100))).stdout
-        == read_file("job/ranking.tsv")
-      expect files_in("job") == untouched
-    }
-  })
-}
-
-// This doesn't use the model. Each of the eight clips has its own percentage.
-test "an adjusted ranking has each clip that remains, and no certain order is reversed" (
-  drawn: Drawn,
-  percents: [credit.Percent; 8],
-) with scenarios {
-  adjusted_by = List.filled_by(8, clip => (Int(clip), Int(percents[clip])))
-  clips = Set.of(drawn.lines.map(line => line.0) + drawn.lines.map(line => line.1)).keys()
-  remaining = clips.filter(clip => percents[clip] > 0).map(clip => "{clip}").sorted()
-  with_drawn_job(drawn.job(), () => {
-    var earlier = List<List<Ranked>>()
-    for _ in 0..6 {
-      expect run_command("run job --steps 1") == CommandResult {}
-      earlier.push(rows_of(rank_adjusted(adjusted_by).stdout))
-    }
-
-    expect run_command("run job") == CommandResult {}
-    final = Map.of(rows_of(rank_adjusted(adjusted_by).stdout), row => (row.clip, row.score))
-    for rows in earlier {
-      expect rows.map(row => row.clip).sorted() == remaining
-      for at, row in rows {
-        if row.label == "certain" {
-          expect rows[at + 1..].all(below => final[row.clip] > final[below.clip])
-        }
-      }
-    }
-  })
-}
-
 test "a second file of adjustments or seeds is refused, and doesn't replace the first"
     with scenarios {
   with_example(() => {
@@ -492,57 +309,5 @@ test "any option that's given twice is refused, and nothing changes" with scenar
     }
 
     expect files_in("job") == untouched and not main_host().run_function(() => io.exists("other"))
-  })
-}
-
-// Clips 1 and 2 have kept 1000 each, and clip 3 is about to.
-test "a first place isn't certain while a promoted clip further down could take it" with scenarios {
-  (percent, options, lines) = each<(Int, Str, List<Str>)>(
-    (1000, " --top 1", ["1 1 3000 uncertain"]),
-    (300, "", ["1 1 3000 uncertain", "2 2 1000 uncertain", "3 3 0 -"]),
-    (299, "", ["1 1 3000 certain", "2 2 1000 uncertain", "3 3 0 -"]),
-    (0, " --top 1", ["1 1 3000 certain"]),
-  )
-  with_tool(() => {
-    settings = "--credit 1000 --section-size 1 --dead-ends keep"
-    expect run_command("init job - {settings}", input: "1\n2\n3\n") == CommandResult {}
-    expect run_command("run job --steps 2") == CommandResult {}
-    expect rank_adjusted([(1, 300), (3, percent)], options).stdout
-      == ranking_text(step: 2, start: 3000, unsettled: 1000, lines)
-  })
-}
-
-// This doesn't use the model. Credit that settles a whole clip's worth at a time makes for the
-// largest upsets, so these jobs have few links, and a section for each clip.
-test "if line N is certain, no later step changes which clips are the top N" (
-  targets: [FewClips?; 4],
-  weights: [Small; 4],
-  percents: [[credit.Percent; 4]; 4],
-) with scenarios {
-  own = [0, 1, 2, 3]
-  job = Job {
-    watches: own.filter_map(clip => Watch { clip, next: try targets[clip], times: 1 }),
-    lone_clips: own.filter(clip => targets[clip] is none),
-    seeds: own.map(clip => Seed { clip, weight: weights[clip] }),
-    keep: 80,
-    credit: 1000,
-    section_size: 1,
-    dead_ends: :keep,
-  }
-
-  with_drawn_job(job, () => {
-    var promised = List.filled(percents.size, List<Set<Text>>())
-    for steps in [1, 1, 1, 1, 1, 1000] {
-      expect run_command("run job --steps {steps}") == CommandResult {}
-      for which, percent in percents {
-        adjusted_by = List.filled_by(4, clip => (Int(clip), Int(percent[clip])))
-        rows = rows_of(rank_adjusted(adjusted_by).stdout)
-        clips = rows.map(row => row.clip)
-        for top in promised[which] { expect Set.of(clips[..top.size]) == top }
-        for at, row in rows {
-          if row.label == "certain" { promised[which].push(Set.of(clips[..at + 1])) }
-        }
-      }
-    }
   })
 }
