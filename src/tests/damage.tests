@@ -79,6 +79,15 @@ test "a changed byte in the job's marker is damage, but someone's own folder isn
   })
 }
 
+test "files that have a job's names, and aren't in its format, are damage" with scenarios {
+  with_tool(() => {
+    write_file("job/graph", "This is not a graph.\n")
+    write_file("job/sections/0", "Nor is this a section.\n")
+    expect run_command(each_reader())
+      == refusal("the job is damaged: \"job/graph\" has a wrong trailer", 3)
+  })
+}
+
 test "a section's file that's stale, misplaced or missing is refused" with scenarios {
   command = each_reader()
   with_job(() => {

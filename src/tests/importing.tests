@@ -39,6 +39,14 @@ test "init refuses bad input, and can be tried again" with scenarios {
   })
 }
 
+test "a refused import leaves no job to run" with scenarios {
+  with_tool(() => {
+    expect run_command("init job -", input: "1 2\n\n2 1 0\n")
+      == refusal("line 3: TIMES must be a whole number from 1 to {Int.max_value()}")
+    expect run_command("run job") == refusal("there's no job in job")
+  })
+}
+
 test "links after a bare CR aren't silently dropped or misread" with scenarios {
   input = each("# old export\r1 2\r3 4\n5 6\n", "1 2\r3\r")
   with_tool(() => {

@@ -3,6 +3,7 @@ import server/scenarios { CommandResult, read_file, run_command, write_file }
 import ../credit { DeadEnds }
 import ../main { with_tool }
 import ./drawn_jobs { Drawn, Job, SeedLines, Small, seeds_from, with_drawn_job }
+import ./helpers { ranking_text, refusal }
 
 // Worked by hand: clips 1 and 2 keep 15 and 25, and a remainder of 1 waits at clip 1. Then clips 3
 // and 4 absorb 138 and 21, keep 36 and 19, and send 253 to clip 1 and 51 to clip 5.
@@ -68,5 +69,31 @@ test "the largest weights and starting amount work together" with scenarios {
     expect run_command("init job - {options}", input: "0 {most}\n1 2\n3 4\n") == CommandResult {}
     expect run_command("run job") == CommandResult {}
     expect run_command("status job").stdout.contains("start {most}\nkept {most}\n")
+  })
+}
+
+// Clip 7 links to itself, and the link from 0 to 7 is listed twice.
+test "a run stops at --until, on a job with a self-link, a repeated link and the largest id"
+    with scenarios {
+  most = Int.max_value()
+  with_tool(() => {
+    write_file(
+      "links.txt",
+      "# watched next\r\n7 7\r\n0 7 2\r\n\r\n{most} 0\r\n0 {most}\r\n0 7\r\n7 3\r\n",
+    )
+    expect run_command("init job links.txt --credit 100 --keep 50 --section-size 3")
+      == CommandResult {}
+    expect run_command("run job --until 60") == CommandResult {}
+    expect run_command("init job links.txt") == refusal("the folder already has a job")
+
+    expected = ranking_text(step: 4, start: 400, unsettled: 53, [
+      "1 7 117 uncertain",
+      "2 0 87 uncertain",
+      "3 3 85 uncertain",
+      "4 {most} 58 -",
+    ])
+    expect run_command("rank job") == CommandResult { stdout: expected }
+    expect run_command("rank job --top 0")
+      == CommandResult { stdout: ranking_text(step: 4, start: 400, unsettled: 53, []) }
   })
 }
