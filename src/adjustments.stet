@@ -86,22 +86,3 @@ test adjust {
   (1 << 62) - 1, 200   => 0x7fff_ffff_ffff_fffe
   1 << 62, 200         => none
 }
-
-// Returns what a promoted clip's adjusted score would be if it kept all the unsettled credit.
-// Promoting never makes two scores equal, so the original one can be worked out.
-pub fn best_case(shown: Credit, percent: Percent, unsettled: Credit) -> i128 {
-  require percent > 100
-  claim every score: Credit {
-    if shown == score * percent / 100 { result == (score + unsettled) * percent / 100 }
-  }
-
-  original = (i128(shown) * 100 + percent - 1) / percent
-  (original + unsettled) * percent / 100
-}
-
-test best_case {
-  10, 150, 0    => 10
-  10, 150, 1    => 12
-  9, 150, 1     => 10
-  4850, 1000, 2 => 4870
-}

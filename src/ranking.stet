@@ -1,9 +1,9 @@
-// Orders the clips by the credit that they've kept, and says which of those orders are certain.
+// Orders the clips by the credit that they've kept, and writes a line for each.
 import io
 import ./adjustments { Adjustments }
+import ./certainty { Rival, Rivals }
 import ./credit { ClipId, Credit }
 import ./ledger { Ledger }
-import ./rivals { Rival, Rivals }
 import ./section { Bundle }
 import ./sorter { Sorted }
 import ./store
@@ -68,9 +68,9 @@ pub fn gather(
   // The rivals are the promoted clips of every section, with all the unsettled credit to gain.
   claim if succeeds {
     every score: Credit {
-      rivals.any_contests(result.rivals.ascending, score)
+      certainty.any_contests(result.rivals.ascending, score)
         == any Adjustments.apply returned scores {
-          rivals.section_contests(scores, old adjusted_by, result.unsettled, score)
+          certainty.section_contests(scores, old adjusted_by, result.unsettled, score)
         }
     }
   }
@@ -88,7 +88,7 @@ pub fn gather(
       rows.add(-scores.credits[index], clip) catch cause { fail SortFailed { cause } }
     }
 
-    promoted.append(rivals.find(scores, adjusted_by, unsettled))
+    promoted.append(certainty.find_rivals(scores, adjusted_by, unsettled))
   }
 
   _ = take adjusted_by  // This makes room to sort the rivals.
@@ -116,7 +116,7 @@ pub fn Ranking.write(edit self, add: fn([u8]) fails io.Error) {
       and entry.score == -row.key
       and rows[done + 1].result is some(next)
       and next_score == next.map(below => -below.key)
-      and is_contested == rivals.any_contests((old @rivals).ascending, entry.score)
+      and is_contested == certainty.any_contests((old @rivals).ascending, entry.score)
   }
 
   claim if succeeds {
@@ -143,138 +143,8 @@ pub fn Ranking.write(edit self, add: fn([u8]) fails io.Error) {
 fn line(entry: Entry, next_score: Credit?, unsettled: Credit, is_contested: Bool) -> Text {
   claim result.starts_with("{entry.rank}\t{entry.clip}\t{entry.score}\t")
   claim result.ends_with("\tcertain\n")
-    == (order_label(entry.score, next_score, unsettled, is_contested) == "certain")
+    == (certainty.order_label(entry.score, next_score, unsettled, is_contested) == "certain")
 
-  label = order_label(entry.score, next_score, unsettled, is_contested)
+  label = certainty.order_label(entry.score, next_score, unsettled, is_contested)
   "{entry.rank}\t{entry.clip}\t{entry.score}\t{label}\n"
-}
-
-// The scores are adjusted ones. A score is contested if a promoted clip below it could reach it.
-pub fn order_label(
-  score: Credit,
-  next_score: Credit?,
-  unsettled: Credit,
-  is_contested: Bool = false,
-) -> Str {
-  claim if next_score is none { result == "-" }
-  claim (result == "certain")
-    == (next_score is some(next) and score - next > unsettled and not is_contested)
-
-  next = next_score else return "-"
-  if score - next > unsettled and not is_contested { "certain" } else { "uncertain" }
-}
-
-test order_label {
-  10, 4, 5    => "certain"
-  10, 5, 5    => "uncertain"
-  10, 9, 0    => "certain"
-  10, 10, 0   => "uncertain"
-  10, none, 0 => "-"
-}
-
-expect order_label(15, 10, 3, is_contested: true) == "uncertain"
-
-// However the unsettled credit ends up, a clip never catches one that's certainly above it.
-pub proof fn certain_order_lasts(
-  now: [Credit],
-  later: [Credit],
-  unsettled: Credit,
-  a: Size,
-  b: Size,
-) {
-  require later.size == now.size, a < now.size, b < now.size
-  require every i in 0..now.size { later[i] >= now[i] }
-  require later.sum() <= now.sum() + unsettled
-  claim if order_label(now[a], now[b], unsettled) == "certain" { later[a] > later[b] }
-}
-
-// The same for a whole job, at any two of its steps. Its premises are what `store.read_scores` and
-// `runner.step` claim. The clips are the `a`th of section `upper` and the `b`th of section `lower`.
-pub proof fn certain_order_outlasts_steps(
-  now: Ledger,
-  later: Ledger,
-  scores_now: [Bundle],
-  scores_later: [Bundle],
-  upper: Size,
-  a: Size,
-  lower: Size,
-  b: Size,
-) {
-  require later.start == now.start,
-    are_scores_of(now, scores_now),
-    are_scores_of(later, scores_later)
-  require scores_later.size == scores_now.size
-  require every i in 0..scores_now.size { scores_later[i].has_grown_from(scores_now[i]) }
-  require upper < scores_now.size, a < scores_now[upper].credits.size
-  require lower < scores_now.size, b < scores_now[lower].credits.size
-  claim if order_label(scores_now[upper].credits[a], scores_now[lower].credits[b], now.unsettled())
-      == "certain" {
-    scores_later[upper].credits[a] > scores_later[lower].credits[b]
-  }
-
-  prove later.summaries[lower].kept - now.summaries[lower].kept
-    <= ledger.kept_in(later.summaries) - ledger.kept_in(now.summaries)
-  prove scores_later[lower].credits[b] - scores_now[lower].credits[b]
-    <= later.summaries[lower].kept - now.summaries[lower].kept
-}
-
-// Whether `scores` are what a ranking shows of clips that have kept these amounts.
-spec fn are_adjusted(kept: [Credit], by: Adjustments, scores: Bundle) -> Bool {
-  kept.size == scores.clips.size and every i in 0..kept.size {
-    scores.credits[i] == kept[i] * by.percent_for(scores.clips[i]) / 100
-  }
-}
-
-// The label's rule, with no mention of rivals. `next` is the highest score below `score`.
-pub proof fn certain_means_out_of_reach(
-  now: [Credit],
-  unsettled: Credit,
-  by: Adjustments,
-  scores: Bundle,
-  score: Credit,
-  next: Credit,
-) {
-  require are_adjusted(now, by, scores)
-  require every other in scores.credits { other >= score or other <= next }
-
-  spec is_contested = rivals.section_contests(scores, by, unsettled, score)
-  claim (order_label(score, next, unsettled, is_contested) == "certain")
-    == (score - next > unsettled and every i in 0..now.size {
-      if scores.credits[i] < score {
-        (now[i] + unsettled) * by.percent_for(scores.clips[i]) / 100 < score
-      }
-    })
-}
-
-// Whatever the percentages, the clips down to a certain line all stay above all the others.
-pub proof fn adjusted_order_lasts(
-  now: [Credit],
-  later: [Credit],
-  unsettled: Credit,
-  by: Adjustments,
-  scores: Bundle,
-  score: Credit,
-  next: Credit,
-  upper: Size,
-  lower: Size,
-) {
-  require are_adjusted(now, by, scores)
-  require every other in scores.credits { other >= score or other <= next }
-  require later.size == now.size, every i in 0..now.size { later[i] >= now[i] }
-  require later.sum() <= now.sum() + unsettled
-  require upper < now.size, scores.credits[upper] >= score
-  require lower < now.size, scores.credits[lower] <= next
-
-  spec is_contested = rivals.section_contests(scores, by, unsettled, score)
-  claim if order_label(score, next, unsettled, is_contested) == "certain" {
-    later[upper] * by.percent_for(scores.clips[upper]) / 100
-      > later[lower] * by.percent_for(scores.clips[lower]) / 100
-  }
-
-  certain_means_out_of_reach(now, unsettled, by, scores, score, next)
-}
-
-pub spec fn are_scores_of(books: Ledger, scores: [Bundle]) -> Bool {
-  scores.size == books.summaries.size
-    and every i in 0..scores.size { scores[i].credits.sum() == books.summaries[i].kept }
 }
