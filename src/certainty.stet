@@ -3,6 +3,8 @@
 // Its gap to the next clip has to exceed the unsettled credit, and no *rival* may be able to reach
 // it. A rival is a promoted clip. It can gain more than the unsettled credit, so it may yet pass a
 // clip that's far above it. No other clip can.
+//
+// `certain_order_lasts`, near the end, proves the promise that the label makes.
 import ./adjustments { Adjustments }
 import ./credit { Credit, Percent }
 import ./ledger { Ledger }
@@ -136,62 +138,7 @@ test "only a promoted clip is a rival, and its reach can't overflow" {
     == [Rival { shown: 0, reach: Int.max_value() }]
 }
 
-// However the unsettled credit ends up, a clip never catches one that's certainly above it.
-pub proof fn certain_order_lasts(
-  now: [Credit],
-  later: [Credit],
-  unsettled: Credit,
-  a: Size,
-  b: Size,
-) {
-  require later.size == now.size, a < now.size, b < now.size
-  require every i in 0..now.size { later[i] >= now[i] }
-  require later.sum() <= now.sum() + unsettled
-  claim if order_label(now[a], now[b], unsettled, false) == "certain" { later[a] > later[b] }
-}
-
-// The same for a whole job, at any two of its steps. Its premises are what `store.read_scores` and
-// `runner.step` claim. The clips are the `a`th of section `upper` and the `b`th of section `lower`.
-pub proof fn certain_order_outlasts_steps(
-  now: Ledger,
-  later: Ledger,
-  scores_now: [Bundle],
-  scores_later: [Bundle],
-  upper: Size,
-  a: Size,
-  lower: Size,
-  b: Size,
-) {
-  require later.start == now.start,
-    are_scores_of(now, scores_now),
-    are_scores_of(later, scores_later)
-  require scores_later.size == scores_now.size
-  require every i in 0..scores_now.size { scores_later[i].has_grown_from(scores_now[i]) }
-  require upper < scores_now.size, a < scores_now[upper].credits.size
-  require lower < scores_now.size, b < scores_now[lower].credits.size
-  claim if order_label(
-    scores_now[upper].credits[a],
-    scores_now[lower].credits[b],
-    now.unsettled(),
-    false,
-  ) == "certain" {
-    scores_later[upper].credits[a] > scores_later[lower].credits[b]
-  }
-
-  prove later.summaries[lower].kept - now.summaries[lower].kept
-    <= ledger.kept_in(later.summaries) - ledger.kept_in(now.summaries)
-  prove scores_later[lower].credits[b] - scores_now[lower].credits[b]
-    <= later.summaries[lower].kept - now.summaries[lower].kept
-}
-
-// Whether `scores` are what a ranking shows of clips that have kept these amounts.
-spec fn are_adjusted(kept: [Credit], by: Adjustments, scores: Bundle) -> Bool {
-  kept.size == scores.clips.size and every i in 0..kept.size {
-    scores.credits[i] == kept[i] * by.percent_for(scores.clips[i]) / 100
-  }
-}
-
-// The label's rule, with no mention of rivals. `next` is the highest score below `score`.
+// Which lines get the label, with no mention of rivals. `next` is the highest score below `score`.
 pub proof fn certain_means_out_of_reach(
   now: [Credit],
   unsettled: Credit,
@@ -212,32 +159,63 @@ pub proof fn certain_means_out_of_reach(
     })
 }
 
-// Whatever the percentages, the clips down to a certain line all stay above all the others.
-pub proof fn adjusted_order_lasts(
-  now: [Credit],
-  later: [Credit],
-  unsettled: Credit,
+// The promise. Take a job at any two of its steps, with any adjustments or none. If the line with
+// `score` is certain at the first, then at the second each clip down to that line (`upper`) is
+// still above each clip from the next line on (`lower`).
+//
+// The premises about the job are what `store.read_scores` and `runner.step` claim, and the line is
+// labeled as `ranking.gather` and `Ranking.write` claim. Each list has a bundle for each section.
+pub proof fn certain_order_lasts(
+  now: Ledger,
+  later: Ledger,
+  kept_now: [Bundle],
+  kept_later: [Bundle],
   by: Adjustments,
-  scores: Bundle,
+  shown: [Bundle],
   score: Credit,
   next: Credit,
-  upper: Size,
-  lower: Size,
+  upper: Position,
+  lower: Position,
 ) {
-  require are_adjusted(now, by, scores)
-  require every other in scores.credits { other >= score or other <= next }
-  require later.size == now.size, every i in 0..now.size { later[i] >= now[i] }
-  require later.sum() <= now.sum() + unsettled
-  require upper < now.size, scores.credits[upper] >= score
-  require lower < now.size, scores.credits[lower] <= next
-
-  spec is_contested = section_contests(scores, by, unsettled, score)
-  claim if order_label(score, next, unsettled, is_contested) == "certain" {
-    later[upper] * by.percent_for(scores.clips[upper]) / 100
-      > later[lower] * by.percent_for(scores.clips[lower]) / 100
+  require later.start == now.start, are_scores_of(now, kept_now), are_scores_of(later, kept_later)
+  require kept_later.size == kept_now.size, shown.size == kept_now.size
+  require every i in 0..kept_now.size {
+    kept_later[i].has_grown_from(kept_now[i])
+      and shown[i].clips == kept_now[i].clips
+      and are_adjusted(kept_now[i].credits, by, shown[i])
   }
 
-  certain_means_out_of_reach(now, unsettled, by, scores, score, next)
+  require upper.is_in(kept_now), upper.adjusted_score(kept_now, by) >= score
+  require lower.is_in(kept_now), lower.adjusted_score(kept_now, by) <= next
+
+  spec is_contested = any scores in shown { section_contests(scores, by, now.unsettled(), score) }
+  claim if order_label(score, next, now.unsettled(), is_contested) == "certain" {
+    upper.adjusted_score(kept_later, by) > lower.adjusted_score(kept_later, by)
+  }
+
+  // No clip gains more than its section does, and no section more than was unsettled.
+  Position { section, index } = lower
+  gain = later.summaries[section].kept - now.summaries[section].kept
+  prove kept_later[section].credits[index] - kept_now[section].credits[index] <= gain
+  prove gain <= ledger.kept_in(later.summaries) - ledger.kept_in(now.summaries)
+}
+
+// Where a clip's score is, among those of all the sections.
+pub data Position { section: Size, index: Size }
+
+spec fn Position.is_in(self, scores: [Bundle]) -> Bool {
+  @section < scores.size and @index < scores[@section].clips.size
+}
+
+spec fn Position.adjusted_score(self, kept: [Bundle], by: Adjustments) -> Int {
+  kept[@section].credits[@index] * by.percent_for(kept[@section].clips[@index]) / 100
+}
+
+// Whether `scores` are what a ranking shows of clips that have kept these amounts.
+spec fn are_adjusted(kept: [Credit], by: Adjustments, scores: Bundle) -> Bool {
+  kept.size == scores.clips.size and every i in 0..kept.size {
+    scores.credits[i] == kept[i] * by.percent_for(scores.clips[i]) / 100
+  }
 }
 
 pub spec fn are_scores_of(books: Ledger, scores: [Bundle]) -> Bool {
