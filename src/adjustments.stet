@@ -2,7 +2,7 @@
 import error
 import io
 import ./credit { ClipId, Credit, Percent }
-import ./edges
+import ./inputs
 import ./section { Bundle }
 
 pub data Adjustments { percents: Map<ClipId, Percent> = Map() }
@@ -16,16 +16,8 @@ pub inline fn Adjustments.percent_for(self, clip: ClipId) -> Percent {
 
 // If a clip is listed twice, the later line wins.
 pub fn read_all(take input: io.Reader) -> Adjustments {
-  var percents = Map<ClipId, Percent>(), line_number = 0
-  input.each_line(text => {
-    line_number += 1
-    parsed = edges.parse_adjustment(text) catch e {
-      fail error.other("line {line_number} of the adjustments: {e.message}")
-    }
-
-    if parsed is some(line) { percents[line.clip] = line.percent }
-  })
-
+  var percents = Map<ClipId, Percent>()
+  inputs.each_adjustments_line(input, line => { percents[line.clip] = line.percent })
   Adjustments { percents }
 }
 

@@ -5,8 +5,8 @@ import error
 import io
 import ./blocks { Place }
 import ./credit { ClipId, Credit, DeadEnds, KeepPercent, SeedWeight, Weight }
-import ./edges { Link }
 import ./graph
+import ./inputs { Link }
 import ./section { Bundle, Parcel }
 import ./sorter { Sorted, Sorter }
 import ./store { Plan }
@@ -72,14 +72,8 @@ type Seeds { rows: Sorted<SeedWeight>, whole: Weight, start: Credit = 0, dealt_t
 
 // Also adds a row to `links` for each clip, so that it joins the job.
 fn read_seeds(folder: io.Folder, take input: io.Reader, edit links: Sorter<Link?>) -> Seeds {
-  var rows = sorter.new<SeedWeight>(folder), total: SeedWeight = 0, line_number = 0
-  input.each_line(text => {
-    line_number += 1
-    parsed = edges.parse_seed(text) catch e {
-      fail error.other("line {line_number} of the seeds: {e.message}")
-    }
-
-    seed = parsed else return
+  var rows = sorter.new<SeedWeight>(folder), total: SeedWeight = 0
+  inputs.each_seeds_line(input, seed => {
     total = total.checked_add(seed.weight)
       else fail error.other("the weights of the seeds add up to more than {Int.max_value()}")
     rows.add(seed.clip, seed.weight)
@@ -107,11 +101,7 @@ fn Seeds.deal_next(edit self, weights: [SeedWeight]) -> List<Credit> {
 // Each row's key is a clip. It has one of that clip's links, or none if it only says that the clip
 // exists, as it must for one that's only ever linked to.
 fn read_links(take input: io.Reader, edit links: Sorter<Link?>) {
-  var line_number = 0
-  input.each_line(text => {
-    line_number += 1
-    parsed = edges.parse(text) catch e { fail error.other("line {line_number}: {e.message}") }
-    line = parsed else return
+  inputs.each_links_line(input, line => {
     links.add(line.clip, line.link)
     if line.link is some(link) { links.add(link.to, none) }
   })
