@@ -104,7 +104,7 @@ Each item is the proved part of the rules in NOTES.md that have those numbers. T
 
 ### Where the proofs stop
 - They're about one step at a time. That the next step or command finds the file that this one saved rests on the file system, and is only tested.
-- They start from what the import saved: the graph, its sections, the weights, the options and the starting credit. Of the import, only two things are proved: the arithmetic of dealing, and that numbering a section's clips keeps each link's target and weight.
+- They start from what the import saved: the graph, its sections, the weights, the options and the starting credit. Of the import, only two things are proved: the arithmetic of dealing, and that numbering a section's clips keeps each link's target and TIMES.
 - They cover the scores that go into a ranking and each line's label, but not the ranking as a whole. That it shows every remaining clip once, with its score, in order and under the right heading, is only tested. So is all else that `rank` and `status` print.
 - They don't cover opening, locking or tidying a job, the sort's file, or saving ranking.tsv. So it's only tested that those leave the sections alone, and that `rank` and `status` change nothing in the job.
 - They don't rule out a panic, a long wait for a lock, or a step that refuses a sound job.

@@ -4,10 +4,13 @@ pub type Credit = Int where it >= 0
 pub type ClipId = Int where it >= 0
 
 // The number of times that one clip was watched after another.
-pub type Weight = Int where it >= 1
+pub type Times = Int where it >= 1
 
 // What a clip, or a whole section, counts for when credit is dealt.
 pub type SeedWeight = Int where it >= 0
+
+// What a share is out of: all of one clip's times, or all the weights in a deal.
+pub type Whole = Int where it >= 1
 
 // At 0% no credit would ever settle.
 pub type KeepPercent = Int where 1 <= it <= 100
@@ -36,13 +39,12 @@ test kept_part {
   Int.max_value(), 100 => 0x7fff_ffff_ffff_ffff
 }
 
-// Returns a weight's share of `amount`, rounded down. For a link, `whole` is the weight of all of
-// its clip's links.
-pub inline fn share(amount: Credit, weight: SeedWeight, whole: Weight) -> Credit {
-  require weight <= whole
-  claim result * whole <= amount * weight < (result + 1) * whole
+// Returns `amount` × `part` ÷ `whole`, rounded down.
+pub inline fn share(amount: Credit, part: Int, whole: Whole) -> Credit {
+  require 0 <= part <= whole
+  claim result * whole <= amount * part < (result + 1) * whole
 
-  amount.mul_div(weight, whole, :floor) else never
+  amount.mul_div(part, whole, :floor) else never
 }
 
 test share {
@@ -95,7 +97,7 @@ pub fn deal_to_some(
   amount: Credit,
   weights: [SeedWeight],
   earlier: SeedWeight,
-  whole: Weight,
+  whole: Whole,
 ) -> List<Credit> {
   require earlier + weights.sum() <= whole
   claim result.size == weights.size

@@ -47,7 +47,7 @@ pub spec fn after_turn(graph: Graph, rule: Rule, before: Holdings, own: Int) -> 
   }
 }
 
-// The clip's links are those from `first` up to `end`, and `whole` is their weight.
+// The clip's links are those from `first` up to `end`, and `whole` adds up their times.
 pub spec data Turn { keep: Int, passed: Int, first: Int, end: Int, whole: Int }
 
 // A clip keeps its percentage, rounded up, or everything if it has no links and dead ends keep.
@@ -60,7 +60,7 @@ pub spec fn turn_of(graph: Graph, rule: Rule, own: Int, amount: Int) -> Turn {
     (amount * rule.percent + 99) / 100
   }
 
-  whole = range_list(first, end).sum(link => graph.weights.get(link) else 0)
+  whole = range_list(first, end).sum(link => graph.times.get(link) else 0)
   Turn { keep, passed: amount - keep, first, end, whole }
 }
 
@@ -69,9 +69,9 @@ pub spec fn Turn.handed_back(self) -> Int {
   if @first >= @end { @passed } else { 0 }
 }
 
-// A link's share is in proportion to its weight, and rounds down.
+// A link's share is in proportion to its times, and rounds down.
 pub spec fn Turn.share(self, graph: Graph, link: Int) -> Int {
-  if @whole > 0 { @passed * (graph.weights.get(link) else 0) / @whole } else { 0 }
+  if @whole > 0 { @passed * (graph.times.get(link) else 0) / @whole } else { 0 }
 }
 
 // The shares of the clip's links that come before `end`.

@@ -1,22 +1,26 @@
 // One section of the graph: a range of clip ids, and the links that leave those clips.
 import bytes { Bytes }
-import ./credit { ClipId, SeedWeight, Weight }
+import ./credit { ClipId, SeedWeight, Times }
 
 // While a section is loaded, each clip that it mentions has a *slot*, which is its index in
 // `clips`.
 // - `clips`: the section's own clips and the ones that they link to, in ascending order.
 // - `first_own`: the slot of the section's first clip. The rest of its own come right after it.
-// - `link_ends`: for each of its own clips, where that clip's part of `targets` and `weights` ends.
+// - `link_ends`: for each of its own clips, where that clip's part of `targets` and `times` ends.
 // - `targets`: the slot that each link leads to.
+// - `times`: how often each link was followed.
 // - `seeds`: the weight of each of its own clips, or nothing if the job has no seeds.
-pub data Graph is Bytes {
+pub data Graph {
   clips: List<ClipId>,
   first_own: Size,
   link_ends: List<Size>,
   targets: List<Size>,
-  weights: List<Weight>,
+  times: List<Times>,
   seeds: List<SeedWeight> = [],
 }
+
+// Jobs on disk have this field under its earlier name.
+pub Graph is Bytes { times as "weights" }
 
 pub fn Graph.own_clips(self) -> [ClipId] { @clips[@first_own..][..@link_ends.size] }
 
@@ -36,7 +40,7 @@ pub type Builder {
   own: List<ClipId> = [],
   link_ends: List<Size> = [],
   targets: List<ClipId> = [],
-  weights: List<Weight> = [],
+  times: List<Times> = [],
   seeds: List<SeedWeight> = [],
 }
 
@@ -55,11 +59,11 @@ pub fn Builder.add_clip(edit self, clip: ClipId, seed: SeedWeight? = none) {
 }
 
 // Adds a link from the latest clip.
-pub fn Builder.add_link(edit self, to: ClipId, weight: Weight) {
+pub fn Builder.add_link(edit self, to: ClipId, times: Times) {
   require not @link_ends.is_empty()
 
   @targets.push(to)
-  @weights.push(weight)
+  @times.push(times)
   @link_ends[@link_ends.size - 1] = @targets.size
 }
 
@@ -68,7 +72,7 @@ pub fn Builder.finish(take self) -> Graph {
   require not @own.is_empty()
 
   // Each link still leads to the clip that it was added with, and each clip has just one slot.
-  claim result.link_ends == old @link_ends and result.weights == old @weights
+  claim result.link_ends == old @link_ends and result.times == old @times
   claim result.seeds == old @seeds
   claim result.targets.size == old @targets.size
     and every link, slot in result.targets { result.clips.get(slot) == (old @targets)[link] }
@@ -97,7 +101,7 @@ pub fn Builder.finish(take self) -> Graph {
   }
 
   first_own = clips.partition_point(clip => clip < @own[0])
-  Graph { clips, first_own, link_ends: @link_ends, targets, weights: @weights, seeds: @seeds }
+  Graph { clips, first_own, link_ends: @link_ends, targets, times: @times, seeds: @seeds }
 }
 
 test "a section's own clips lie between the others that it links to" {
@@ -115,6 +119,6 @@ test "a section's own clips lie between the others that it links to" {
     first_own: 1,
     link_ends: [2, 2, 4],
     targets: [0, 2, 0, 4],
-    weights: [1, 2, 5, 7],
+    times: [1, 2, 5, 7],
   }
 }

@@ -4,7 +4,7 @@ import clock { random_id }
 import error
 import io
 import ./blocks { Place }
-import ./credit { ClipId, Credit, DeadEnds, KeepPercent, SeedWeight, Weight }
+import ./credit { ClipId, Credit, DeadEnds, KeepPercent, SeedWeight, Times, Whole }
 import ./graph
 import ./inputs { Link }
 import ./section { Bundle, Parcel }
@@ -68,7 +68,7 @@ fn starting_amount(settings: Settings, clip_count: Size) -> Credit {
 
 // Each row's key is a clip, and `whole` adds up their weights. `start` is the amount to deal among
 // them, and `dealt_to` is the weight of the clips that have had their part.
-type Seeds { rows: Sorted<SeedWeight>, whole: Weight, start: Credit = 0, dealt_to: SeedWeight = 0 }
+type Seeds { rows: Sorted<SeedWeight>, whole: Whole, start: Credit = 0, dealt_to: SeedWeight = 0 }
 
 // Also adds a row to `links` for each clip, so that it joins the job.
 fn read_seeds(folder: io.Folder, take input: io.Reader, edit links: Sorter<Link?>) -> Seeds {
@@ -80,7 +80,7 @@ fn read_seeds(folder: io.Folder, take input: io.Reader, edit links: Sorter<Link?
     links.add(seed.clip, none)
   })
 
-  whole = Weight.of(total) else fail error.other("the weights of the seeds add up to 0")
+  whole = Whole.of(total) else fail error.other("the weights of the seeds add up to 0")
   Seeds { rows: rows.finish(), whole }
 }
 
@@ -107,9 +107,9 @@ fn read_links(take input: io.Reader, edit links: Sorter<Link?>) {
   })
 }
 
-// Visits the clips in ascending order, each with its total weight for each clip that it links to.
-fn each_clip<E>(edit links: Sorted<Link?>, visit: fn(ClipId, Map<ClipId, Weight>) fails E) {
-  var current: ClipId? = none, next = Map<ClipId, Weight>(), whole = 0
+// Visits the clips in ascending order, each with its total times for each clip that it links to.
+fn each_clip<E>(edit links: Sorted<Link?>, visit: fn(ClipId, Map<ClipId, Times>) fails E) {
+  var current: ClipId? = none, next = Map<ClipId, Times>(), whole = 0
   while links.next() is some(row) {
     if current is some(clip) and clip != row.key {
       visit(clip, next)
@@ -118,9 +118,9 @@ fn each_clip<E>(edit links: Sorted<Link?>, visit: fn(ClipId, Map<ClipId, Weight>
 
     current = row.key
     link = row.value else continue
-    whole = whole.checked_add(link.weight)
+    whole = whole.checked_add(link.times)
       else fail error.other("the TIMES of clip {row.key} add up to more than {Int.max_value()}")
-    next[link.to] = (next.get(link.to) else 0) + link.weight
+    next[link.to] = (next.get(link.to) else 0) + link.times
   }
 
   visit(current else fail error.other("the input has no clips"), next)
@@ -142,13 +142,13 @@ type Cutter {
   weights: List<SeedWeight> = [],
 }
 
-fn Cutter.add(edit self, clip: ClipId, next: Map<ClipId, Weight>) {
+fn Cutter.add(edit self, clip: ClipId, next: Map<ClipId, Times>) {
   @clip_count += 1
   @start = starting_amount(@settings, @clip_count)
   @link_count += next.size
   seed: SeedWeight? = if edit @seeds is some(seeds) { seeds.take_weight(clip) } else { none }
   @builder.add_clip(clip, seed)
-  for to, weight in next { @builder.add_link(to, weight) }
+  for to, times in next { @builder.add_link(to, times) }
 }
 
 // Ends a section, and saves its first file, in which all of its clips' credit is waiting.

@@ -3,11 +3,14 @@
 //     links        CLIP, CLIP NEXT or CLIP NEXT TIMES
 //     seeds        CLIP or CLIP WEIGHT
 //     adjustments  CLIP PERCENT
+import bytes { Bytes }
 import error
 import io
-import ./credit { ClipId, Percent, SeedWeight, Weight }
+import ./credit { ClipId, Percent, SeedWeight, Times }
 
-pub data Link { to: ClipId, weight: Weight }
+pub data Link { to: ClipId, times: Times }
+pub Link is Bytes { times as "weight" }  // The import's sort writes these to its file.
+
 pub data LinksLine { clip: ClipId, link: Link? }
 pub data SeedsLine { clip: ClipId, weight: SeedWeight }
 pub data AdjustmentsLine { clip: ClipId, percent: Percent }
@@ -56,9 +59,9 @@ fn parse_links_line(text: [u8]) -> LinksLine? {
   clip = try parse_start(text, words.next())
   second = words.next() else return LinksLine { clip, link: none }
   to = parse_clip(second)
-  weight = if words.next() is some(third) { parse_times(third) } else { 1 }
+  times = if words.next() is some(third) { parse_times(third) } else { 1 }
   if words.next() is not none { fail Mistake.bad_links_line }
-  LinksLine { clip, link: Link { to, weight } }
+  LinksLine { clip, link: Link { to, times } }
 }
 
 fn parse_seeds_line(text: [u8]) -> SeedsLine? {
@@ -91,14 +94,14 @@ inline fn parse_start(text: [u8], first_word: [u8]?) -> ClipId? {
 
 fn parse_clip(word: [u8]) -> ClipId { word.parse_digits(10) else fail Mistake.bad_clip }
 
-fn parse_times(word: [u8]) -> Weight {
+fn parse_times(word: [u8]) -> Times {
   number = word.parse_digits(10) else fail Mistake.bad_times
-  Weight.of(number) else fail Mistake.bad_times
+  Times.of(number) else fail Mistake.bad_times
 }
 
 expect parse_links_line("7") == LinksLine { clip: 7, link: none }
-expect parse_links_line(" 7\t0 ") == LinksLine { clip: 7, link: Link { to: 0, weight: 1 } }
-expect parse_links_line("7 8 30") == LinksLine { clip: 7, link: Link { to: 8, weight: 30 } }
+expect parse_links_line(" 7\t0 ") == LinksLine { clip: 7, link: Link { to: 0, times: 1 } }
+expect parse_links_line("7 8 30") == LinksLine { clip: 7, link: Link { to: 8, times: 30 } }
 expect parse_links_line("# 7 8") is none and parse_links_line(" ") is none
 expect parse_links_line("-7 8") fails :bad_clip
 expect parse_links_line("7 9223372036854775808") fails :bad_clip

@@ -200,7 +200,7 @@ inline fn Section.pass_on(edit self, own: Size, percent: KeepPercent, dead_ends:
 
   @kept[own] += keep
 
-  whole = @graph.weights[first..end].sum()
+  whole = @graph.times[first..end].sum()
   spec turn = flow.turn_of(@graph, rule, own, amount)
   prove turn == flow.Turn { keep, passed: amount - keep, first, end, whole }
 
@@ -214,7 +214,7 @@ inline fn Section.pass_on(edit self, own: Size, percent: KeepPercent, dead_ends:
       @loose[other] == had + turn.shared_with(@graph, link, other)
     }
 
-    share = credit.share(amount - keep, @graph.weights[link], whole)
+    share = credit.share(amount - keep, @graph.times[link], whole)
     prove share == turn.share(@graph, link)
     @loose[@graph.targets[link]] += share
     remainder -= share

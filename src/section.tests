@@ -1,10 +1,10 @@
-import ./credit { Weight }
+import ./credit { Times }
 
 // A section with the clips 10 and 11, of which only 10 has links.
-fn section_with(links: [(ClipId, Weight)]) -> Section {
+fn section_with(links: [(ClipId, Times)]) -> Section {
   var builder = graph.Builder()
   builder.add_clip(10)
-  for (to, weight) in links { builder.add_link(to, weight) }
+  for (to, times) in links { builder.add_link(to, times) }
   builder.add_clip(11)
   Section(builder.finish(), [0, 0])
 }
@@ -13,7 +13,7 @@ fn parcel(to: Size, clip: ClipId, amount: Credit) -> Parcel {
   Parcel { to, bundle: Bundle { clips: [clip], credits: [amount] } }
 }
 
-test "credit is shared by weight, and the remainder goes on waiting" {
+test "credit is shared by the links' times, and the remainder goes on waiting" {
   var section = section_with([(3, 1), (25, 2)])
   section.absorb(Bundle { clips: [10], credits: [100] })
   section.spread(15, :keep)
@@ -76,7 +76,7 @@ test "a parcel for an unknown clip is refused" {
   expect section.absorb(Bundle { clips: [clip], credits: [5] }) fails UnknownClip { .. }
 }
 
-test "the largest amount and weights don't overflow" {
+test "the largest amount and times don't overflow" {
   var section = section_with([(3, Int.max_value() - 1), (11, 1)])
   section.absorb(Bundle { clips: [10], credits: [Int.max_value()] })
   section.spread(1, :keep)
