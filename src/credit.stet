@@ -6,8 +6,8 @@ pub type ClipId = Int where it >= 0
 // The number of times that one clip was watched after another.
 pub type Times = Int where it >= 1
 
-// What a clip, or a whole section, counts for when credit is dealt.
-pub type SeedWeight = Int where it >= 0
+// What a clip, or a whole section, counts for when credit is dealt. The seeds give each clip's.
+pub type Weight = Int where it >= 0
 
 // What a share is out of: all of one clip's times, or all the weights in a deal.
 pub type Whole = Int where it >= 1
@@ -55,7 +55,7 @@ test share {
 }
 
 // Divides an amount among receivers that have these weights, and leaves nothing over.
-pub fn deal(amount: Credit, weights: [SeedWeight]) -> List<Credit> {
+pub fn deal(amount: Credit, weights: [Weight]) -> List<Credit> {
   require weights.sum() > 0
   claim is_dealt(amount, weights, result)
   claim every i, part in result { part == part_dealt(amount, weights, i) }
@@ -70,14 +70,14 @@ pub fn deal(amount: Credit, weights: [SeedWeight]) -> List<Credit> {
 }
 
 // The first k receivers together get their weight's part of the amount, rounded down.
-pub spec fn is_dealt(amount: Int, weights: [SeedWeight], parts: [Credit]) -> Bool {
+pub spec fn is_dealt(amount: Int, weights: [Weight], parts: [Credit]) -> Bool {
   parts.size == weights.size and weights.sum() > 0 and every k in 0..=weights.size {
     parts[..k].sum() == amount * weights[..k].sum() / weights.sum()
   }
 }
 
 // The same rule, for one receiver.
-pub spec fn part_dealt(amount: Int, weights: [SeedWeight], receiver: Int) -> Int {
+pub spec fn part_dealt(amount: Int, weights: [Weight], receiver: Int) -> Int {
   whole = weights.sum()
   if amount == 0 or whole == 0 or not 0 <= receiver < weights.size { return 0 }
   amount * weights[..receiver + 1].sum() / whole - amount * weights[..receiver].sum() / whole
@@ -95,8 +95,8 @@ test deal {
 // before them weigh `earlier`, and all the receivers weigh `whole`.
 pub fn deal_to_some(
   amount: Credit,
-  weights: [SeedWeight],
-  earlier: SeedWeight,
+  weights: [Weight],
+  earlier: Weight,
   whole: Whole,
 ) -> List<Credit> {
   require earlier + weights.sum() <= whole

@@ -1,6 +1,6 @@
 // One section of the graph: a range of clip ids, and the links that leave those clips.
 import bytes { Bytes }
-import ./credit { ClipId, SeedWeight, Times }
+import ./credit { ClipId, Times, Weight }
 
 // While a section is loaded, each clip that it mentions has a *slot*, which is its index in
 // `clips`.
@@ -9,30 +9,33 @@ import ./credit { ClipId, SeedWeight, Times }
 // - `link_ends`: for each of its own clips, where that clip's part of `targets` and `times` ends.
 // - `targets`: the slot that each link leads to.
 // - `times`: how often each link was followed.
-// - `seeds`: the weight of each of its own clips, or nothing if the job has no seeds.
+// - `weights`: the weight of each of its own clips, or nothing if the job has no seeds.
 pub data Graph {
   clips: List<ClipId>,
   first_own: Size,
   link_ends: List<Size>,
   targets: List<Size>,
   times: List<Times>,
-  seeds: List<SeedWeight> = [],
+  weights: List<Weight> = [],
 }
 
-// Jobs on disk have this field under its earlier name.
-pub Graph is Bytes { times as "weights" }
+// Jobs on disk have these two fields under their earlier names.
+pub Graph is Bytes {
+  times as "weights"
+  weights as "seeds"
+}
 
 pub fn Graph.own_clips(self) -> [ClipId] { @clips[@first_own..][..@link_ends.size] }
 
-// The weight of each of the section's own clips.
-pub fn Graph.clip_weights(self) -> List<SeedWeight> {
-  claim if @seeds.is_empty() {
+// The weight of each of the section's own clips, which is 1 in a job with no seeds.
+pub fn Graph.clip_weights(self) -> List<Weight> {
+  claim if @weights.is_empty() {
     result.size == @link_ends.size and every weight in result { weight == 1 }
   } else {
-    result == @seeds
+    result == @weights
   }
 
-  if @seeds.is_empty() { List.filled(@link_ends.size, 1) } else { @seeds }
+  if @weights.is_empty() { List.filled(@link_ends.size, 1) } else { @weights }
 }
 
 // Collects a section's clips and links, which have to come in ascending order of their clips.
@@ -41,7 +44,7 @@ pub type Builder {
   link_ends: List<Size> = [],
   targets: List<ClipId> = [],
   times: List<Times> = [],
-  seeds: List<SeedWeight> = [],
+  weights: List<Weight> = [],
 }
 
 pub fn Builder.new() -> Builder { Builder {} }
@@ -49,13 +52,13 @@ pub fn Builder.new() -> Builder { Builder {} }
 // The number of clips and links so far.
 pub fn Builder.size(self) -> Int { @own.size + @targets.size }
 
-// In a job with seeds, every clip has to have a `seed`.
-pub fn Builder.add_clip(edit self, clip: ClipId, seed: SeedWeight? = none) {
+// In a job with seeds, every clip has to be given its `weight`.
+pub fn Builder.add_clip(edit self, clip: ClipId, weight: Weight? = none) {
   require if @own.last() is some(previous) { previous < clip }
 
   @own.push(clip)
   @link_ends.push(@targets.size)
-  if seed is some(weight) { @seeds.push(weight) }
+  if weight is some(given) { @weights.push(given) }
 }
 
 // Adds a link from the latest clip.
@@ -73,7 +76,7 @@ pub fn Builder.finish(take self) -> Graph {
 
   // Each link still leads to the clip that it was added with, and each clip has just one slot.
   claim result.link_ends == old @link_ends and result.times == old @times
-  claim result.seeds == old @seeds
+  claim result.weights == old @weights
   claim result.targets.size == old @targets.size
     and every link, slot in result.targets { result.clips.get(slot) == (old @targets)[link] }
   claim every slot in 1..result.clips.size { result.clips[slot - 1] < result.clips[slot] }
@@ -101,7 +104,7 @@ pub fn Builder.finish(take self) -> Graph {
   }
 
   first_own = clips.partition_point(clip => clip < @own[0])
-  Graph { clips, first_own, link_ends: @link_ends, targets, times: @times, seeds: @seeds }
+  Graph { clips, first_own, link_ends: @link_ends, targets, times: @times, weights: @weights }
 }
 
 test "a section's own clips lie between the others that it links to" {

@@ -4,7 +4,7 @@ import clock { random_id }
 import error
 import io
 import ./blocks { Place }
-import ./credit { ClipId, Credit, DeadEnds, KeepPercent, SeedWeight, Times, Whole }
+import ./credit { ClipId, Credit, DeadEnds, KeepPercent, Times, Weight, Whole }
 import ./graph
 import ./inputs { Link }
 import ./section { Bundle, Parcel }
@@ -68,11 +68,11 @@ fn starting_amount(settings: Settings, clip_count: Size) -> Credit {
 
 // Each row's key is a clip, and `whole` adds up their weights. `start` is the amount to deal among
 // them, and `dealt_to` is the weight of the clips that have had their part.
-type Seeds { rows: Sorted<SeedWeight>, whole: Whole, start: Credit = 0, dealt_to: SeedWeight = 0 }
+type Seeds { rows: Sorted<Weight>, whole: Whole, start: Credit = 0, dealt_to: Weight = 0 }
 
 // Also adds a row to `links` for each clip, so that it joins the job.
 fn read_seeds(folder: io.Folder, take input: io.Reader, edit links: Sorter<Link?>) -> Seeds {
-  var rows = sorter.new<SeedWeight>(folder), total: SeedWeight = 0
+  var rows = sorter.new<Weight>(folder), total: Weight = 0
   inputs.each_seeds_line(input, seed => {
     total = total.checked_add(seed.weight)
       else fail error.other("the weights of the seeds add up to more than {Int.max_value()}")
@@ -85,14 +85,14 @@ fn read_seeds(folder: io.Folder, take input: io.Reader, edit links: Sorter<Link?
 }
 
 // Adds up a clip's rows. This has to be asked of every clip, in ascending order.
-fn Seeds.take_weight(edit self, clip: ClipId) -> SeedWeight {
-  var weight: SeedWeight = 0
+fn Seeds.take_weight(edit self, clip: ClipId) -> Weight {
+  var weight: Weight = 0
   while @rows.peek_key() == clip and @rows.next() is some(row) { weight += row.value }
   weight
 }
 
 // Returns the starting credit of the next clips, which have these weights.
-fn Seeds.deal_next(edit self, weights: [SeedWeight]) -> List<Credit> {
+fn Seeds.deal_next(edit self, weights: [Weight]) -> List<Credit> {
   parts = credit.deal_to_some(@start, weights, @dealt_to, @whole)
   @dealt_to += weights.sum()
   parts
@@ -139,15 +139,15 @@ type Cutter {
   link_count: Size = 0,
   starts: List<ClipId> = [],
   graphs: List<Place> = [],
-  weights: List<SeedWeight> = [],
+  weights: List<Weight> = [],
 }
 
 fn Cutter.add(edit self, clip: ClipId, next: Map<ClipId, Times>) {
   @clip_count += 1
   @start = starting_amount(@settings, @clip_count)
   @link_count += next.size
-  seed: SeedWeight? = if edit @seeds is some(seeds) { seeds.take_weight(clip) } else { none }
-  @builder.add_clip(clip, seed)
+  weight: Weight? = if edit @seeds is some(seeds) { seeds.take_weight(clip) } else { none }
+  @builder.add_clip(clip, weight)
   for to, times in next { @builder.add_link(to, times) }
 }
 
@@ -158,7 +158,7 @@ fn Cutter.cut(edit self) -> List<u8> {
   section = @starts.size
   scores = Bundle { clips, credits: List.filled(clips.size, 0) }
   credits = if edit @seeds is some(seeds) {
-    seeds.deal_next(links.seeds)
+    seeds.deal_next(links.weights)
   } else {
     List.filled(clips.size, @settings.credit_per_clip)
   }

@@ -6,13 +6,13 @@
 import bytes { Bytes }
 import error
 import io
-import ./credit { ClipId, Percent, SeedWeight, Times }
+import ./credit { ClipId, Percent, Times, Weight }
 
 pub data Link { to: ClipId, times: Times }
 pub Link is Bytes { times as "weight" }  // The import's sort writes these to its file.
 
 pub data LinksLine { clip: ClipId, link: Link? }
-pub data SeedsLine { clip: ClipId, weight: SeedWeight }
+pub data SeedsLine { clip: ClipId, weight: Weight }
 pub data AdjustmentsLine { clip: ClipId, percent: Percent }
 
 table Mistake          | message: LogLine {

@@ -12,7 +12,7 @@ import file_changes
 import file_trees
 import io
 import ./blocks { Damaged, Place }
-import ./credit { ClipId, Credit, DeadEnds, KeepPercent, SeedWeight }
+import ./credit { ClipId, Credit, DeadEnds, KeepPercent, Weight }
 import ./graph { Graph }
 import ./ledger { Label, Ledger, Summary }
 import ./section { Bundle, Parcel }
@@ -31,7 +31,7 @@ pub data Plan is Bytes {
   graphs: List<Place>,
   job_id: Int? = none,
   dead_ends: DeadEnds = :keep,
-  weights: List<SeedWeight> = [],
+  weights: List<Weight> = [],
 }
   where not starts.is_empty()
     and starts.size == graphs.size
