@@ -7,6 +7,7 @@ import ./blocks { Place }
 import ./credit { ClipId, Credit, DeadEnds, KeepPercent, Times, Weight, Whole }
 import ./graph
 import ./inputs { Link }
+import ./ledger { Summary }
 import ./section { Bundle, Parcel }
 import ./sorter { Sorted, Sorter }
 import ./store { Plan }
@@ -165,15 +166,8 @@ fn Cutter.cut(edit self) -> List<u8> {
 
   place = @writer.add(links)
   waiting = Parcel { to: section, bundle: Bundle { clips, credits } }
-  stamp = store.Stamp {
-    job_id: @job_id,
-    section,
-    graph_checksum: place.checksum,
-    step: 0,
-    step_sum: 0,
-  }
-
-  (contents, _) = store.encode_section(stamp, scores, [waiting])
+  blank = Summary.blank(@job_id, section, place.checksum)
+  (contents, _) = store.encode_section(blank, scores, [waiting])
   store.save_section(@folder, section, contents)
 
   @starts.push(clips[0])

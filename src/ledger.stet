@@ -32,6 +32,12 @@ pub data Summary is Bytes {
   step_sum: Int = 0,
 }
 
+// The summary of a section's first file, but for its scores and parcels. Encoding fills those in.
+pub fn Summary.blank(job_id: Int?, section: Size, graph_checksum: u32) -> Summary {
+  nowhere = Place { at: 0, size: 0, checksum: 0 }
+  Summary { section, graph_checksum, step: 0, kept: 0, scores: nowhere, parcels: [], job_id }
+}
+
 pub spec fn Summary.total(self) -> Int { @kept + @parcels.sum(label => label.credit) }
 
 // `step` is the latest one that was committed.
@@ -255,9 +261,12 @@ spec fn due_from(summaries: [Summary], sender: Summary, section: Int) -> Int {
   sender.parcels.sum(label => if is_due(summaries, label, section) { label.credit } else { 0 })
 }
 
-// The `step_sum` of the next step, if that's on this section.
-pub fn Ledger.next_step_sum(self, section: Size) -> Int {
-  @summaries.sum(summary => summary.step) - @summaries[section].step + @step + 1
+// The blank summary of the next step, if that's on this section.
+pub fn Ledger.next_blank(self, section: Size) -> Summary {
+  previous = @summaries[section]
+  step = @step + 1
+  step_sum = @summaries.sum(summary => summary.step) - previous.step + step
+  Summary { ..Summary.blank(previous.job_id, section, previous.graph_checksum), step, step_sum }
 }
 
 // Whether this can be the next step: it gives out exactly the credit that it took in.

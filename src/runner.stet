@@ -120,16 +120,8 @@ fn step(folder: io.Folder, plan: Plan, edit books: Ledger, index: Size) {
   loaded.spread(plan.keep_percent, plan.dead_ends)
   deal_among_sections(plan, loaded.handed_back, edit dealt)
 
-  stamp = store.Stamp {
-    job_id: plan.job_id,
-    section: index,
-    graph_checksum: plan.graphs[index].checksum,
-    step: books.step + 1,
-    step_sum: books.next_step_sum(index),
-  }
-
   parcels = loaded.pack(plan.starts, dealt)
-  (contents, summary) = store.encode_section(stamp, loaded.scores(), parcels)
+  (contents, summary) = store.encode_section(books.next_blank(index), loaded.scores(), parcels)
   store.save_section(folder, index, contents)
   books.commit(summary)
 }

@@ -20,15 +20,8 @@ fn step_from(scores: Bundle, waiting: Bundle, dealt: Credit = 0) -> List<Credit>
   importer.create_job("job", io.reader("links"), settings)
   folder = store.open_folder("job")
   plan = store.read_plan(folder)
-  stamp = store.Stamp {
-    job_id: plan.job_id,
-    section: 0,
-    graph_checksum: plan.graphs[0].checksum,
-    step: 0,
-    step_sum: 0,
-  }
-
-  (contents, _) = store.encode_section(stamp, scores, [Parcel { to: 0, bundle: waiting, dealt }])
+  blank = ledger.Summary.blank(plan.job_id, 0, plan.graphs[0].checksum)
+  (contents, _) = store.encode_section(blank, scores, [Parcel { to: 0, bundle: waiting, dealt }])
   store.save_section(folder, 0, contents)
 
   var books = store.read_ledger(folder, plan)

@@ -231,16 +231,13 @@ fn damaged(folder: io.Folder, name: Str, problem: LogLine) -> Damaged {
   Damaged { problem: "{folder.name_of(name)} {problem}" }
 }
 
-// Says whose file a section's is, and which step wrote it. A Summary has the same fields.
-pub data Stamp { job_id: Int?, section: Size, graph_checksum: u32, step: Size, step_sum: Int }
-
-// Returns the contents of a section's file, and the summary that's in them.
-pub fn encode_section(stamp: Stamp, scores: Bundle, parcels: [Parcel]) -> (List<u8>, Summary) {
-  claim result.1.section == stamp.section and result.1.step == stamp.step
-  claim result.1.step_sum == stamp.step_sum
-  claim result.1.job_id == stamp.job_id and result.1.graph_checksum == stamp.graph_checksum
+// Returns the contents of a section's file, and the summary that's in them. That's `blank`, which
+// says whose file it is and which step wrote it, with these scores and parcels filled in.
+pub fn encode_section(blank: Summary, scores: Bundle, parcels: [Parcel]) -> (List<u8>, Summary) {
+  claim result.1
+    == Summary { ..blank, kept: result.1.kept, scores: result.1.scores, parcels: result.1.parcels }
   claim every count: Size {
-    if parcels.all(parcel => parcel.to < count) { result.1.fits(stamp.section, count) }
+    if parcels.all(parcel => parcel.to < count) { result.1.fits(blank.section, count) }
   }
 
   claim result.1.kept == scores.credits.sum()
@@ -259,7 +256,6 @@ pub fn encode_section(stamp: Stamp, scores: Bundle, parcels: [Parcel]) -> (List<
     blocks.has_block(result.0, label.place, parcels[i].bundle)
   }
 
-  Stamp { job_id, section, graph_checksum, step, step_sum } = stamp
   var writer = blocks.Writer(), labels = List<Label>()
   for done, Parcel { to, bundle, dealt } in parcels {
     invariant labels.size == done and writer.size == writer.output.size
@@ -269,9 +265,9 @@ pub fn encode_section(stamp: Stamp, scores: Bundle, parcels: [Parcel]) -> (List<
 
     place = writer.add(bundle)
     labels.push(Label {
-      from: section,
+      from: blank.section,
       to,
-      step,
+      step: blank.step,
       credit: bundle.credits.sum() + dealt,
       place,
       dealt,
@@ -279,17 +275,7 @@ pub fn encode_section(stamp: Stamp, scores: Bundle, parcels: [Parcel]) -> (List<
   }
 
   place = writer.add(scores)
-  summary = Summary {
-    section,
-    graph_checksum,
-    step,
-    kept: scores.credits.sum(),
-    scores: place,
-    parcels: labels,
-    job_id,
-    step_sum,
-  }
-
+  summary = Summary { ..blank, kept: scores.credits.sum(), scores: place, parcels: labels }
   (writer.finish(summary), summary)
 }
 
