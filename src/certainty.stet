@@ -163,8 +163,8 @@ pub proof fn certain_means_out_of_reach(
 // `score` is certain at the first, then at the second each clip down to that line (`upper`) is
 // still above each clip from the next line on (`lower`).
 //
-// The premises about the job are what `store.read_scores` and `runner.step` claim, and the line is
-// labeled as `ranking.gather` and `Ranking.write` claim. Each list has a bundle for each section.
+// The premises about the job are what `SectionReader.read_scores` and `runner.step` claim, and the
+// line is labeled as `ranking.gather` and `Ranking.write` claim. Each list has an item per section.
 pub proof fn certain_order_lasts(
   now: Ledger,
   later: Ledger,

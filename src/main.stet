@@ -8,6 +8,7 @@ import ./credit { Credit, DeadEnds, KeepPercent }
 import ./importer
 import ./ledger { Ledger }
 import ./runner
+import ./section_reader { SectionReader }
 import ./sorter
 import ./store { Plan }
 import ./ranking
@@ -20,7 +21,7 @@ claim never uses files except [
   importer.create_job,
   runner.run,
   store.open_folder,
-  store.take_snapshot,
+  section_reader.take_snapshot,
   ranking.gather,
 ]
 
@@ -111,13 +112,13 @@ fn perform(command: Command) {
 
 fn print_ranking(folder: io.Folder, rank: Rank) {
   // Besides reading and locking the job, this only uses the sort's unnamed file.
-  claim never uses files except [files.read, store.take_snapshot, ranking.gather]
+  claim never uses files except [files.read, section_reader.take_snapshot, ranking.gather]
 
   // The top of a ranking doesn't need that file, however large the job.
   claim if rank.top is some(top) and top <= 100_000 { sorter.Sorter.spill never called }
 
   // It ranks by the adjustments that it read, and by none without the option.
-  claim before ranking.gather(_, _, _, given, _) {
+  claim before ranking.gather(_, _, given, _) {
     if rank.adjust is none {
       given.percents.is_empty()
     } else {
@@ -134,8 +135,8 @@ fn print_ranking(folder: io.Folder, rank: Rank) {
     none => Adjustments {}
   }
 
-  var ranked = inspect(folder, (_, books, held) => {
-    ranking.gather(folder, books, held, replace(edit adjusted_by, Adjustments {}), rank.top)
+  var ranked = inspect(folder, (_, books, snapshot) => {
+    ranking.gather(snapshot, books, replace(edit adjusted_by, Adjustments {}), rank.top)
   }) catch ranking.SortFailed(e) {
     advice: LogLine = "--top {ranking.max_top_in_memory} or less would work"
     fail error.other("{e.cause}. A ranking this long has to write there, but {advice}")
@@ -145,10 +146,13 @@ fn print_ranking(folder: io.Folder, rank: Rank) {
 }
 
 // Looks at a job that may be running. Print afterward, so that a slow pipe can't keep the snapshot.
-fn inspect<T: Owned, E>(folder: io.Folder, look: fn(Plan, Ledger, [io.File]) -> T fails E) -> T {
+fn inspect<T: Owned, E>(
+  folder: io.Folder,
+  look: fn(Plan, Ledger, SectionReader) -> T fails E,
+) -> T {
   plan = store.read_plan(folder)
-  snapshot = store.take_snapshot(folder, plan)
-  look(plan, store.read_ledger(folder, plan, snapshot.files), snapshot.files)
+  snapshot = section_reader.take_snapshot(folder, plan)
+  look(plan, snapshot.read_ledger(plan), snapshot)
 }
 
 fn status_text(plan: Plan, books: Ledger) -> Text {

@@ -5,8 +5,8 @@ import ./certainty { Rival, Rivals }
 import ./credit { ClipId, Credit }
 import ./ledger { Ledger }
 import ./section { Bundle }
+import ./section_reader { SectionReader }
 import ./sorter { Sorted }
-import ./store
 
 // A ranking of at most this many clips is sorted in memory, however large the job.
 pub const max_top_in_memory = 100_000
@@ -30,9 +30,8 @@ pub data SortFailed { cause: io.Error }
 // Reads all the scores, to rank the first `top` clips or all of them. After this, the ranking
 // doesn't need the sections' files, and doesn't write to the job's folder.
 pub fn gather(
-  folder: io.Folder,
+  sections: SectionReader,
   books: Ledger,
-  held: [io.File] = [],
   take adjusted_by: Adjustments = Adjustments {},
   top: Size? = none,
 ) -> Ranking {
@@ -42,15 +41,15 @@ pub fn gather(
   claim if top is some(count) and count <= max_top_in_memory { sorter.Sorter.spill never called }
 
   // The rows are the scores that this ledger lists, each section's adjusted once.
-  claim before store.read_scores(_, summary) {
-    books.summaries.get(store.read_scores.calls.size) == summary
+  claim before SectionReader.read_scores(_, summary) {
+    books.summaries.get(SectionReader.read_scores.calls.size) == summary
   }
 
-  claim if succeeds { store.read_scores.calls.size == books.summaries.size }
+  claim if succeeds { SectionReader.read_scores.calls.size == books.summaries.size }
   claim before Adjustments.apply(by, scores) {
     identical(by, old adjusted_by)
-      and store.read_scores.calls.size == Adjustments.apply.calls.size + 1
-      and last store.read_scores returned saved
+      and SectionReader.read_scores.calls.size == Adjustments.apply.calls.size + 1
+      and last SectionReader.read_scores returned saved
       and scores == saved
   }
 
@@ -77,13 +76,13 @@ pub fn gather(
 
   unsettled = books.unsettled()
   var rows = match top {
-    some(count) if count <= max_top_in_memory => sorter.first<ClipId>(folder, count + 1)
-    else => sorter.new<ClipId>(folder)
+    some(count) if count <= max_top_in_memory => sorter.first<ClipId>(sections.folder, count + 1)
+    else => sorter.new<ClipId>(sections.folder)
   }
 
   var promoted = List<Rival>()
   for summary in books.summaries {
-    scores = adjusted_by.apply(store.read_scores(folder, summary, held))
+    scores = adjusted_by.apply(sections.read_scores(summary))
     for index, clip in scores.clips {
       rows.add(-scores.credits[index], clip) catch cause { fail SortFailed { cause } }
     }

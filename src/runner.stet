@@ -8,6 +8,7 @@ import ./flow
 import ./graph { Graph }
 import ./ledger { Label, Ledger }
 import ./section { Bundle, Section, UnknownClip }
+import ./section_reader { SectionReader }
 import ./store { Plan }
 import ./ranking
 
@@ -32,7 +33,7 @@ pub fn run(folder: io.Folder, goal: Goal) -> unix.SignalKind? {
   ]
 
   // The saved ranking is never adjusted or cut off.
-  claim before ranking.gather(_, _, _, adjusted_by, top) {
+  claim before ranking.gather(_, _, adjusted_by, top) {
     adjusted_by.percents.is_empty() and top is none
   }
 
@@ -41,14 +42,15 @@ pub fn run(folder: io.Folder, goal: Goal) -> unix.SignalKind? {
     _lock = store.lock_job(folder)
     store.prepare_to_resume(folder)
 
-    var books = store.read_ledger(folder, plan), steps = 0, received = signals.next(wait: 0s)
+    sections = section_reader.for_run(folder)
+    var books = sections.read_ledger(plan), steps = 0, received = signals.next(wait: 0s)
     while received is none and books.unsettled() > goal.until and steps != goal.steps {
       step(folder, plan, edit books, books.richest())
       steps += 1
       received = signals.next(wait: 0s)
     }
 
-    save_ranking(folder, ranking.gather(folder, books))
+    save_ranking(folder, ranking.gather(sections, books))
     received else signals.next(wait: 0s)
   })
 }
@@ -82,7 +84,7 @@ fn step(folder: io.Folder, plan: Plan, edit books: Ledger, index: Size) {
 
   // No clip's saved score ever falls.
   claim before store.encode_section(_, scores, _) {
-    any store.read_scores(_, summary) returned saved {
+    any SectionReader.read_scores(_, summary) returned saved {
       summary == (old books.summaries)[index] and scores.has_grown_from(saved)
     }
   }
@@ -145,7 +147,7 @@ fn load(
   }
 
   claim if succeeds {
-    any store.read_scores(_, summary) returned saved {
+    any SectionReader.read_scores(_, summary) returned saved {
       summary == books.summaries[index]
         and result.kept == saved.credits
         and result.graph.own_clips() == saved.clips
@@ -159,16 +161,19 @@ fn load(
 
   // Each parcel that's due is read once, and each clip gets just what those parcels have for it,
   // and its part of what was dealt to the section.
-  claim before store.read_parcel(_, label) { due.get(store.read_parcel.calls.size) == label }
+  claim before SectionReader.read_parcel(_, label) {
+    due.get(SectionReader.read_parcel.calls.size) == label
+  }
 
-  claim if succeeds { store.read_parcel.calls.size == due.size }
+  claim if succeeds { SectionReader.read_parcel.calls.size == due.size }
   claim if succeeds {
     any deal_among_clips(links, amount) returned some(parts) {
       links == result.graph and amount == dealt and has_absorbed_all_read(result, parts)
     }
   }
 
-  scores = store.read_scores(folder, books.summaries[index])
+  sections = section_reader.for_run(folder)
+  scores = sections.read_scores(books.summaries[index])
   links = store.read_graph(folder, plan, index)
   if scores.clips != links.own_clips() {
     fail Damaged { problem: "section {index} has scores for the wrong clips" }
@@ -179,7 +184,7 @@ fn load(
   var loaded = Section(links, scores.credits)
   loaded.absorb(parts) catch UnknownClip(_) { panic("a section knows its own clips") }
   for label in due {
-    loaded.absorb(store.read_parcel(folder, label)) catch UnknownClip(e) {
+    loaded.absorb(sections.read_parcel(label)) catch UnknownClip(e) {
       fail Damaged { problem: "section {index} has a parcel for an unknown clip, {e.clip}" }
     }
   }
@@ -220,6 +225,6 @@ spec fn has_absorbed_all_read(loaded: Section, parts: Bundle) -> Bool {
   every clip: ClipId {
     loaded.loose_for(clip)
       == parts.credit_for(clip)
-        + store.read_parcel.calls.sum(call => call.result?.credit_for(clip) else 0)
+        + SectionReader.read_parcel.calls.sum(call => call.result?.credit_for(clip) else 0)
   }
 }

@@ -24,9 +24,10 @@ fn step_from(scores: Bundle, waiting: Bundle, dealt: Credit = 0) -> List<Credit>
   (contents, _) = store.encode_section(blank, scores, [Parcel { to: 0, bundle: waiting, dealt }])
   store.save_section(folder, 0, contents)
 
-  var books = store.read_ledger(folder, plan)
+  sections = section_reader.for_run(folder)
+  var books = sections.read_ledger(plan)
   step(folder, plan, edit books, 0)
-  store.read_scores(folder, books.summaries[0]).credits
+  sections.read_scores(books.summaries[0]).credits
 }
 
 fn ten_each(clips: [ClipId]) -> Bundle { Bundle { clips, credits: [10, 10] } }

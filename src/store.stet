@@ -14,7 +14,7 @@ import io
 import ./blocks { Damaged, Place }
 import ./credit { ClipId, Credit, DeadEnds, KeepPercent, Weight }
 import ./graph { Graph }
-import ./ledger { Label, Ledger, Summary }
+import ./ledger { Label, Summary }
 import ./section { Bundle, Parcel }
 import ./sorter
 
@@ -42,7 +42,7 @@ pub const sections_name = "sections"
 pub const ranking_name = "ranking.tsv"
 const marker_name = "scores-job"
 
-fn section_name(section: Size) -> Text { "{sections_name}/{section}" }
+pub fn section_name(section: Size) -> Text { "{sections_name}/{section}" }
 
 // A command opens its job's folder once, and reaches every file through that. So it stays with the
 // job that it began on and locked, even if another is moved to the same path.
@@ -75,28 +75,6 @@ pub fn lock_job(folder: io.Folder) -> io.Lock {
   folder.lock(0s) catch io.Error { reason: :busy, .. } {
     fail error.other("the job is busy with another command")
   }
-}
-
-// The sections' files as they were between two commits. A commit replaces a file and never changes
-// one, so those that are open stay as they are while a run goes on. If there are too many to keep
-// open, `files` is empty, and `lock` makes the next commit wait instead.
-pub type Snapshot { pub readonly files: List<io.File> = [], lock: io.Lock? = none }
-
-pub fn take_snapshot(folder: io.Folder, plan: Plan) -> Snapshot {
-  claim never uses files except [files.read, io.Folder.subfolder, io.Folder.lock]
-
-  lock = folder.subfolder(sections_name).lock(shared: true)
-  files = open_sections(folder, plan.starts.size) catch io.Error { reason: :too_many, .. } {
-    return Snapshot { lock }
-  }
-
-  Snapshot { files }
-}
-
-fn open_sections(folder: io.Folder, count: Size) -> List<io.File> {
-  // These close at the return, which leaves room for the sort's file and the runtime's own.
-  _spare = List.filled_by(8, _ => open_section(folder, 0))
-  List.filled_by(count, section => open_section(folder, section))
 }
 
 // A run that was killed may have renamed a section's file without syncing the folder. That step has
@@ -146,88 +124,11 @@ pub fn read_plan(folder: io.Folder) -> Plan {
   blocks.read_index<Plan>(file)
 }
 
-// Reads each section's summary. That's all there is to recovering from a kill.
-//
-// Here and below, `held` is a snapshot's files. A run needs none, since only it changes the job.
-pub fn read_ledger(folder: io.Folder, plan: Plan, held: [io.File] = []) -> Ledger {
-  claim if succeeds {
-    result.start == plan.start and result.summaries.size == plan.starts.size
-  }
-
-  claim if succeeds {
-    every summary in result.summaries { summary.job_id == plan.job_id }
-  }
-
-  var summaries = List<Summary>()
-  for section in 0..plan.starts.size {
-    summary = with_section(folder, section, held, file => blocks.read_index<Summary>(file))
-    if summary.job_id != plan.job_id or summary.graph_checksum != plan.graphs[section].checksum {
-      fail damaged(folder, section_name(section), "belongs to another section or job")
-    }
-
-    summaries.push(summary)
-  }
-
-  Ledger.recover(plan.start, summaries) catch flaw { fail Damaged { problem: flaw.message } }
-}
-
 pub fn read_graph(folder: io.Folder, plan: Plan, section: Size) -> Graph {
   blocks.read_block<Graph>(folder.open(graph_name), plan.graphs[section])
 }
 
-pub fn read_scores(folder: io.Folder, summary: Summary, held: [io.File] = []) -> Bundle {
-  claim if succeeds { result.credits.sum() == summary.kept }
-  claim if succeeds { was_read(result, summary.section, summary.scores) }
-
-  read_bundle(folder, summary.section, summary.scores, summary.kept, held)
-}
-
-pub fn read_parcel(folder: io.Folder, label: Label) -> Bundle {
-  claim if succeeds { result.credits.sum() + label.dealt == label.credit }
-  claim if succeeds { was_read(result, label.from, label.place) }
-
-  read_bundle(folder, label.from, label.place, label.credit - label.dealt)
-}
-
-// Whether this is the block at that place in that section's file.
-pub spec fn was_read(bundle: Bundle, section: Size, place: Place) -> Bool {
-  (any with_section<Bundle>(_, opened) returned _ { opened == section })
-    and any blocks.read_block<Bundle>(_, at) returned block { at == place and block == bundle }
-}
-
-fn read_bundle(
-  folder: io.Folder,
-  section: Size,
-  place: Place,
-  expected: Int,
-  held: [io.File] = [],
-) -> Bundle {
-  claim if succeeds { result.credits.sum() == expected }
-
-  bundle = with_section(folder, section, held, file => blocks.read_block<Bundle>(file, place))
-  if bundle.credits.sum(amount => i128(amount)) != expected {
-    fail damaged(folder, section_name(section), "doesn't hold the credit that its summary lists")
-  }
-
-  bundle
-}
-
-fn with_section<T: Owned, E>(
-  folder: io.Folder,
-  section: Size,
-  held: [io.File],
-  look: fn(io.File) -> T fails E,
-) -> T {
-  if held.is_empty() { look(open_section(folder, section)) } else { look(held[section]) }
-}
-
-fn open_section(folder: io.Folder, section: Size) -> io.File {
-  folder.open(section_name(section)) catch io.Error { reason: :missing, .. } {
-    fail damaged(folder, section_name(section), "is missing")
-  }
-}
-
-fn damaged(folder: io.Folder, name: Str, problem: LogLine) -> Damaged {
+pub fn damaged(folder: io.Folder, name: Str, problem: LogLine) -> Damaged {
   Damaged { problem: "{folder.name_of(name)} {problem}" }
 }
 
