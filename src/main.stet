@@ -6,11 +6,10 @@ import ./adjustments { Adjustments }
 import ./blocks { Damaged }
 import ./credit { Credit, DeadEnds, KeepPercent }
 import ./importer
-import ./ledger { Ledger }
 import ./runner
-import ./section_reader { SectionReader }
+import ./section_reader
 import ./sorter
-import ./store { Plan }
+import ./store
 import ./ranking
 
 // Only the import and a step save a section, so a new command can't get around a step's claims.
@@ -103,10 +102,7 @@ fn perform(command: Command) {
       if received is some(signal) { Signals.exit_with_signal(signal) }
     }
     :rank(job, rank) => print_ranking(store.open_folder(job.path()), rank)
-    :status(job) => {
-      folder = store.open_folder(job.path())
-      io.write_stdout(inspect(folder, (plan, books, _) => status_text(plan, books)))
-    }
+    :status(job) => io.write_stdout(status_text(store.open_folder(job.path())))
   }
 }
 
@@ -130,14 +126,12 @@ fn print_ranking(folder: io.Folder, rank: Rank) {
   claim before io.with_stdout(_) { ranking.gather returned _ }
 
   // These are read first, so that a slow pipe can't keep the snapshot.
-  var adjusted_by = match rank.adjust {
+  adjusted_by = match rank.adjust {
     some(file) => adjustments.read_all(io.reader_or_stdin(file.path()))
     none => Adjustments {}
   }
 
-  var ranked = inspect(folder, (_, books, snapshot) => {
-    ranking.gather(snapshot, books, replace(edit adjusted_by, Adjustments {}), rank.top)
-  }) catch ranking.SortFailed(e) {
+  var ranked = gather_ranking(folder, take adjusted_by, rank.top) catch ranking.SortFailed(e) {
     advice: LogLine = "--top {ranking.max_top_in_memory} or less would work"
     fail error.other("{e.cause}. A ranking this long has to write there, but {advice}")
   }
@@ -145,17 +139,17 @@ fn print_ranking(folder: io.Folder, rank: Rank) {
   io.with_stdout(add => ranked.write(add))
 }
 
-// Looks at a job that may be running. Print afterward, so that a slow pipe can't keep the snapshot.
-fn inspect<T: Owned, E>(
-  folder: io.Folder,
-  look: fn(Plan, Ledger, SectionReader) -> T fails E,
-) -> T {
+// The snapshot ends with this call, so a slow pipe for the output can't keep it. The adjustments
+// may be large, so they're handed over for `gather` to free.
+fn gather_ranking(folder: io.Folder, take adjusted_by: Adjustments, top: Size?) -> ranking.Ranking {
   plan = store.read_plan(folder)
   snapshot = section_reader.take_snapshot(folder, plan)
-  look(plan, snapshot.read_ledger(plan), snapshot)
+  ranking.gather(snapshot, snapshot.read_ledger(plan), adjusted_by, top)
 }
 
-fn status_text(plan: Plan, books: Ledger) -> Text {
+fn status_text(folder: io.Folder) -> Text {
+  plan = store.read_plan(folder)
+  books = section_reader.take_snapshot(folder, plan).read_ledger(plan)
   tally = books.tally()
   """
     clips {plan.clip_count}
