@@ -6,11 +6,13 @@ import io
 import ./blocks { Place }
 import ./credit { ClipId, Credit, DeadEnds, KeepPercent, Times, Weight, Whole }
 import ./graph
+import ./graph_file { Plan }
 import ./inputs { Link }
+import ./job_folder
 import ./ledger { Summary }
 import ./section { Bundle, Parcel }
+import ./section_writer
 import ./sorter { Sorted, Sorter }
-import ./store { Plan }
 
 // `section_size` is the number of clips and links at which a section is full.
 pub data Settings {
@@ -26,16 +28,16 @@ pub fn create_job(
   settings: Settings,
   take seed_input: io.Reader? = none,
 ) {
-  folder = store.claim_folder(path)
-  _lock = store.lock_job(folder)
-  if store.has_job(folder) {
-    _ = store.read_plan(folder)  // If that job has lost its graph, this says so.
+  folder = job_folder.claim_folder(path)
+  _lock = job_folder.lock_job(folder)
+  if job_folder.has_job(folder) {
+    _ = graph_file.read_plan(folder)  // If that job has lost its graph, this says so.
     fail error.other("the folder already has a job")
   }
 
   // An import that was interrupted may have left some sections.
-  folder.remove_tree(store.sections_name)
-  folder.make_folders(store.sections_name)
+  folder.remove_tree(job_folder.sections_name)
+  folder.make_folders(job_folder.sections_name)
 
   var rows = sorter.new<Link?>(folder), seeds: Seeds? = none
   if take seed_input is some(reader) { seeds = read_seeds(folder, reader, edit rows) }
@@ -45,7 +47,7 @@ pub fn create_job(
   // A clip's part of the starting amount depends on how many clips there are in all.
   if edit seeds is some(given) { given.start = starting_amount(settings, links.count_keys()) }
 
-  folder.save_with(store.graph_name, add => {
+  folder.save_with(job_folder.graph_name, add => {
     var cutter = Cutter {
       folder,
       settings,
@@ -167,8 +169,8 @@ fn Cutter.cut(edit self) -> List<u8> {
   place = @writer.add(links)
   waiting = Parcel { to: section, bundle: Bundle { clips, credits } }
   blank = Summary.blank(@job_id, section, place.checksum)
-  (contents, _) = store.encode_section(blank, scores, [waiting])
-  store.save_section(@folder, section, contents)
+  (contents, _) = section_writer.encode_section(blank, scores, [waiting])
+  section_writer.save_section(@folder, section, contents)
 
   @starts.push(clips[0])
   @graphs.push(place)

@@ -5,21 +5,23 @@ import io
 import ./adjustments { Adjustments }
 import ./blocks { Damaged }
 import ./credit { Credit, DeadEnds, KeepPercent }
+import ./graph_file
 import ./importer
+import ./job_folder
+import ./ranking
 import ./runner
 import ./section_reader
+import ./section_writer
 import ./sorter
-import ./store
-import ./ranking
 
 // Only the import and a step save a section, so a new command can't get around a step's claims.
-claim never uses store.save_section except [importer.create_job, runner.step]
+claim never uses section_writer.save_section except [importer.create_job, runner.step]
 
 claim never uses files except [
   files.read,
   importer.create_job,
   runner.run,
-  store.open_folder,
+  job_folder.open_folder,
   section_reader.take_snapshot,
   ranking.gather,
 ]
@@ -97,12 +99,12 @@ fn perform(command: Command) {
       )
     }
     :run(job, run) => {
-      folder = store.open_folder(job.path())
+      folder = job_folder.open_folder(job.path())
       received = runner.run(folder, runner.Goal { until: run.until, steps: run.steps })
       if received is some(signal) { Signals.exit_with_signal(signal) }
     }
-    :rank(job, rank) => print_ranking(store.open_folder(job.path()), rank)
-    :status(job) => io.write_stdout(status_text(store.open_folder(job.path())))
+    :rank(job, rank) => print_ranking(job_folder.open_folder(job.path()), rank)
+    :status(job) => io.write_stdout(status_text(job_folder.open_folder(job.path())))
   }
 }
 
@@ -142,13 +144,13 @@ fn print_ranking(folder: io.Folder, rank: Rank) {
 // The snapshot ends with this call, so a slow pipe for the output can't keep it. The adjustments
 // may be large, so they're handed over for `gather` to free.
 fn gather_ranking(folder: io.Folder, take adjusted_by: Adjustments, top: Size?) -> ranking.Ranking {
-  plan = store.read_plan(folder)
+  plan = graph_file.read_plan(folder)
   snapshot = section_reader.take_snapshot(folder, plan)
   ranking.gather(snapshot, snapshot.read_ledger(plan), adjusted_by, top)
 }
 
 fn status_text(folder: io.Folder) -> Text {
-  plan = store.read_plan(folder)
+  plan = graph_file.read_plan(folder)
   books = section_reader.take_snapshot(folder, plan).read_ledger(plan)
   tally = books.tally()
   """

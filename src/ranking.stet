@@ -4,7 +4,6 @@ import ./adjustments { Adjustments }
 import ./certainty { Rival, Rivals }
 import ./credit { ClipId, Credit }
 import ./ledger { Ledger }
-import ./section { Bundle }
 import ./section_reader { SectionReader }
 import ./sorter { Sorted }
 

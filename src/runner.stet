@@ -6,11 +6,13 @@ import ./blocks { Damaged }
 import ./credit { ClipId, Credit }
 import ./flow
 import ./graph { Graph }
+import ./graph_file { Plan }
+import ./job_folder
 import ./ledger { Label, Ledger }
+import ./ranking
 import ./section { Bundle, Section, UnknownClip }
 import ./section_reader { SectionReader }
-import ./store { Plan }
-import ./ranking
+import ./section_writer { encode_section, save_section }
 
 // The run ends once at most `until` is unsettled, or after `steps` steps.
 pub data Goal { until: Credit, steps: Size? }
@@ -19,15 +21,15 @@ pub data Goal { until: Credit, steps: Size? }
 pub fn run(folder: io.Folder, goal: Goal) -> unix.SignalKind? {
   // No step is taken until the job is locked, and the last run's steps are durable.
   claim before step(_, _, _, _) {
-    store.lock_job returned _ and store.prepare_to_resume returned _
+    job_folder.lock_job returned _ and job_folder.prepare_to_resume returned _
   }
 
   // Besides its steps, a run only locks and tidies the job, and writes the ranking.
   claim never uses files except [
     files.read,
     step,
-    store.lock_job,
-    store.prepare_to_resume,
+    job_folder.lock_job,
+    job_folder.prepare_to_resume,
     ranking.gather,
     save_ranking,
   ]
@@ -38,9 +40,9 @@ pub fn run(folder: io.Folder, goal: Goal) -> unix.SignalKind? {
   }
 
   sockets.receive_signals([:int, :term], signals => {
-    plan = store.read_plan(folder)
-    _lock = store.lock_job(folder)
-    store.prepare_to_resume(folder)
+    plan = graph_file.read_plan(folder)
+    _lock = job_folder.lock_job(folder)
+    job_folder.prepare_to_resume(folder)
 
     sections = section_reader.for_run(folder)
     var books = sections.read_ledger(plan), steps = 0, received = signals.next(wait: 0s)
@@ -56,7 +58,7 @@ pub fn run(folder: io.Folder, goal: Goal) -> unix.SignalKind? {
 }
 
 fn save_ranking(folder: io.Folder, take ranked: ranking.Ranking) {
-  folder.save_with(store.ranking_name, add => ranked.write(add))
+  folder.save_with(job_folder.ranking_name, add => ranked.write(add))
 }
 
 fn step(folder: io.Folder, plan: Plan, edit books: Ledger, index: Size) {
@@ -66,24 +68,24 @@ fn step(folder: io.Folder, plan: Plan, edit books: Ledger, index: Size) {
   claim books.start == old books.start and books.summaries.size == old books.summaries.size
 
   // A step changes the disk with one save, and in no other way.
-  claim never uses files except [files.read, store.save_section]
-  claim store.save_section.calls.size <= 1
-  claim if succeeds { store.save_section(section: index) returned _ }
+  claim never uses files except [files.read, save_section]
+  claim save_section.calls.size <= 1
+  claim if succeeds { save_section(section: index) returned _ }
 
   // What's saved is what was encoded, and that's what the ledger records.
-  claim store.encode_section.calls.size <= 1
-  claim before store.save_section(_, section, contents) {
-    section == index and any store.encode_section returned encoded { contents == encoded.0 }
+  claim encode_section.calls.size <= 1
+  claim before save_section(_, section, contents) {
+    section == index and any encode_section returned encoded { contents == encoded.0 }
   }
 
   claim if succeeds {
-    any store.encode_section returned encoded {
+    any encode_section returned encoded {
       books.summaries == (old books.summaries).with_item_at(index, encoded.1)
     }
   }
 
   // No clip's saved score ever falls.
-  claim before store.encode_section(_, scores, _) {
+  claim before encode_section(_, scores, _) {
     any SectionReader.read_scores(_, summary) returned saved {
       summary == (old books.summaries)[index] and scores.has_grown_from(saved)
     }
@@ -92,7 +94,7 @@ fn step(folder: io.Folder, plan: Plan, edit books: Ledger, index: Size) {
   spec rule = flow.Rule { percent: plan.keep_percent, dead_ends: plan.dead_ends }
 
   // Each clip's credit is saved just as the rule moved it, and goes to the section that owns it.
-  claim before store.encode_section(_, scores, parcels) {
+  claim before encode_section(_, scores, parcels) {
     any load(_, _, _, section, _, _) returned loaded {
       section == index
         and any Section.pack(spread, _, _) returned _ {
@@ -105,7 +107,7 @@ fn step(folder: io.Folder, plan: Plan, edit books: Ledger, index: Size) {
   }
 
   // What's handed back is dealt among the sections. A part that's still pending stays with its own.
-  claim before store.encode_section(_, _, parcels) {
+  claim before encode_section(_, _, parcels) {
     any Section.pack(spread, _, _) returned _ {
       every to in 0..plan.starts.size {
         pending = if to == index { 0 } else { ledger.dealt_to((old books).intake(index), to) }
@@ -123,8 +125,8 @@ fn step(folder: io.Folder, plan: Plan, edit books: Ledger, index: Size) {
   deal_among_sections(plan, loaded.handed_back, edit dealt)
 
   parcels = loaded.pack(plan.starts, dealt)
-  (contents, summary) = store.encode_section(books.next_blank(index), loaded.scores(), parcels)
-  store.save_section(folder, index, contents)
+  (contents, summary) = encode_section(books.next_blank(index), loaded.scores(), parcels)
+  save_section(folder, index, contents)
   books.commit(summary)
 }
 
@@ -154,9 +156,9 @@ fn load(
     }
   }
 
-  claim before store.read_graph(_, from, section) { from == plan and section == index }
+  claim before graph_file.read_graph(_, from, section) { from == plan and section == index }
   claim if succeeds {
-    any store.read_graph returned links { result.graph == links }
+    any graph_file.read_graph returned links { result.graph == links }
   }
 
   // Each parcel that's due is read once, and each clip gets just what those parcels have for it,
@@ -174,7 +176,7 @@ fn load(
 
   sections = section_reader.for_run(folder)
   scores = sections.read_scores(books.summaries[index])
-  links = store.read_graph(folder, plan, index)
+  links = graph_file.read_graph(folder, plan, index)
   if scores.clips != links.own_clips() {
     fail Damaged { problem: "section {index} has scores for the wrong clips" }
   }

@@ -18,11 +18,11 @@ fn step_from(scores: Bundle, waiting: Bundle, dealt: Credit = 0) -> List<Credit>
   }
 
   importer.create_job("job", io.reader("links"), settings)
-  folder = store.open_folder("job")
-  plan = store.read_plan(folder)
+  folder = job_folder.open_folder("job")
+  plan = graph_file.read_plan(folder)
   blank = ledger.Summary.blank(plan.job_id, 0, plan.graphs[0].checksum)
-  (contents, _) = store.encode_section(blank, scores, [Parcel { to: 0, bundle: waiting, dealt }])
-  store.save_section(folder, 0, contents)
+  (contents, _) = encode_section(blank, scores, [Parcel { to: 0, bundle: waiting, dealt }])
+  save_section(folder, 0, contents)
 
   sections = section_reader.for_run(folder)
   var books = sections.read_ledger(plan)

@@ -1,9 +1,10 @@
 // Reads the sections' files, all as of one moment.
 import io
 import ./blocks { Damaged, Place }
+import ./graph_file { Plan }
+import ./job_folder
 import ./ledger { Label, Ledger, Summary }
 import ./section { Bundle }
-import ./store { Plan }
 
 pub type SectionReader { pub readonly folder: read io.Folder, access: Access }
 
@@ -23,7 +24,7 @@ pub fn for_run(folder: io.Folder) -> SectionReader {
 pub fn take_snapshot(folder: io.Folder, plan: Plan) -> SectionReader {
   claim never uses files except [files.read, io.Folder.subfolder, io.Folder.lock]
 
-  lock = folder.subfolder(store.sections_name).lock(shared: true)
+  lock = folder.subfolder(job_folder.sections_name).lock(shared: true)
   files = open_sections(folder, plan.starts.size) catch io.Error { reason: :too_many, .. } {
     return SectionReader { folder, access: :blocking_commits(lock) }
   }
@@ -99,11 +100,11 @@ fn SectionReader.with_file<T: Owned, E>(self, section: Size, look: fn(io.File) -
 }
 
 fn open_section(folder: io.Folder, section: Size) -> io.File {
-  folder.open(store.section_name(section)) catch io.Error { reason: :missing, .. } {
+  folder.open(job_folder.section_name(section)) catch io.Error { reason: :missing, .. } {
     fail damaged(folder, section, "is missing")
   }
 }
 
 fn damaged(folder: io.Folder, section: Size, problem: LogLine) -> Damaged {
-  store.damaged(folder, store.section_name(section), problem)
+  job_folder.damaged(folder, job_folder.section_name(section), problem)
 }
