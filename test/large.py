@@ -2,65 +2,80 @@
 """Imports, runs and ranks a graph that's far larger than the memory that the program takes."""
 import array
 import filecmp
-import os
-import resource
-import subprocess
 
-PROGRAM = os.environ["PROGRAM"]
+from helpers import parse_ranking, peak_megabytes
+
 CLIPS = 2_500_000  # More than the sorter holds at once, so the ranking is merged from the disk too.
 STRIDES = [3, 101, 7919, 104_729, 611_953, 999_983, 1_299_709, 2_038_073]
+PERCENTS = {clip: clip % 1001 for clip in range(0, CLIPS, 10)}
 
 # The 20 million links would take 320 MB at the 16 bytes that each has in a loaded section.
 MAX_MEGABYTES = 200
 
-with subprocess.Popen([PROGRAM, "init", "job", "-"], stdin=subprocess.PIPE, text=True) as process:
+
+def links():
     for stride in STRIDES:
         for first in range(0, CLIPS, 10_000):
             clips = range(first, first + 10_000)
-            process.stdin.write("".join([f"{clip} {clip * stride % 2_000_003}\n" for clip in clips]))
-assert process.returncode == 0
+            yield "".join([f"{clip} {clip * stride % 2_000_003}\n" for clip in clips])
 
-subprocess.run([PROGRAM, "run", "job", "--steps", "40"], check=True)
 
-with open("job/ranking.tsv") as ranking:
-    step, start, unsettled = (int(next(ranking).split()[-1]) for _ in range(3))
-    next(ranking)
-    seen, kept, previous = bytearray(CLIPS), 0, None
-    scores = array.array("q", [0]) * CLIPS
-    for rank, line in enumerate(ranking, 1):
-        number, clip, score = map(int, line.split()[:3])
-        assert number == rank and (previous is None or previous < (-score, clip))
-        if previous is not None:
-            assert label == ("certain" if -previous[0] - score > unsettled else "uncertain")
-        previous, label = (-score, clip), line.split()[3]
-        seen[clip] += 1
-        scores[clip] = score
-        kept += score
+def run_in_little_memory(*args, **how):
+    megabytes = peak_megabytes(*args, **how)
+    print(f"peak memory of {' '.join(args)}: {megabytes:.0f} MB")
+    assert megabytes < MAX_MEGABYTES
 
-assert step == 40 and seen.count(1) == CLIPS and label == "-"
-assert kept > 0 and kept + unsettled == start == CLIPS * 10**9
 
-with open("printed.tsv", "w") as printed:
-    subprocess.run([PROGRAM, "rank", "job"], stdout=printed, check=True)
-assert filecmp.cmp("printed.tsv", "job/ranking.tsv", shallow=False)
+def with_next_scores(rows):
+    """Adds the next row's score to each row, or None to the last. They have to be in order."""
+    clip, score, label = next(rows)
+    for next_clip, next_score, next_label in rows:
+        assert (-score, clip) < (-next_score, next_clip)
+        yield clip, score, label, next_score
+        clip, score, label = next_clip, next_score, next_label
+    yield clip, score, label, None
 
-percents = {clip: clip % 1001 for clip in range(0, CLIPS, 10)}
-with open("adjusted.tsv", "w") as adjusted:
-    listed = "".join(f"{clip} {percent}\n" for clip, percent in percents.items())
-    command = [PROGRAM, "rank", "job", "--adjust", "-"]
-    subprocess.run(command, input=listed, text=True, stdout=adjusted, check=True)
 
-with open("adjusted.tsv") as ranking:
-    previous = None
-    for rank, line in enumerate((line for line in ranking if not line.startswith("#")), 1):
-        number, clip, score = map(int, line.split()[:3])
-        percent = percents.get(clip, 100)
-        assert percent > 0 and score == scores[clip] * percent // 100
-        assert number == rank and (previous is None or previous < (-score, clip))
-        previous = (-score, clip)
+def check_saved_ranking():
+    """Returns each clip's score."""
+    seen, kept = bytearray(CLIPS), array.array("q", [0]) * CLIPS
+    with open("job/ranking.tsv") as file:
+        step, start, unsettled, rows = parse_ranking(file)
+        for clip, score, label, next_score in with_next_scores(rows):
+            if next_score is None:
+                assert label == "-"
+            else:
+                assert label == ("certain" if score - next_score > unsettled else "uncertain")
+            seen[clip] += 1
+            kept[clip] = score
 
-assert rank == CLIPS - list(percents.values()).count(0)
+    assert step == 40 and seen.count(1) == CLIPS
+    assert sum(kept) > 0 and sum(kept) + unsettled == start == CLIPS * 10**9
+    return kept
 
-megabytes = resource.getrusage(resource.RUSAGE_CHILDREN).ru_maxrss // 1024
-print(f"peak memory: {megabytes} MB")
-assert megabytes < MAX_MEGABYTES
+
+def check_printed_ranking():
+    with open("printed.tsv", "w") as file:
+        run_in_little_memory("rank", "job", stdout=file)
+    assert filecmp.cmp("printed.tsv", "job/ranking.tsv", shallow=False)
+
+
+def check_adjusted_ranking(kept):
+    listed = (f"{clip} {percent}\n" for clip, percent in PERCENTS.items())
+    with open("adjusted.tsv", "w") as file:
+        run_in_little_memory("rank", "job", "--adjust", "-", pieces=listed, stdout=file)
+
+    count = 0
+    with open("adjusted.tsv") as file:
+        for clip, score, _, _ in with_next_scores(parse_ranking(file).rows):
+            percent = PERCENTS.get(clip, 100)
+            assert percent > 0 and score == kept[clip] * percent // 100
+            count += 1
+
+    assert count == CLIPS - list(PERCENTS.values()).count(0)
+
+
+run_in_little_memory("init", "job", "-", pieces=links())
+run_in_little_memory("run", "job", "--steps", "40")
+check_printed_ranking()
+check_adjusted_ranking(check_saved_ranking())

@@ -2,11 +2,10 @@
 """Ranks the top of a job that's too large to sort in memory, with no room to write."""
 import os
 import resource
-import subprocess
-import sys
 from pathlib import Path
 
-PROGRAM = os.environ["PROGRAM"]
+from helpers import attempt, parse_ranking, peak_megabytes, scores
+
 CLIPS = 1_200_000  # More than the sorter holds at once.
 LONGEST = 100_000
 PERCENTS = {clip: clip % 1001 for clip in range(0, CLIPS, 50)}
@@ -17,35 +16,30 @@ def forbid_writing():
     resource.setrlimit(resource.RLIMIT_FSIZE, (0, 0))
 
 
-def rank(*options, **how):
-    return subprocess.run([PROGRAM, "rank", "job", *options], text=True, capture_output=True, **how)
-
-
 def check_tops(*options):
     """Returns the lines of the whole ranking."""
-    whole = rank(*options, check=True).stdout.splitlines()
+    rank = ["rank", "job", *options]
+    whole = scores(*rank).splitlines()
     modified = os.stat("job").st_mtime_ns
     for top in [0, 1, 1000, LONGEST]:
-        found = rank(*options, "--top", str(top), preexec_fn=forbid_writing)
-        assert found.returncode == 0, found.stderr
-        assert found.stdout.splitlines() == whole[: 4 + top]
+        found = scores(*rank, "--top", str(top), preexec_fn=forbid_writing)
+        assert found.splitlines() == whole[: 4 + top]
     assert os.stat("job").st_mtime_ns == modified  # Not even an empty file was made.
 
     longer = ["--top", str(LONGEST + 1)]
-    assert rank(*options, *longer).stdout.splitlines() == whole[: 4 + LONGEST + 1]
+    assert scores(*rank, *longer).splitlines() == whole[: 4 + LONGEST + 1]
     for top in [[], longer]:
-        refused = rank(*options, *top, preexec_fn=forbid_writing)
+        refused = attempt(*rank, *top, preexec_fn=forbid_writing)
         assert (refused.returncode, refused.stdout) == (1, "") and "--top" in refused.stderr
     return whole
 
 
 def check_labels(plain, adjusted):
     """Works out each label from the clips below it. Some have to turn on more than the gap."""
-    unsettled = int(plain[2].split()[-1])
-    kept = {int(clip): int(score) for _, clip, score, _ in map(str.split, plain[4:])}
+    _, _, unsettled, rows = parse_ranking(plain)
+    kept = {clip: score for clip, score, _ in rows}
     next_score, best_below, kinds = None, 0, set()
-    for _, clip, score, label in map(str.split, reversed(adjusted[4:])):
-        clip, score = int(clip), int(score)
+    for clip, score, label in reversed(list(parse_ranking(adjusted).rows)):
         if next_score is not None:
             kind = (score - next_score > unsettled, score > best_below)
             assert label == ("certain" if all(kind) else "uncertain")
@@ -56,22 +50,15 @@ def check_labels(plain, adjusted):
 
 
 def megabytes_for_top(job):
-    """A child's peak includes its parent's, so this asks a new and small Python to start it."""
-    measure = (
-        "import resource, subprocess, sys;"
-        "subprocess.run(sys.argv[1:], stdout=subprocess.DEVNULL, check=True);"
-        "print(resource.getrusage(resource.RUSAGE_CHILDREN).ru_maxrss // 1024)"
-    )
-    command = [PROGRAM, "rank", job, "--top", str(LONGEST), "--adjust", "adjust"]
-    return int(subprocess.check_output([sys.executable, "-c", measure, *command]))
+    return peak_megabytes("rank", job, "--top", str(LONGEST), "--adjust", "adjust")
 
 
 def make_job(job, clips):
     """A few clips stand out, and very many tie."""
     links = "".join(f"{clip} {clips // (clip + 1) * 7919 % clips}\n" for clip in range(clips))
     options = ["--section-size", "50000", "--keep", "90"]
-    subprocess.run([PROGRAM, "init", job, "-", *options], input=links, text=True, check=True)
-    subprocess.run([PROGRAM, "run", job, "--until", str(clips * 10**5)], check=True)
+    scores("init", job, "-", *options, input=links)
+    scores("run", job, "--until", str(clips * 10**5))
 
 
 Path("adjust").write_text("".join(f"{clip} {percent}\n" for clip, percent in PERCENTS.items()))
@@ -80,5 +67,5 @@ check_labels(check_tops(), check_tops("--adjust", "adjust"))
 
 make_job("quarter", CLIPS // 4)
 large, small = megabytes_for_top("job"), megabytes_for_top("quarter")
-print(f"peak memory: {large} MB, and {small} MB for a quarter of the clips")
+print(f"peak memory: {large:.0f} MB, and {small:.0f} MB for a quarter of the clips")
 assert large <= small + 4
