@@ -3,18 +3,12 @@
 import os
 import random
 import signal
-import subprocess
 import time
 from pathlib import Path
 
-PROGRAM = os.environ["PROGRAM"]
+from helpers import parse_ranking, scores, start
+
 CLIPS = 5000
-
-
-def scores(*args, text=None):
-    return subprocess.run(
-        [PROGRAM, *args], input=text, text=True, stdout=subprocess.PIPE, check=True
-    ).stdout
 
 
 def status(job, credit):
@@ -22,11 +16,6 @@ def status(job, credit):
     found = {name: int(n) for name, n in map(str.split, scores("status", job).splitlines())}
     assert found["kept"] + found["waiting"] + found["parceled"] == CLIPS * credit, found
     return found
-
-
-def rows(ranking):
-    fields = [line.split("\t") for line in ranking.splitlines() if not line.startswith("#")]
-    return [(int(clip), int(score), label) for _, clip, score, label in fields]
 
 
 def ideal_scores(links, weights, credit, dead_ends):
@@ -57,7 +46,7 @@ def check_job(links, weights, credit, dead_ends, *seeds):
     scores("run", "unharmed")
     duration = time.monotonic() - began
     expected = Path("unharmed/ranking.tsv").read_text()
-    final = {clip: score for clip, score, _ in rows(expected)}
+    final = {clip: score for clip, score, _ in parse_ranking(expected.splitlines()).rows}
     assert sum(final.values()) == CLIPS * credit
     for clip, ideal in enumerate(ideal_scores(links, weights, credit, dead_ends)):
         assert final[clip] == ideal == 0 or abs(final[clip] - ideal) < ideal * 1e-5, (
@@ -66,7 +55,7 @@ def check_job(links, weights, credit, dead_ends, *seeds):
 
     steps = kills = 0
     while kills < 60:
-        process = subprocess.Popen([PROGRAM, "run", "killed"])
+        process = start("run", "killed")
         try:
             time.sleep(rng.random() * duration / 30)
             if kills % 3 == 0:
@@ -81,7 +70,7 @@ def check_job(links, weights, credit, dead_ends, *seeds):
         found = status("killed", credit)
         assert found["steps"] >= steps
         steps = found["steps"]
-        so_far = rows(scores("rank", "killed"))
+        so_far = list(parse_ranking(scores("rank", "killed").splitlines()).rows)
         assert sum(score for _, score, _ in so_far) == found["kept"]
         for (clip, _, label), (below, _, _) in zip(so_far, so_far[1:]):
             assert label != "certain" or final[clip] > final[below]

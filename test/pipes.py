@@ -9,20 +9,20 @@ import shutil
 import subprocess
 from pathlib import Path
 
-PROGRAM = os.environ["PROGRAM"]
-TEXT = b"1 2\n2 3\n3 1\n"  # These are good links, and good seeds too.
+from helpers import attempt, scores
+
+TEXT = "1 2\n2 3\n3 1\n"  # These are good links, and good seeds too.
 STDIN_NAMES = ["-", "/dev/stdin", "/dev/fd/0", "/proc/self/fd/0"]
 
 
 def outcome(links, seeds, **how):
     """Returns the exit code, and the job's ranking if there's a job."""
     shutil.rmtree("job", ignore_errors=True)
-    command = [PROGRAM, "init", "job", links, "--seeds", seeds]
-    done = subprocess.run(command, capture_output=True, timeout=20, **how)
-    assert done.stdout == b"" and (done.stderr == b"") == (done.returncode == 0), done
+    done = attempt("init", "job", links, "--seeds", seeds, timeout=20, **how)
+    assert done.stdout == "" and (done.stderr == "") == (done.returncode == 0), done
     if not os.path.exists("job"):
         return done.returncode, None
-    subprocess.run([PROGRAM, "run", "job", "--steps", "1"], check=True)
+    scores("run", "job", "--steps", "1")
     return done.returncode, Path("job/ranking.tsv").read_text()
 
 
@@ -34,7 +34,7 @@ def with_links(path):
 
 def filled_pipe():
     reader, writer = os.pipe()
-    os.write(writer, TEXT)
+    os.write(writer, TEXT.encode())
     os.close(writer)
     return reader
 
@@ -62,7 +62,7 @@ def check_two_sources(names):
 
 
 for path in ["file", "copy"]:
-    Path(path).write_bytes(TEXT)
+    Path(path).write_text(TEXT)
 for path in ["fifo", "second-fifo"]:
     os.mkfifo(path)
 IMPORTED, REFUSED = outcome("file", "copy"), (2, None)

@@ -7,15 +7,10 @@ import subprocess
 import threading
 from pathlib import Path
 
-PROGRAM = os.environ["PROGRAM"]
+from helpers import parse_ranking, scores, start
+
 CLIPS = 2_500_000
 PATIENCE = 40  # Seconds, for runs that take one or two by themselves.
-
-
-def scores(*args, **options):
-    return subprocess.run(
-        [PROGRAM, *args], text=True, stdout=subprocess.PIPE, check=True, **options
-    ).stdout
 
 
 def run_while_readers_overlap():
@@ -46,7 +41,7 @@ def is_sorting(process):
 
 def run_while_a_reader_is_stopped():
     """However long rank takes, the run doesn't wait, and the ranking is of the step it began at."""
-    with subprocess.Popen([PROGRAM, "rank", "job"], stdout=subprocess.PIPE, text=True) as reader:
+    with start("rank", "job", stdout=subprocess.PIPE) as reader:
         try:
             while not is_sorting(reader):
                 assert reader.poll() is None
@@ -61,14 +56,14 @@ def run_while_a_reader_is_stopped():
 
 def read_with_few_open_files():
     """The limits are on both sides of what the job's 25 sections need, and a run is under way."""
-    with subprocess.Popen([PROGRAM, "run", "job"]) as run:
+    with start("run", "job") as run:
         try:
             for limit in range(24, 50):
                 ranking = scores(
                     "rank", "job", "--top", "1",
                     preexec_fn=lambda: resource.setrlimit(resource.RLIMIT_NOFILE, (limit, limit)),
                 )
-                assert len(ranking.splitlines()) == 5
+                assert len(list(parse_ranking(ranking.splitlines()).rows)) == 1
         finally:
             run.kill()
 
