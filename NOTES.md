@@ -13,7 +13,7 @@ None.
 7. Neither the graph nor the seeds have to fit in memory, whether they're being imported, run or ranked. No step takes work for every clip in the job.
 8. Every job settles completely.
 9. A clip that weighs 0, and that no chain of links reaches from a clip with weight, always scores 0.
-10. A job from before there were seeds resumes under `--dead-ends keep`, with equal weights. Such a job, old or new, gives the answers that it always has, about as fast.
+10. A job from before there were seeds resumes under `--dead-ends keep`, with equal weights. It gives the answers that it always has, about as fast, and so does a new job with `keep` and no seeds.
 11. Adjusting changes nothing in the job: not its scores, its saved ranking or its later runs.
 12. A clip at 0 percent never appears in a ranking, and every other clip appears once, unless `--top` cuts it off. With every clip at 100, the ranking is the plain one.
 13. No file that the command line names is ignored without a word.
@@ -37,7 +37,6 @@ None.
 - A file from another `init` is damage, even if that had the same links and options. A copy of a job's whole folder is the same job. Jobs from the first release have no id, so two of those with the same links can't be told apart.
 - Only `init` reads JOB/scores-job, so only it reports a change there as damage. A folder or a pipe in place of one of the job's files is a failure (1), and not damage.
 - An old copy of a section's file is damage, unless it leaves all the files just as they were after some earlier step. The job then goes on from that step. A job from the first release gets this check once it has taken a step.
-- An earlier release can't read a job that this one has imported or run.
 - An interrupted `init` starts over. `init` never replaces a job, even a damaged one. A folder with no graph is a damaged job if it has a ranking or a section that has had a step, and otherwise an interrupted `init`.
 - A command stays with the folder that it opened, even if that's moved or another job takes its path. JOB may be a symbolic link, but the job's own files and sections/ may not.
 - A second `run` or `init` on a busy job fails at once. `rank` and `status` make a run's next commit wait only while they open the sections' files, and the files that it replaces take up room until they've been read. If the limit on open files is too low for that, it waits for the whole reading.
