@@ -164,7 +164,9 @@ pub proof fn certain_means_out_of_reach(
 // still above each clip from the next line on (`lower`).
 //
 // The premises about the job are what `SectionReader.read_scores` and `runner.step` claim, and the
-// line is labeled as `ranking.gather` and `Ranking.write` claim. Each list has an item per section.
+// line is labeled as `ranking.gather` and `Ranking.write` claim. Each list has a bundle for each
+// section. `shown` has the adjusted scores, and may as well keep the clips at 0%, which aren't
+// rivals.
 pub proof fn certain_order_lasts(
   now: Ledger,
   later: Ledger,
